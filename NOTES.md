@@ -1,0 +1,13 @@
+# Notes
+
+## Open questions about the spec
+1. **Is an allowance enough to stop a patient team?** Every exact answer says a little about the reference's shares, and the spec has allowances refill. So an allowance slows probing, but doesn't end it, and teams that pool their answers go faster. Ending it would take noise in the answers or a lifetime budget. The spec asks for neither, so the desk has neither.
+2. **Should anything survive a restart?** The spec doesn't speak of saving, so nothing is written to disk. After a restart, administrators load the baselines again, every allowance is full and the lists of recent queries are empty.
+3. **Who sets the allowance?** The spec only has administrators set the minimum. So the allowance is set when the server starts, and is the same for each team and baseline.
+
+## Rules that must always hold
+1. Nobody is shown a reference count, a reference share or a raw index, in a reply or in the log. That includes administrators.
+2. My batch is answered only if it has exactly the baseline's bins, and every bin on both sides meets the baseline's minimum. If it does, and I have allowance left, it's answered.
+3. An answer has the right band and the bins that moved most, from an index that's finite even if some bins are empty.
+4. No team gets more answers about a baseline than its allowance, however many connections it opens, and no team can use up another's.
+5. Only an administrator can load a baseline, set a minimum or see a team's queries, and only a team that has logged in can ask about a batch.
