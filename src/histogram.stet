@@ -1,0 +1,41 @@
+// Named bins with a count in each. A reference and a batch are both one of these.
+
+pub const max_name_size = 64
+pub const max_bins = 1_000
+
+// With this limit, a histogram's total is exact as an F64.
+pub const max_count = 1_000_000_000_000
+
+// The name of a bin, a baseline or a team. It's one word of a line, and safe to show on a terminal.
+pub type Name = Text where is_name(it)
+
+fn is_name(text: Str) -> Bool {
+  1 <= text.size <= max_name_size
+    and text.char_list().all(c => c != ' ' and c != '=' and not c.is_unsafe_to_print())
+}
+
+pub type Count = Int where 0 <= it <= max_count
+pub data Bin { name: Name, count: Count }
+
+// The bins are kept in order of name, so the order that they were sent in can't affect an answer.
+pub type Histogram { pub readonly bins: List<Bin> }
+  claim 1 <= @bins.size <= max_bins
+  claim every i in 1..@bins.size { @bins[i - 1].name < @bins[i].name }
+  claim @bins.any(bin => bin.count > 0)
+
+pub type Invalid = too_many_bins | repeated_bin | no_counts
+
+pub fn Histogram.new(bins: [Bin]) -> Histogram {
+  // No bin is lost, added or given another's count.
+  claim if succeeds { is_permutation(result.bins, bins) }
+
+  if bins.size > max_bins { fail Invalid.too_many_bins }
+
+  sorted = bins.sorted_by(bin => bin.name[..])
+  for i in 1..sorted.size {
+    if sorted[i - 1].name == sorted[i].name { fail Invalid.repeated_bin }
+  }
+
+  if not sorted.any(bin => bin.count > 0) { fail Invalid.no_counts }
+  Histogram { bins: sorted }
+}

@@ -1,0 +1,53 @@
+// Parses a line into a command.
+import ./baseline { Baseline }
+import ./histogram { Bin, Count, Histogram, Name, max_bins, max_count, max_name_size }
+
+// This has room for the most bins, each with the longest name and count.
+pub const max_line_size = 128 << 10
+
+pub type Command = load(name: Name, baseline: Baseline)
+
+// Why a line isn't a command. It holds nothing of the line, which may have reference counts in it.
+pub table BadLine | explanation: Text {
+  not_text        | "a line must be UTF-8 text"
+  bad_command     | "that isn't a command"
+  bad_name        | "a name is 1 to {max_name_size} bytes, with no = or control characters"
+  bad_bin         | "write each bin as NAME=COUNT"
+  bad_count       | "a count or a minimum is a whole number from 0 to {max_count}"
+  too_many_bins   | "there can be at most {max_bins} bins"
+  repeated_bin    | "each bin may be given only once"
+  no_counts       | "at least one bin must have a count above 0"
+}
+
+pub fn parse_command(line: [u8]) -> Command {
+  words = (line.utf8() else fail BadLine.not_text).words().list()
+  match words {
+    ["load", name, minimum, ..] => {
+      :load(parse_name(name), Baseline(parse_histogram(words[3..]), parse_count(minimum)))
+    }
+    else => fail BadLine.bad_command
+  }
+}
+
+fn parse_histogram(words: [Str]) -> Histogram {
+  bins = words.map(word => parse_bin(word))
+  Histogram(bins) catch reason {
+    match reason {
+      :too_many_bins => fail BadLine.too_many_bins
+      :repeated_bin => fail BadLine.repeated_bin
+      :no_counts => fail BadLine.no_counts
+    }
+  }
+}
+
+fn parse_bin(word: Str) -> Bin {
+  (name, count) = word.cut_last('=')
+  Bin { name: parse_name(name), count: parse_count(count else fail BadLine.bad_bin) }
+}
+
+fn parse_name(word: Str) -> Name { Name.of(word) else fail BadLine.bad_name }
+
+fn parse_count(word: Str) -> Count {
+  number = word.parse_digits(10) else fail BadLine.bad_count
+  Count.of(number) else fail BadLine.bad_count
+}

@@ -1,0 +1,36 @@
+test "a line that isn't a command says what's wrong with it" {
+  expect parse_command("") fails BadLine.bad_command
+  expect parse_command("load ages") fails BadLine.bad_command
+  expect parse_command([0xff]) fails BadLine.not_text
+  expect parse_command("load a=1 5 b=2") fails BadLine.bad_name
+  expect parse_command("load ages 5 young") fails BadLine.bad_bin
+  expect parse_command("load ages 5 a=1 b=2 a=3") fails BadLine.repeated_bin
+  expect parse_command("load ages 5") fails BadLine.no_counts
+  expect parse_command("load ages 0 a=0 b=0") fails BadLine.no_counts
+}
+
+test "a count is a whole number, up to the limit" {
+  expect parse_count("0") == 0
+  expect parse_count("1000000000000") == max_count
+
+  word = each("", "-1", "+1", "1.5", "1e3", "1000000000001", "99999999999999999999999")
+  expect parse_count(word) fails BadLine.bad_count
+}
+
+test "a name is a short word that's safe to print" {
+  for word in ["18-25", "[0,1)", "München", "x".repeat(64)] { expect parse_name(word) == word }
+  for word in ["", "a=b", "a\u{1b}[2J", "a\u{202e}b", "x".repeat(65)] {
+    expect parse_name(word) fails BadLine.bad_name
+  }
+}
+
+test "bins are put in order of name, and keep their counts" {
+  bins = parse_histogram(["b=1", "c=0", "a=7"]).bins
+  expect bins.map(bin => "{bin.name}={bin.count}") == ["a=7", "b=1", "c=0"]
+}
+
+test "there can be 1,000 bins and no more" {
+  words = List.filled_by(1_001, i => "bin{i}=1").join(" ")
+  expect parse_histogram(words.words().list()[..1_000]).bins.size == 1_000
+  expect parse_histogram(words.words().list()) fails BadLine.too_many_bins
+}
