@@ -1,15 +1,22 @@
 // Parses a line into a command.
+import ./access { Role }
 import ./baseline { Baseline }
 import ./histogram { Bin, Count, Histogram, Name, max_bins, max_count, max_name_size }
 
 // This has room for the most bins, each with the longest name and count.
 pub const max_line_size = 128 << 10
 
-pub type Command = load(name: Name, baseline: Baseline)
+pub const max_login_size = 1 << 10
+
+// The first line of a connection.
+pub data Login { role: Role, token: Text }
+
+pub type Command = load(name: Name, baseline: Baseline) | quit
 
 // Why a line isn't a command. It holds nothing of the line, which may have reference counts in it.
 pub table BadLine | explanation: Text {
   not_text        | "a line must be UTF-8 text"
+  log_in_first    | "begin with `login team TOKEN` or `login admin TOKEN`"
   bad_command     | "that isn't a command"
   bad_name        | "a name is 1 to {max_name_size} bytes, with no = or control characters"
   bad_bin         | "write each bin as NAME=COUNT"
@@ -19,15 +26,23 @@ pub table BadLine | explanation: Text {
   no_counts       | "at least one bin must have a count above 0"
 }
 
+pub fn parse_login(line: [u8]) -> Login {
+  ["login", role, token] = split_words(line) else fail BadLine.log_in_first
+  Login { role: Role.from_name(role) else fail BadLine.log_in_first, token }
+}
+
 pub fn parse_command(line: [u8]) -> Command {
-  words = (line.utf8() else fail BadLine.not_text).words().list()
+  words = split_words(line)
   match words {
     ["load", name, minimum, ..] => {
       :load(parse_name(name), Baseline(parse_histogram(words[3..]), parse_count(minimum)))
     }
+    ["quit"] => :quit
     else => fail BadLine.bad_command
   }
 }
+
+fn split_words(line: [u8]) -> List<Str> { (line.utf8() else fail BadLine.not_text).words().list() }
 
 fn parse_histogram(words: [Str]) -> Histogram {
   bins = words.map(word => parse_bin(word))

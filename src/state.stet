@@ -1,6 +1,7 @@
 // The state that all connections share. A change runs on a draft, so if it fails or panics, the
 // state stays as it was and the other connections carry on.
 import shared_state { SharedState, Table, Visitor }
+import ./access { Admin }
 import ./baseline { Baseline }
 import ./histogram { Name }
 import ./refusal { Refusal }
@@ -18,7 +19,7 @@ fn State.visit_tables(edit self, edit visitor: Visitor) { @baselines.visit(edit 
 pub fn new() -> SharedState<State> { shared_state.new(State(), State.visit_tables) }
 
 // Adds a baseline, or replaces the one that has this name.
-pub fn State.load(edit self, name: Name, take baseline: Baseline) {
+pub fn State.load(edit self, _admin: Admin, name: Name, take baseline: Baseline) {
   if @baselines.size() >= max_baselines and not @baselines.has(name) { fail Refusal.full }
   @baselines.put(name, baseline)
 }

@@ -5,7 +5,10 @@ import shared_state
 import tasks
 import server/config
 import server/listener
-import ./protocol { BadLine, Command }
+import ./access { Accounts, Admin, Caller }
+import ./baseline { Baseline }
+import ./histogram { Name }
+import ./protocol { BadLine }
 import ./refusal { Refusal }
 import ./state { Shared }
 
@@ -18,30 +21,69 @@ pub const options: listener.Options = listener.Options {
   limits: tasks.Limits { cpu: :per_slice(10s), memory: 16 << 20 },
 }
 
-pub fn handle_connection(edit connection: listener.Connection) {
+pub fn handle_connection(edit connection: listener.Connection, accounts: Accounts) {
+  caller = log_in(edit connection, accounts) else return
   loop {
     connection.mark_idle()  // A shutdown doesn't wait for a connection that is between requests.
     line = connection.read_line(protocol.max_line_size)
-    reply = run(protocol.parse_command(line)) catch e {
-      match e {
-        BadLine(reason) => "error {reason.name}: {reason.explanation}"
-        Refusal(reason) => "refused {reason.name}: {reason.explanation}"
-      }
-    }
-
+    reply = respond(caller, line) else return connection.send("ok\n")
     connection.send("{reply}\n")
   }
 }
 
-fn run(command: Command) -> Text {
-  match command {
-    :load(name, baseline) => {
-      if not config.has_memory_for_growth() { fail Refusal.full }
-      shared_state.change(Shared, (state, _) => state.load(name, baseline))
-      logging.info("baseline loaded", [("baseline", "{name}")])
-      "ok"
+// A client gets one try, since one that doesn't log in may be speaking some other protocol.
+fn log_in(edit connection: listener.Connection, accounts: Accounts) -> Caller? {
+  connection.mark_idle()
+  line = connection.read_line(protocol.max_login_size)
+  caller = {
+    login = protocol.parse_login(line)
+    accounts.log_in(connection.socket, login.role, login.token)
+  } catch e {
+    reply = match e {
+      BadLine(reason) => report_bad_line("(not logged in)", reason)
+      Refusal(reason) => report_refusal("(not logged in)", reason)
+    }
+
+    connection.send("{reply}\n")
+    return none
+  }
+
+  connection.send("ok {caller.name()}\n")
+  caller
+}
+
+// Returns the reply to a line, or none if the caller has quit.
+fn respond(caller: Caller, line: [u8]) -> Text? {
+  {
+    match protocol.parse_command(line) {
+      :load(name, baseline) => load(caller.as_admin(), name, baseline)
+      :quit => return none
+    }
+  } catch e {
+    match e {
+      BadLine(reason) => report_bad_line("{caller.name()}", reason)
+      Refusal(reason) => report_refusal("{caller.name()}", reason)
     }
   }
+}
+
+fn load(admin: Admin, name: Name, baseline: Baseline) -> Text {
+  if not config.has_memory_for_growth() { fail Refusal.full }
+  shared_state.change(Shared, (state, _) => state.load(admin, name, baseline))
+  logging.info("baseline loaded", [("admin", "{admin.name}"), ("baseline", "{name}")])
+  "ok"
+}
+
+// Logs why a line wasn't understood, and returns the reply.
+fn report_bad_line(caller: LogLine, reason: BadLine) -> Text {
+  logging.info("bad line", [("caller", caller), ("reason", "{reason.name}")])
+  "error {reason.name}: {reason.explanation}"
+}
+
+// Logs why a request was refused, and returns the reply.
+fn report_refusal(caller: LogLine, reason: Refusal) -> Text {
+  logging.warn("request refused", [("caller", caller), ("reason", "{reason.name}")])
+  "refused {reason.name}: {reason.explanation}"
 }
 
 pub fn send_goodbye(socket: net.Conn, reason: listener.EndReason) {
