@@ -39,3 +39,7 @@ pub fn Histogram.new(bins: [Bin]) -> Histogram {
   if not sorted.any(bin => bin.count > 0) { fail Invalid.no_counts }
   Histogram { bins: sorted }
 }
+
+pub fn Histogram.has_same_bins(self, other: Histogram) -> Bool {
+  @bins.map(bin => bin.name) == other.bins.map(bin => bin.name)
+}

@@ -1,0 +1,76 @@
+// The population stability index. The index and the shares stay in this module, and only a band
+// and bin names leave it.
+import ./histogram { Count, Histogram, Name, max_bins, max_count }
+
+// These are the thresholds that are customary for the index.
+const shifting_from = 0.1
+const drifted_from = 0.25
+
+// The share that an empty bin is given. Its true share of 0 would make the index infinite.
+const empty_share = 0.0001
+
+const max_moved_bins = 3
+
+pub type Band = stable | shifting | drifted
+
+// All that a team learns from an answer. The bin that moved most is first.
+pub data Drift { band: Band, moved: List<Name> }
+
+// One bin's part of the index.
+data Term { bin: Name, size: F64 }
+
+pub fn compare(reference: Histogram, batch: Histogram) -> Drift {
+  require reference.has_same_bins(batch)
+
+  // An answer names three bins, or all of them if there are fewer, and no name is made up.
+  claim result.moved.size == min(batch.bins.size, 3)
+  claim every name in result.moved {
+    any bin in batch.bins { bin.name == name }
+  }
+
+  terms = terms_of(reference, batch)
+
+  // Bins that didn't move are ranked too, or a short list would confirm a guess at their shares.
+  ranked = terms.sorted_by(term => -term.size)
+  Drift {
+    band: band_of(index_of(terms)),
+    moved: ranked.first_items(max_moved_bins).map(term => term.bin),
+  }
+}
+
+fn terms_of(reference: Histogram, batch: Histogram) -> List<Term> {
+  require reference.bins.size == batch.bins.size
+
+  reference_shares = shares_of(reference)
+  batch_shares = shares_of(batch)
+  List.filled_by(batch.bins.size, i => {
+    (expected, actual) = (reference_shares[i], batch_shares[i])
+    Term { bin: batch.bins[i].name, size: (actual - expected) * (actual.ln() - expected.ln()) }
+  })
+}
+
+// Both sides are smoothed here, so they're smoothed in the same way.
+fn shares_of(histogram: Histogram) -> List<F64> {
+  // The index never takes the logarithm of 0.
+  claim result.size == histogram.bins.size
+  claim every share in result { 1e-16 <= share <= 1.0 }
+
+  total = histogram.bins.sum(bin => bin.count)
+  histogram.bins.map(bin => share_of(bin.count, total))
+}
+
+fn share_of(count: Count, total: Int) -> F64 {
+  require count <= total <= max_bins * max_count
+
+  claim 1e-16 <= result <= 1.0
+
+  if count == 0 { empty_share } else { F64(count) / F64(total) }
+}
+
+fn index_of(terms: [Term]) -> F64 { terms.sum(term => term.size) }
+
+fn band_of(index: F64) -> Band {
+  require index.is_finite()
+
+  if index < shifting_from { :stable } else if index < drifted_from { :shifting } else { :drifted }
+}

@@ -1,0 +1,103 @@
+import ./histogram { Bin }
+
+// The bins are named a, b, c and so on.
+fn lettered(counts: [Count]) -> Histogram {
+  Histogram(List.filled_by(counts.size, i => Bin { name: "{Char(u8(i) + 'a')}", count: counts[i] }))
+}
+
+fn numbered(counts: [Count]) -> Histogram {
+  Histogram(List.filled_by(counts.size, i => Bin { name: i.zero_pad(4), count: counts[i] }))
+}
+
+fn index(reference: [Count], batch: [Count]) -> F64 {
+  index_of(terms_of(numbered(reference), numbered(batch)))
+}
+
+fn answer(reference: [Count], batch: [Count]) -> Text {
+  drift = compare(lettered(reference), lettered(batch))
+  "{drift.band.name} {drift.moved.join(" ")}"
+}
+
+// These indexes were worked out apart from this program.
+test "the index has its textbook value" {
+  expect index([500, 300, 200], [50, 30, 20]) == 0.0
+  expect (index([500, 300, 200], [35, 35, 30]) - 0.1017552864).abs() < 1e-9
+  expect (index([500, 300, 200], [20, 30, 50]) - 0.5497744391).abs() < 1e-9
+  expect (index([500, 300, 200], [60, 40, 0]) - 1.5664207646).abs() < 1e-9
+}
+
+test "each band begins at its threshold" {
+  expect band_of(0.0) == :stable and band_of(0.099_999) == :stable
+  expect band_of(0.1) == :shifting and band_of(0.249_999) == :shifting
+  expect band_of(0.25) == :drifted and band_of(70.0) == :drifted
+}
+
+test "an answer has the three bins that add most to the index, and ties go by name" {
+  expect answer([400, 300, 200, 100], [25, 33, 22, 20]) == "shifting a d b"
+  expect answer([400, 300, 200, 100], [40, 30, 20, 10]) == "stable a b c"
+  expect answer([900, 100], [10, 90]) == "drifted a b"
+  expect answer([7], [1_000]) == "stable a"
+}
+
+test "a bin that's empty on both sides adds nothing, whatever their sizes" {
+  expect index([5_000_000, 0, 5_000_000], [1, 0, 1]) == 0.0
+}
+
+test "the index is finite for the most lopsided histograms" {
+  extremes: List<List<Count>> = [
+    List.filled_by(max_bins, i => if i == 0 { 1 } else { max_count }),
+    List.filled_by(max_bins, i => if i == 0 { max_count } else { 0 }),
+    List.filled_by(max_bins, i => if i == 0 { max_count } else { 1 }),
+    List.filled_by(max_bins, i => if i == 1 { 1 } else { 0 }),
+  ]
+  for reference in extremes {
+    for batch in extremes { expect 0.0 <= index(reference, batch) < 100.0 }
+  }
+}
+
+data Pair { reference: Count, batch: Count }
+
+// Returns the two sides, or none if the desk wouldn't take one of them.
+fn sides(pairs: [Pair]) -> (List<Count>, List<Count>)? {
+  (reference, batch) = (pairs.map(pair => pair.reference), pairs.map(pair => pair.batch))
+  if pairs.size > max_bins or reference.sum() == 0 or batch.sum() == 0 { return none }
+  (reference, batch)
+}
+
+test "the index is finite, and the same with its sides swapped" (pairs: List<Pair>) {
+  (reference, batch) = sides(pairs) else return
+  expect index(reference, batch).is_finite()
+  expect index(reference, batch) == index(batch, reference)
+}
+
+test "an answer says nothing about the reference's size" (pairs: List<Pair>) {
+  (reference, batch) = sides(pairs) else return
+  tripled = reference.filter_map(count => Count.of(3 * count))
+  if tripled.size < reference.size { return }
+  expect compare(numbered(tripled), numbered(batch))
+    == compare(numbered(reference), numbered(batch))
+}
+
+// The definition of one bin's term, written plainly.
+fn plain_term(reference: [Count], batch: [Count], at: Int) -> F64 {
+  expected = if reference[at] == 0 { 0.0001 } else { F64(reference[at]) / F64(reference.sum()) }
+  actual = if batch[at] == 0 { 0.0001 } else { F64(batch[at]) / F64(batch.sum()) }
+  (actual - expected) * (actual / expected).ln()
+}
+
+test "an answer agrees with the definition" (pairs: List<Pair>) {
+  (reference, batch) = sides(pairs) else return
+  drift = compare(numbered(reference), numbered(batch))
+  terms = List.filled_by(pairs.size, at => plain_term(reference, batch, at))
+  total = terms.sum()
+  expect drift.band
+    == if total >= 0.25 { :drifted } else if total >= 0.1 { :shifting } else { :stable }
+
+  // The bin in each place has the term that belongs there. The two formulas round differently.
+  largest_first = terms.sorted_by(term => -term)
+  expect Set.of(drift.moved).size == min(pairs.size, 3)
+  for place, name in drift.moved {
+    at = name.to_int() else panic("the bins are numbered")
+    expect (terms[at] - largest_first[place]).abs() < 1e-12
+  }
+}
