@@ -62,3 +62,8 @@ pub fn Caller.as_admin(self) -> Admin {
   :admin(admin) = self else fail Refusal.admins_only
   admin
 }
+
+pub fn Caller.as_team(self) -> Team {
+  :team(team) = self else fail Refusal.teams_only
+  team
+}

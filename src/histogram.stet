@@ -40,6 +40,23 @@ pub fn Histogram.new(bins: [Bin]) -> Histogram {
   Histogram { bins: sorted }
 }
 
+fn Histogram.names(self) -> List<Name> { @bins.map(bin => bin.name) }
+
+pub spec fn Histogram.has_every_bin_of(self, other: Histogram) -> Bool {
+  every theirs in other.bins {
+    any ours in @bins { ours.name == theirs.name }
+  }
+}
+
 pub fn Histogram.has_same_bins(self, other: Histogram) -> Bool {
-  @bins.map(bin => bin.name) == other.bins.map(bin => bin.name)
+  claim result == (@has_every_bin_of(other) and other.has_every_bin_of(self))
+
+  // Both lists are in order, so they're equal if they have the same names in them.
+  prove if @has_every_bin_of(other) and other.has_every_bin_of(self) {
+    @names() == other.names()
+  } by {
+    same_members_sorted(@names(), other.names(), (a, b) => a < b)
+  }
+
+  @names() == other.names()
 }

@@ -1,5 +1,5 @@
 // These tests run the real main on a simulated network and clock.
-import server/scenarios { checkpoint, send_sigterm, start, write_bytes }
+import server/scenarios { checkpoint, close, send_sigterm, start, write_bytes }
 
 with scenarios
 
@@ -27,6 +27,83 @@ fn send(connection: Str, line: Str) -> Text {
 // Returns a reply without its explanation, as in "refused full".
 fn code(reply: Str) -> Text { reply.cut(':').0 }
 
+const load_ages = "load ages 10 young=4000 middle=3000 old=2000 unknown=1000"
+const check_ages = "check ages young=250 middle=330 old=220 unknown=200"
+const ages_answer = "ok shifting young unknown middle"
+
+// Like `with_server`, and also loads the baseline ages and logs in the team red.
+fn with_baseline(scenario: fn()) {
+  with_server(() => {
+    expect send("ada", load_ages) == "ok"
+    log_in_team("red", "red")
+    scenario()
+  })
+}
+
+// ## Checking a batch
+
+test "a team gets the band and the bins that moved most, in whatever order it sends them" {
+  with_baseline(() => {
+    expect send("red", check_ages) == ages_answer
+    expect send("red", "check ages unknown=200 old=220 young=250 middle=330") == ages_answer
+    expect send("red", "check ages young=410 middle=295 old=198 unknown=97")
+      == "ok stable young unknown middle"
+    expect send("red", "check ages young=100 middle=200 old=300 unknown=400")
+      == "ok drifted unknown young middle"
+  })
+}
+
+test "a batch must name a baseline, and have exactly its bins" {
+  with_baseline(() => {
+    expect code(send("red", "check heights short=10 tall=10")) == "refused no_such_baseline"
+    for last_bins in ["", "Unknown=10", "unknown=10 other=10"] {
+      expect code(send("red", "check ages young=10 middle=10 old=10 {last_bins}"))
+        == "refused wrong_bins"
+    }
+  })
+}
+
+test "a bin on either side may be at the minimum, but not below it" {
+  with_baseline(() => {
+    expect send("red", "check ages young=40 middle=30 old=20 unknown=10").starts_with("ok stable")
+    expect code(send("red", "check ages young=40 middle=30 old=20 unknown=9"))
+      == "refused thin_batch"
+
+    large_batch = "check ages young=40000 middle=30000 old=20000 unknown=10000"
+    expect send("ada", "minimum ages 1000") == "ok"
+    expect send("red", large_batch).starts_with("ok stable")
+    expect send("ada", "minimum ages 1001") == "ok"
+    expect code(send("red", large_batch)) == "refused thin_reference"
+  })
+}
+
+test "each baseline has its own minimum, and a minimum of 0 lets in empty bins" {
+  with_baseline(() => {
+    expect send("ada", "load pets 1 cat=50 dog=50 newt=0") == "ok"
+    expect code(send("red", "check pets cat=5 dog=5 newt=5")) == "refused thin_reference"
+    expect send("ada", "minimum pets 0") == "ok"
+    expect send("red", "check pets cat=5 dog=5 newt=0") == "ok stable cat dog newt"
+    expect send("red", "check pets cat=0 dog=5 newt=9") == "ok drifted newt cat dog"
+
+    expect code(send("red", "check ages young=4 middle=3 old=2 unknown=0")) == "refused thin_batch"
+    expect code(send("ada", "minimum heights 5")) == "refused no_such_baseline"
+  })
+}
+
+test "loading a baseline again replaces it, unless the line is bad or cut short" {
+  with_baseline(() => {
+    expect code(send("ada", "load ages 1 young=1 young=2")) == "error repeated_bin"
+    _ = write_bytes("ada", "load ages 1 young=40", 1s)
+    close("ada")
+    expect send("red", check_ages) == ages_answer
+
+    expect send("ada", "login admin {token_of("ada")}") == "ok ada"
+    expect send("ada", "load ages 1 young=1 old=1") == "ok"
+    expect code(send("red", check_ages)) == "refused wrong_bins"
+    expect send("red", "check ages young=3 old=3") == "ok stable old young"
+  })
+}
+
 // ## Logging in
 
 test "a client that doesn't log in is cut off, and its later lines aren't run" {
@@ -51,7 +128,12 @@ test "a team can't do an administrator's work" {
   with_server(() => {
     log_in_team("red", "red")
     expect code(send("red", "load ages 0 young=1 old=1")) == "refused admins_only"
+    expect code(send("red", "minimum ages 0")) == "refused admins_only"
   })
+}
+
+test "an administrator can't check a batch" {
+  with_baseline(() => { expect code(send("ada", check_ages)) == "refused teams_only" })
 }
 
 test "the server won't start with a token in both roles, or a name that a command can't give" {

@@ -11,7 +11,11 @@ pub const max_login_size = 1 << 10
 // The first line of a connection.
 pub data Login { role: Role, token: Text }
 
-pub type Command = load(name: Name, baseline: Baseline) | quit
+pub type Command =
+  | query(name: Name, batch: Histogram)
+  | load(name: Name, baseline: Baseline)
+  | set_minimum(name: Name, minimum: Count)
+  | quit
 
 // Why a line isn't a command. It holds nothing of the line, which may have reference counts in it.
 pub table BadLine | explanation: Text {
@@ -34,9 +38,11 @@ pub fn parse_login(line: [u8]) -> Login {
 pub fn parse_command(line: [u8]) -> Command {
   words = split_words(line)
   match words {
+    ["check", name, ..] => :query(parse_name(name), parse_histogram(words[2..]))
     ["load", name, minimum, ..] => {
       :load(parse_name(name), Baseline(parse_histogram(words[3..]), parse_count(minimum)))
     }
+    ["minimum", name, minimum] => :set_minimum(parse_name(name), parse_count(minimum))
     ["quit"] => :quit
     else => fail BadLine.bad_command
   }

@@ -1,8 +1,13 @@
 // Why a well-formed request was refused. The words are fixed, so they can't give away a count.
 
-pub table Refusal | explanation: Str {
-  bad_token       | "that token isn't valid for that role"
-  try_later       | "there have been too many wrong tokens from this address"
-  admins_only     | "only an administrator may do that"
-  full            | "the desk has no room for another baseline"
+pub table Refusal  | explanation: Str {
+  bad_token        | "that token isn't valid for that role"
+  try_later        | "there have been too many wrong tokens from this address"
+  admins_only      | "only an administrator may do that"
+  teams_only       | "only a team may do that"
+  no_such_baseline | "no baseline has that name"
+  wrong_bins       | "the batch must have exactly the baseline's bins"
+  thin_batch       | "a bin of the batch is below the baseline's minimum"
+  thin_reference   | "the baseline is too thin to answer about"
+  full             | "the desk has no room for another baseline"
 }

@@ -5,9 +5,9 @@ import shared_state
 import tasks
 import server/config
 import server/listener
-import ./access { Accounts, Admin, Caller }
+import ./access { Accounts, Admin, Caller, Team }
 import ./baseline { Baseline }
-import ./histogram { Name }
+import ./histogram { Count, Histogram, Name }
 import ./protocol { BadLine }
 import ./refusal { Refusal }
 import ./state { Shared }
@@ -56,7 +56,9 @@ fn log_in(edit connection: listener.Connection, accounts: Accounts) -> Caller? {
 fn respond(caller: Caller, line: [u8]) -> Text? {
   {
     match protocol.parse_command(line) {
+      :query(name, batch) => query(caller.as_team(), name, batch)
       :load(name, baseline) => load(caller.as_admin(), name, baseline)
+      :set_minimum(name, minimum) => set_minimum(caller.as_admin(), name, minimum)
       :quit => return none
     }
   } catch e {
@@ -67,10 +69,22 @@ fn respond(caller: Caller, line: [u8]) -> Text? {
   }
 }
 
+fn query(team: Team, name: Name, batch: Histogram) -> Text {
+  drift = shared_state.read(Shared, state => state.query(team, name, batch))
+  "ok {drift.band.name} {drift.moved.join(" ")}"
+}
+
 fn load(admin: Admin, name: Name, baseline: Baseline) -> Text {
   if not config.has_memory_for_growth() { fail Refusal.full }
   shared_state.change(Shared, (state, _) => state.load(admin, name, baseline))
   logging.info("baseline loaded", [("admin", "{admin.name}"), ("baseline", "{name}")])
+  "ok"
+}
+
+// The minimum isn't logged, since it may have been chosen to match a reference count.
+fn set_minimum(admin: Admin, name: Name, minimum: Count) -> Text {
+  shared_state.change(Shared, (state, _) => state.set_minimum(admin, name, minimum))
+  logging.info("minimum set", [("admin", "{admin.name}"), ("baseline", "{name}")])
   "ok"
 }
 
