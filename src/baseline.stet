@@ -41,7 +41,7 @@ pub fn Baseline.assess(self, batch: Histogram) -> Drift fails Refusal {
 }
 
 // The spec's condition for an answer, in its own terms.
-spec fn Baseline.can_answer(self, batch: Histogram) -> Bool {
+pub spec fn Baseline.can_answer(self, batch: Histogram) -> Bool {
   reference = @revealed()
   reference.has_every_bin_of(batch)
     and batch.has_every_bin_of(reference)

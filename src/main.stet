@@ -1,25 +1,32 @@
-// drift-desk --listen HOST:PORT
+// drift-desk --listen HOST:PORT [--allowance N] [--period DURATION]
 //
 // Tells teams how far their batches have drifted from baselines that they never see. README.md
 // lists the commands. TEAM_TOKENS and ADMIN_TOKENS each hold `name:token` pairs, with commas
 // between.
 import cli
 import net
+import rate_limit { WindowLimit }
 import tasks
 import server/listener
 import ./access { Accounts }
 import ./state { Shared }
 import ./talk
 
+// These are the ranges that a WindowLimit can have.
+type QueryCount = Int where 1 <= it <= 0x7fff_ffff
+type Period = Duration where 0s < it <= 8784h, "must be above 0, and at most 366 days"
+
 data Options is cli.Cli {
-  listen: net.Address,  // where clients connect
+  listen: net.Address,         // where clients connect
+  allowance: QueryCount = 20,  // how many queries a team may make about a baseline in any period
+  period: Period = 24h,        // how long a query counts against the allowance
 }
 
 // The exit code is 2 for a bad option or setting, and 1 for any other failure.
 fn main() {
-  Options { listen: address } = cli.read<Options>("drift-desk")
+  Options { listen: address, allowance, period } = cli.read<Options>("drift-desk")
   accounts = Accounts.from_env()
-  with Shared = state.new() {
+  with Shared = state.new(WindowLimit { n: allowance, per: period }) {
     has_listened = listener.serve(
       address.host,
       address.port,

@@ -1,15 +1,27 @@
 // These tests run the real main on a simulated network and clock.
-import server/scenarios { checkpoint, close, send_sigterm, start, write_bytes }
+import tasks
+import server/scenarios { checkpoint, close, move_clock, send_sigterm, start, wait, write_bytes }
 
 with scenarios
 
 fn token_of(name: Str) -> Text { "{name}-secret-test-token" }
 
-// Starts the server, with the teams red and blue, and logs in the administrator ada.
+// Starts the server, with the teams red and blue, and logs in the administrator ada. A team may
+// make five queries about a baseline in a minute.
 fn with_server(scenario: fn()) {
   teams = "TEAM_TOKENS=red:{token_of("red")},blue:{token_of("blue")}"
   admins = "ADMIN_TOKENS=ada:{token_of("ada")}"
-  scenarios.run(main, settings: ["--listen", "127.0.0.1:8090", teams, admins], () => {
+  settings: List<Str> = [
+    "--listen",
+    "127.0.0.1:8090",
+    "--allowance",
+    "5",
+    "--period",
+    "1m",
+    teams,
+    admins,
+  ]
+  scenarios.run(main, settings: settings, () => {
     expect send("ada", "login admin {token_of("ada")}") == "ok ada"
     scenario()
   })
@@ -101,6 +113,89 @@ test "loading a baseline again replaces it, unless the line is bad or cut short"
     expect send("ada", "load ages 1 young=1 old=1") == "ok"
     expect code(send("red", check_ages)) == "refused wrong_bins"
     expect send("red", "check ages young=3 old=3") == "ok stable old young"
+  })
+}
+
+// ## Allowances
+
+fn use_up_allowance() {
+  for _ in 0..5 { expect send("red", check_ages) == ages_answer }
+}
+
+test "a query comes back a period after it was made, however often the team asks meanwhile" {
+  with_baseline(() => {
+    expect send("red", check_ages) == ages_answer
+    wait(30s)
+    for _ in 0..4 { expect send("red", check_ages) == ages_answer }
+    expect send("red", check_ages) == "refused over_allowance: try again in 30 s"
+
+    wait(29s)
+    expect send("red", check_ages) == "refused over_allowance: try again in 1 s"
+    wait(1s)
+    expect send("red", check_ages) == ages_answer
+    expect code(send("red", check_ages)) == "refused over_allowance"
+  })
+}
+
+test "each team has an allowance for each baseline" {
+  with_baseline(() => {
+    use_up_allowance()
+    log_in_team("blue", "blue")
+    expect send("blue", check_ages) == ages_answer
+
+    expect send("ada", "load pets 1 cat=5 dog=5") == "ok"
+    expect send("red", "check pets cat=1 dog=1") == "ok stable cat dog"
+  })
+}
+
+test "reconnecting, reloading, a new minimum and a new date don't refill an allowance" {
+  with_baseline(() => {
+    use_up_allowance()
+    close("red")
+    log_in_team("red", "red")
+    expect send("ada", load_ages) == "ok"
+    expect send("ada", "minimum ages 5") == "ok"
+    move_clock(48h)
+    expect code(send("red", check_ages)) == "refused over_allowance"
+  })
+}
+
+test "a refused batch uses up a query too" {
+  (batch, reason) = each(
+    ("young=5000", "wrong_bins"),
+    ("young=1 middle=1 old=1 unknown=1", "thin_batch"),
+    ("young=5000 middle=5000 old=5000 unknown=5000", "thin_reference"),
+  )
+  with_baseline(() => {
+    expect send("ada", "minimum ages 2000") == "ok"
+    for _ in 0..5 {
+      expect code(send("red", "check ages {batch}")) == "refused {reason}"
+    }
+
+    expect code(send("red", "check ages {batch}")) == "refused over_allowance"
+  })
+}
+
+test "a team's connections share its allowance, even when they ask at once" {
+  with_baseline(() => {
+    for i in 0..8 { log_in_team("red-{i}", "red") }
+    replies = simulate(only: [], () => tasks.map_index(8, i => code(send("red-{i}", check_ages))))
+    expect replies.count(reply => reply == ages_answer) == 5
+    expect replies.count(reply => reply == "refused over_allowance") == 3
+  })
+}
+
+// The new reference is thin by its own minimum, but wouldn't be by the old one.
+test "a query during a reload meets the old baseline or the new one, and never a mix" {
+  with_baseline(() => {
+    (reply, _) = simulate(
+      only: [],
+      () => tasks.all(
+        () => send("red", check_ages),
+        () => send("ada", "load ages 100 young=50 middle=50 old=50 unknown=5000"),
+      ),
+    )
+    expect reply == ages_answer or code(reply) == "refused thin_reference"
   })
 }
 

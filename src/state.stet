@@ -1,7 +1,9 @@
 // The state that all connections share. A change runs on a draft, so if it fails or panics, the
 // state stays as it was and the other connections carry on.
+import rate_limit { WindowLimit }
 import shared_state { SharedState, Table, Visitor }
 import ./access { Admin, Team }
+import ./allowance { Allowance }
 import ./baseline { Baseline }
 import ./histogram { Count, Histogram, Name }
 import ./psi { Drift }
@@ -11,13 +13,26 @@ const max_baselines = 10_000
 
 pub shared port Shared = SharedState<State>
 
-pub type State { baselines: Table<Name, Baseline> }
+pub type State {
+  baselines: Table<Name, Baseline>,
+  query_limit: WindowLimit,
 
-fn State.new() -> State { State { baselines: Table() } }
+  // The key is the team and the baseline. These are apart from the baselines, so that loading one
+  // again doesn't refill them.
+  allowances: Table<(Name, Name), Allowance> = Table(),
+}
 
-fn State.visit_tables(edit self, edit visitor: Visitor) { @baselines.visit(edit visitor) }
+// How a query ended.
+pub type Outcome = answered(Drift) | refused(Refusal) | over_allowance(wait: Duration)
 
-pub fn new() -> SharedState<State> { shared_state.new(State(), State.visit_tables) }
+fn State.visit_tables(edit self, edit visitor: Visitor) {
+  @baselines.visit(edit visitor)
+  @allowances.visit(edit visitor)
+}
+
+pub fn new(query_limit: WindowLimit) -> SharedState<State> {
+  shared_state.new(State { baselines: Table(), query_limit }, State.visit_tables)
+}
 
 // Adds a baseline, or replaces the one that has this name.
 pub fn State.load(edit self, _admin: Admin, name: Name, take baseline: Baseline) {
@@ -30,7 +45,42 @@ pub fn State.set_minimum(edit self, _admin: Admin, name: Name, minimum: Count) {
   baseline.minimum = minimum
 }
 
-pub fn State.query(self, _team: Team, name: Name, batch: Histogram) -> Drift {
-  baseline = @baselines.get(name) else fail Refusal.no_such_baseline
-  baseline.assess(batch)
+// A refusal is a result and not a failure, which would drop the draft and make the query free. Even
+// a refused batch tells a team something, such as which bins a baseline doesn't have.
+pub fn State.query(
+  edit self,
+  team: Team,
+  name: Name,
+  batch: Histogram,
+  now: MonotonicTime,
+) -> Outcome {
+  // A team is answered exactly when the batch may be answered, and it has a query left.
+  claim (result is :answered(_))
+    == ((old @baselines).get(name) is some(asked)
+      and asked.can_answer(batch)
+      and (old self).queries_left(team.name, name, now) > 0)
+
+  // Asking about a baseline uses up one of the team's queries for it, and nobody else's.
+  claim if @baselines.has(name) {
+    @queries_left(team.name, name, now) == max((old self).queries_left(team.name, name, now) - 1, 0)
+  }
+
+  claim every other: (Name, Name) {
+    other == (team.name, name) or identical(@allowances.get(other), (old @allowances).get(other))
+  }
+
+  baseline = @baselines.get(name) else return :refused(:no_such_baseline)
+  edit allowance = @allowances.get_or_insert((team.name, name), Allowance(@query_limit))
+  if allowance.spend(now) is :wait(wait) { return :over_allowance(wait) }
+
+  drift = baseline.assess(batch) catch reason { return :refused(reason) }
+  :answered(drift)
+}
+
+spec fn State.queries_left(self, team: Name, baseline: Name, now: MonotonicTime) -> Int {
+  if @allowances.get((team, baseline)) is some(allowance) {
+    allowance.left(now)
+  } else {
+    @query_limit.n
+  }
 }

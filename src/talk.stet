@@ -70,8 +70,14 @@ fn respond(caller: Caller, line: [u8]) -> Text? {
 }
 
 fn query(team: Team, name: Name, batch: Histogram) -> Text {
-  drift = shared_state.read(Shared, state => state.query(team, name, batch))
-  "ok {drift.band.name} {drift.moved.join(" ")}"
+  outcome =
+    shared_state.change(Shared, (state, _) => state.query(team, name, batch, Clock.monotonic()))
+  match outcome {
+    :answered(drift) => "ok {drift.band.name} {drift.moved.join(" ")}"
+    :refused(reason) => fail reason
+    :over_allowance(wait) =>
+      "refused over_allowance: try again in {wait.micros().ceil_div(1_000_000)} s"
+  }
 }
 
 fn load(admin: Admin, name: Name, baseline: Baseline) -> Text {
