@@ -36,6 +36,8 @@ fn has_valid_names(tokens: config.Tokens) -> Bool {
   tokens.names().all(name => Name.of(name) is not none)
 }
 
+pub fn Accounts.has_team(self, name: Name) -> Bool { @teams.has(name) }
+
 pub fn Accounts.log_in(self, socket: net.Conn, role: Role, token: Str) -> Caller {
   match role {
     :team => :team(Team { name: owner_of(socket, token, @teams) })

@@ -1,6 +1,8 @@
 // These tests run the real main on a simulated network and clock.
 import tasks
+import time
 import server/scenarios { checkpoint, close, move_clock, send_sigterm, start, wait, write_bytes }
+import ./protocol { BadLine }
 
 with scenarios
 
@@ -199,6 +201,111 @@ test "a query during a reload meets the old baseline or the new one, and never a
   })
 }
 
+// ## Recent queries and the log
+
+// Sends queries that end in each kind of way.
+fn make_assorted_queries() {
+  _ = send("red", "check heights short=10 tall=10")
+  _ = send("red", "check ages young=1 middle=1 old=1 unknown=1")
+  for _ in 0..5 { _ = send("red", check_ages) }
+}
+
+test "an administrator sees each team's queries, with when they were made and how they ended" {
+  with_baseline(() => {
+    began = Clock.now()
+    make_assorted_queries()
+
+    lines = send("ada", "queries red").lines().map(line => Text(line))
+    expect lines[0] == "ok 7"
+    expect lines[1..].map(line => line.split(' ').list()[1..].join(" ")) == [
+      "heights refused no_such_baseline",
+      "ages refused thin_batch",
+      "ages shifting young unknown middle",
+      "ages shifting young unknown middle",
+      "ages shifting young unknown middle",
+      "ages shifting young unknown middle",
+      "ages refused over_allowance",
+    ]
+    expect time.parse(lines[1].cut(' ').0) is some(at) and began <= at <= Clock.now()
+
+    expect send("ada", "queries blue") == "ok 0"
+    expect code(send("ada", "queries green")) == "refused no_such_team"
+  })
+}
+
+test "each query and refusal is logged" {
+  with_baseline(() => {
+    since = checkpoint()
+    make_assorted_queries()
+    _ = send("red", "queries blue")
+
+    answered = `info: query answered team="red" baseline="ages" band="shifting"`
+    expect since.log_lines() == [
+      `warn: query refused team="red" baseline="heights" reason="no_such_baseline"`,
+      `warn: query refused team="red" baseline="ages" reason="thin_batch"`,
+      answered,
+      answered,
+      answered,
+      answered,
+      `warn: query refused team="red" baseline="ages" reason="over_allowance"`,
+      `warn: request refused caller="red" reason="admins_only"`,
+    ]
+  })
+}
+
+// ## Keeping the reference private
+
+test "no reply or log line has a digit in it, whatever is done with a reference's counts" {
+  counts = "a=7311 b=5822 c=9433"
+  with_baseline(() => {
+    since = checkpoint()
+    var replies = List<Text>()
+    for line in [
+      "load x 10 {counts}",
+      "lode x 10 {counts}",
+      "load x {counts}",
+      "load {counts}",
+      "load x 10 {counts} a=7311",
+      "load x 10 {counts} 7311",
+      "load x 10 {counts},",
+      "check x {counts}",
+      "minimum x 5822",
+    ] {
+      replies.push(send("ada", line))
+    }
+
+    for line in [
+      "check x {counts}",
+      "check x a=7311",
+      "check x a=1 b=1 c=1",
+      "load x 10 {counts}",
+    ] {
+      replies.push(send("red", line))
+    }
+
+    replies.push(send("ada", "minimum x 5823"))
+    replies.push(send("red", "check x a=9000 b=9000 c=9000"))
+    replies.push(send("stranger", "load x 10 {counts}"))
+
+    // These two explanations give the protocol's fixed limits.
+    limits = [BadLine.bad_name.explanation, BadLine.bad_count.explanation]
+    expect since.log_lines().size == replies.size
+    for text in replies + since.log_lines() + [since.output()] {
+      expect not text.trim_suffix(limits[0]).trim_suffix(limits[1]).bytes.any(c => c.is_digit())
+    }
+  })
+}
+
+test "a refusal doesn't say which reference bin is thin, or by how much" {
+  with_baseline(() => {
+    for counts in ["a=9 b=500 c=500", "a=500 b=0 c=500", "a=3 b=2 c=1"] {
+      expect send("ada", "load x 10 {counts}") == "ok"
+      expect send("red", "check x a=10 b=10 c=10")
+        == "refused thin_reference: the baseline is too thin to answer about"
+    }
+  })
+}
+
 // ## Logging in
 
 test "a client that doesn't log in is cut off, and its later lines aren't run" {
@@ -224,6 +331,7 @@ test "a team can't do an administrator's work" {
     log_in_team("red", "red")
     expect code(send("red", "load ages 0 young=1 old=1")) == "refused admins_only"
     expect code(send("red", "minimum ages 0")) == "refused admins_only"
+    expect code(send("red", "queries blue")) == "refused admins_only"
   })
 }
 

@@ -15,6 +15,7 @@ pub type Command =
   | query(name: Name, batch: Histogram)
   | load(name: Name, baseline: Baseline)
   | set_minimum(name: Name, minimum: Count)
+  | list_queries(team: Name)
   | quit
 
 // Why a line isn't a command. It holds nothing of the line, which may have reference counts in it.
@@ -43,6 +44,7 @@ pub fn parse_command(line: [u8]) -> Command {
       :load(parse_name(name), Baseline(parse_histogram(words[3..]), parse_count(minimum)))
     }
     ["minimum", name, minimum] => :set_minimum(parse_name(name), parse_count(minimum))
+    ["queries", team] => :list_queries(parse_name(team))
     ["quit"] => :quit
     else => fail BadLine.bad_command
   }

@@ -5,6 +5,7 @@ pub table Refusal  | explanation: Str {
   try_later        | "there have been too many wrong tokens from this address"
   admins_only      | "only an administrator may do that"
   teams_only       | "only a team may do that"
+  no_such_team     | "no team has that name"
   no_such_baseline | "no baseline has that name"
   wrong_bins       | "the batch must have exactly the baseline's bins"
   thin_batch       | "a bin of the batch is below the baseline's minimum"

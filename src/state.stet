@@ -6,7 +6,7 @@ import ./access { Admin, Team }
 import ./allowance { Allowance }
 import ./baseline { Baseline }
 import ./histogram { Count, Histogram, Name }
-import ./psi { Drift }
+import ./history { History, Outcome, Query }
 import ./refusal { Refusal }
 
 const max_baselines = 10_000
@@ -20,14 +20,13 @@ pub type State {
   // The key is the team and the baseline. These are apart from the baselines, so that loading one
   // again doesn't refill them.
   allowances: Table<(Name, Name), Allowance> = Table(),
+  histories: Table<Name, History> = Table(),  // The key is the team.
 }
-
-// How a query ended.
-pub type Outcome = answered(Drift) | refused(Refusal) | over_allowance(wait: Duration)
 
 fn State.visit_tables(edit self, edit visitor: Visitor) {
   @baselines.visit(edit visitor)
   @allowances.visit(edit visitor)
+  @histories.visit(edit visitor)
 }
 
 pub fn new(query_limit: WindowLimit) -> SharedState<State> {
@@ -83,4 +82,13 @@ spec fn State.queries_left(self, team: Name, baseline: Name, now: MonotonicTime)
   } else {
     @query_limit.n
   }
+}
+
+pub fn State.record(edit self, team: Team, take query: Query) {
+  @histories.get_or_insert(team.name, History()).record(query)
+}
+
+pub fn State.recent_queries(self, _admin: Admin, team: Name) -> List<Query> {
+  history = @histories.get(team) else return []
+  history.queries
 }

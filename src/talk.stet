@@ -8,9 +8,14 @@ import server/listener
 import ./access { Accounts, Admin, Caller, Team }
 import ./baseline { Baseline }
 import ./histogram { Count, Histogram, Name }
+import ./history { Outcome, Query }
 import ./protocol { BadLine }
+import ./psi { Drift }
 import ./refusal { Refusal }
 import ./state { Shared }
+
+// The name of the one refusal that isn't a Refusal, since it comes with a time to wait.
+const over_allowance: Text = "over_allowance"
 
 pub const options: listener.Options = listener.Options {
   idle_timeout: 10m,
@@ -26,7 +31,7 @@ pub fn handle_connection(edit connection: listener.Connection, accounts: Account
   loop {
     connection.mark_idle()  // A shutdown doesn't wait for a connection that is between requests.
     line = connection.read_line(protocol.max_line_size)
-    reply = respond(caller, line) else return connection.send("ok\n")
+    reply = respond(caller, line, accounts) else return connection.send("ok\n")
     connection.send("{reply}\n")
   }
 }
@@ -53,12 +58,13 @@ fn log_in(edit connection: listener.Connection, accounts: Accounts) -> Caller? {
 }
 
 // Returns the reply to a line, or none if the caller has quit.
-fn respond(caller: Caller, line: [u8]) -> Text? {
+fn respond(caller: Caller, line: [u8], accounts: Accounts) -> Text? {
   {
     match protocol.parse_command(line) {
       :query(name, batch) => query(caller.as_team(), name, batch)
       :load(name, baseline) => load(caller.as_admin(), name, baseline)
       :set_minimum(name, minimum) => set_minimum(caller.as_admin(), name, minimum)
+      :list_queries(team) => list_queries(caller.as_admin(), team, accounts)
       :quit => return none
     }
   } catch e {
@@ -70,14 +76,47 @@ fn respond(caller: Caller, line: [u8]) -> Text? {
 }
 
 fn query(team: Team, name: Name, batch: Histogram) -> Text {
-  outcome =
-    shared_state.change(Shared, (state, _) => state.query(team, name, batch, Clock.monotonic()))
+  outcome = shared_state.change(Shared, (state, _) => {
+    decided = state.query(team, name, batch, Clock.monotonic())
+    state.record(team, Query { at: Clock.now(), baseline: name, outcome: decided })
+    decided
+  })
+
+  log_query(team, name, outcome)
   match outcome {
-    :answered(drift) => "ok {drift.band.name} {drift.moved.join(" ")}"
-    :refused(reason) => fail reason
-    :over_allowance(wait) =>
-      "refused over_allowance: try again in {wait.micros().ceil_div(1_000_000)} s"
+    :answered(drift) => "ok {drift_text(drift)}"
+    :refused(reason) => refusal_text(reason)
+    :over_allowance(wait) => {
+      "refused {over_allowance}: try again in {wait.micros().ceil_div(1_000_000)} s"
+    }
   }
+}
+
+fn log_query(team: Team, name: Name, outcome: Outcome) {
+  asked: List<(LogLine, LogLine)> = [("team", "{team.name}"), ("baseline", "{name}")]
+  match outcome {
+    :answered(drift) => logging.info("query answered", asked + [("band", "{drift.band.name}")])
+    :refused(reason) => logging.warn("query refused", asked + [("reason", "{reason.name}")])
+    :over_allowance(_) => logging.warn("query refused", asked + [("reason", "{over_allowance}")])
+  }
+}
+
+fn list_queries(admin: Admin, team: Name, accounts: Accounts) -> Text {
+  if not accounts.has_team(team) { fail Refusal.no_such_team }
+
+  queries = shared_state.read(Shared, state => state.recent_queries(admin, team))
+  var reply = "ok {queries.size}"
+  for past in queries {
+    ending = match past.outcome {
+      :answered(drift) => drift_text(drift)
+      :refused(reason) => "refused {reason.name}"
+      :over_allowance(_) => "refused {over_allowance}"
+    }
+
+    reply.add("\n{past.at} {past.baseline} {ending}")
+  }
+
+  reply
 }
 
 fn load(admin: Admin, name: Name, baseline: Baseline) -> Text {
@@ -103,8 +142,12 @@ fn report_bad_line(caller: LogLine, reason: BadLine) -> Text {
 // Logs why a request was refused, and returns the reply.
 fn report_refusal(caller: LogLine, reason: Refusal) -> Text {
   logging.warn("request refused", [("caller", caller), ("reason", "{reason.name}")])
-  "refused {reason.name}: {reason.explanation}"
+  refusal_text(reason)
 }
+
+fn refusal_text(reason: Refusal) -> Text { "refused {reason.name}: {reason.explanation}" }
+
+fn drift_text(drift: Drift) -> Text { "{drift.band.name} {drift.moved.join(" ")}" }
 
 pub fn send_goodbye(socket: net.Conn, reason: listener.EndReason) {
   match reason {
