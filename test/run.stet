@@ -1,0 +1,86 @@
+// Tries the built server for what a simulation can't show: real sockets, the largest lines, a full
+// desk and many clients. Tests of behavior and races are in src/main.tests.
+import exec
+import net
+import settings
+
+const team_token: Literal = "red-secret-test-token"
+const admin_token: Literal = "ada-secret-test-token"
+
+fn read_reply(client: net.Conn) -> Text {
+  var reply = List<u8>()
+  while not reply.ends_with("\n") { reply.extend(client.next() else panic("the server hung up")) }
+  reply.utf8_lossy().trim_end()
+}
+
+fn expect_reply(client: net.Conn, line: Str, start: Str) {
+  client.add("{line}\n".bytes)
+  reply = read_reply(client)
+  if not reply.starts_with(start) { panic("expected {start}, but got {reply}") }
+}
+
+fn log_in(port: net.Port, role: Str, token: Str) -> net.Conn {
+  client = net.connect("127.0.0.1", port)
+  expect_reply(client, "login {role} {token}", "ok")
+  client
+}
+
+// Returns a name of the greatest length.
+fn long_name(number: Int) -> Text { number.zero_pad(64) }
+
+// Returns 1,000 bins. All but the last three have the largest count.
+fn largest_bins(last_counts: [Int]) -> Text {
+  counts = List.filled(997, 1_000_000_000_000) + last_counts
+  List.filled_by(1_000, i => "{long_name(i)}={counts[i]}").join(" ")
+}
+
+// 100 connections of one team each send the largest batch, and they share an allowance of 60.
+fn check_largest_batches(port: net.Port, admin: net.Conn) {
+  reference = largest_bins(List.filled(3, 1_000_000_000_000))
+  for i in 0..300 {
+    expect_reply(admin, "load {long_name(i)} 1 {reference}", "ok")
+  }
+
+  var clients = List<net.Conn>()
+  for _ in 0..100 { clients.push(log_in(port, "team", team_token)) }
+  line = "check {long_name(0)} {largest_bins([1_000, 1, 1_000_000])}\n"
+  for client in clients { client.add(line.bytes) }
+
+  replies = clients.map(client => read_reply(client))
+  answer = "ok stable {long_name(998)} {long_name(997)} {long_name(999)}"
+  if replies.count(reply => reply == answer) != 60 { panic("wrong number of answers") }
+  if replies.count(reply => reply.starts_with("refused over_allowance")) != 40 {
+    panic("wrong number of refusals")
+  }
+}
+
+// The desk holds 10,000 baselines, and one of those can still be replaced.
+fn check_full_desk(admin: net.Conn) {
+  for i in 300..10_000 { expect_reply(admin, "load {long_name(i)} 1 a=1", "ok") }
+  expect_reply(admin, "load one-more 1 a=1", "refused full")
+  expect_reply(admin, "load {long_name(0)} 1 a=1", "ok")
+}
+
+fn main() {
+  program = Env.get("PROGRAM") else panic("PROGRAM isn't set")
+  port = settings.port("PORT") else panic("PORT isn't set")
+  command = exec.any_program(program, ["--listen", "127.0.0.1:{port}", "--allowance", "60"])
+  start = exec.Start {
+    output: :pipe,
+    error: :discard,
+    settings: [
+      exec.EnvVar { name: "TEAM_TOKENS", value: "red:{team_token}" },
+      exec.EnvVar { name: "ADMIN_TOKENS", value: "ada:{admin_token}" },
+    ],
+  }
+
+  :started(server) = exec.start(command, start) else panic("the server didn't start")
+  if Exec.stream(server, :output)?.next() is none { panic("the server didn't start") }
+
+  admin = log_in(port, "admin", admin_token)
+  check_largest_batches(port, admin)
+  expect_reply(admin, "load x 1{" a=1".repeat(32_000)}", "error too_many_bins")
+  check_full_desk(admin)
+
+  if exec.stop(server, :term, 10s) is not :exited(0) { panic("the server didn't stop cleanly") }
+}
