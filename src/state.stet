@@ -35,11 +35,15 @@ pub fn new(query_limit: WindowLimit) -> SharedState<State> {
 
 // Adds a baseline, or replaces the one that has this name.
 pub fn State.load(edit self, _admin: Admin, name: Name, take baseline: Baseline) {
+  claim identical(@allowances, old @allowances)
+
   if @baselines.size() >= max_baselines and not @baselines.has(name) { fail Refusal.full }
   @baselines.put(name, baseline)
 }
 
 pub fn State.set_minimum(edit self, _admin: Admin, name: Name, minimum: Count) {
+  claim identical(@allowances, old @allowances)
+
   edit baseline = @baselines.get_to_edit(name) else fail Refusal.no_such_baseline
   baseline.minimum = minimum
 }
