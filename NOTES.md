@@ -1,7 +1,7 @@
 # Notes
 
 ## Open questions about the spec
-1. **Is an allowance enough to stop a patient team?** Every exact answer says a little about the reference's shares, and the spec has allowances refill. So an allowance slows probing, but doesn't end it, and teams that pool their answers go faster. Ending it would take noise in the answers or a lifetime budget. The spec asks for neither, so the desk has neither.
+1. **An allowance slows probing, but can't stop it. Is that enough?** Every exact answer says a little about the reference's shares, and the spec has allowances refill. In a trial, a team that knew a two-bin baseline's total of 10,000 found its exact counts in 12 queries, from the bands alone. More bins take more queries, and teams that pool their answers go faster. So the default allowance is only 5 a day, which stretches that trial over three days. Stopping it would take a lifetime budget, or rounding or noise that sometimes gives the wrong band. The spec asks for none of those.
 2. **Should anything survive a restart?** The spec doesn't speak of saving, so nothing is written to disk. After a restart, administrators load the baselines again, every allowance is full and the lists of recent queries are empty.
 3. **Who sets the allowance?** The spec only has administrators set the minimum. So the allowance is set when the server starts, and is the same for each team and baseline.
 

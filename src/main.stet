@@ -17,9 +17,9 @@ type QueryCount = Int where 1 <= it <= 0x7fff_ffff
 type Period = Duration where 0s < it <= 8784h, "must be above 0, and at most 366 days"
 
 data Options is cli.Cli {
-  listen: net.Address,         // where clients connect
-  allowance: QueryCount = 20,  // how many queries a team may make about a baseline in any period
-  period: Period = 24h,        // how long a query counts against the allowance
+  listen: net.Address,        // where clients connect
+  allowance: QueryCount = 5,  // how many queries a team may make about a baseline in any period
+  period: Period = 24h,       // how long a query counts against the allowance
 }
 
 // The exit code is 2 for a bad option or setting, and 1 for any other failure.
