@@ -358,6 +358,12 @@ test "quit closes the connection" {
   })
 }
 
+test "a line that isn't a command is answered with the list of commands" {
+  with_server(() => {
+    expect send("ada", "help").starts_with("error bad_command: the commands are `check BASELINE")
+  })
+}
+
 test "a mistake in a baseline is explained, and the client can try again" {
   with_server(() => {
     expect send("ada", "load ages 5 young=500 old") == "error bad_bin: write each bin as NAME=COUNT"

@@ -8,6 +8,9 @@ pub const max_line_size = 128 << 10
 
 pub const max_login_size = 1 << 10
 
+const usage = "`check BASELINE BIN=COUNT ...`, `load BASELINE MINIMUM BIN=COUNT ...`, "
+  + "`minimum BASELINE MINIMUM`, `queries TEAM` and `quit`"
+
 // The first line of a connection.
 pub data Login { role: Role, token: Text }
 
@@ -22,7 +25,7 @@ pub type Command =
 pub table BadLine | explanation: Text {
   not_text        | "a line must be UTF-8 text"
   log_in_first    | "begin with `login team TOKEN` or `login admin TOKEN`"
-  bad_command     | "that isn't a command"
+  bad_command     | "the commands are {usage}"
   bad_name        | "a name is 1 to {max_name_size} bytes, with no = or control characters"
   bad_bin         | "write each bin as NAME=COUNT"
   bad_count       | "a count or a minimum is a whole number from 0 to {max_count}"
