@@ -11,3 +11,15 @@
 3. An answer has the right band and the bins that moved most, from an index that's finite even if some bins are empty.
 4. No team gets more answers about a baseline than its allowance, however many connections it opens, and no team can use up another's.
 5. Only an administrator can load a baseline, set a minimum or see a team's queries, and only a team that has logged in can ask about a batch.
+
+## Other rules
+- Every well-formed `check` of a baseline that exists uses up a query, even if it's refused for its bins. One that's refused for the allowance doesn't.
+- If several refusals apply, the first of these is given: `no_such_baseline`, `over_allowance`, `wrong_bins`, `thin_batch`, `thin_reference`.
+- A refusal never names a bin or gives the minimum, and a bad line is never quoted back or logged.
+- Bins that tie are listed in order of name. Three are listed even if none moved, since a shorter list would confirm a guess at the shares.
+- A batch or a reference whose counts are all 0 has no shares, and is an error.
+- A baseline that's thin by its own minimum can be loaded, and refuses every batch until its minimum is lowered.
+- With an allowance over 64, a query may take up to a 64th of the period longer to come back.
+- The recent queries are a team's last 100 answers and its last 100 refusals, so refusals can't push answers out. They leave out the batch's counts, and lines that were errors.
+- Several tokens may have the same team's name, and then share its allowance. A token can't be both a team's and an administrator's. Changing the tokens takes a restart.
+- A connection is closed after a failed login, a line that's too long (1 KiB for the login, and then 128 KiB), a line that takes over 30 seconds to arrive, or 10 minutes of silence.
