@@ -35,14 +35,14 @@ pub fn new(query_limit: WindowLimit) -> SharedState<State> {
 
 // Adds a baseline, or replaces the one that has this name.
 pub fn State.load(edit self, _admin: Admin, name: Name, take baseline: Baseline) {
-  claim identical(@allowances, old @allowances)
+  claim identical(@allowances, old @allowances) and @query_limit == old @query_limit
 
   if @baselines.size() >= max_baselines and not @baselines.has(name) { fail Refusal.full }
   @baselines.put(name, baseline)
 }
 
 pub fn State.set_minimum(edit self, _admin: Admin, name: Name, minimum: Count) {
-  claim identical(@allowances, old @allowances)
+  claim identical(@allowances, old @allowances) and @query_limit == old @query_limit
 
   edit baseline = @baselines.get_to_edit(name) else fail Refusal.no_such_baseline
   baseline.minimum = minimum
@@ -68,6 +68,7 @@ pub fn State.query(
     @queries_left(team.name, name, now) == max((old self).queries_left(team.name, name, now) - 1, 0)
   }
 
+  claim @query_limit == old @query_limit
   claim every other: (Name, Name) {
     other == (team.name, name) or identical(@allowances.get(other), (old @allowances).get(other))
   }
