@@ -27,6 +27,10 @@ pub fn Baseline.assess(self, batch: Histogram) -> Drift fails Refusal uses nothi
   // A batch is answered exactly when it has the baseline's bins, and no bin on either side is thin.
   claim succeeds == @can_answer(batch)
 
+  // The answer compares that batch with this reference, and a refusal is the first that applies.
+  claim if succeeds { @is_answer_to(batch, result) }
+  claim if fails Refusal(reason) { @is_refusal_of(batch, reason) }
+
   // No answer is ever about a thin bin.
   claim if succeeds {
     every name in result.moved {
@@ -48,4 +52,20 @@ pub spec fn Baseline.can_answer(self, batch: Histogram) -> Bool {
     and batch.has_every_bin_of(reference)
     and every bin in batch.bins { bin.count >= @minimum }
     and every bin in reference.bins { bin.count >= @minimum }
+}
+
+pub spec fn Baseline.is_answer_to(self, batch: Histogram, drift: Drift) -> Bool {
+  @can_answer(batch) and drift == psi.compare(@revealed(), batch)
+}
+
+// The order of the refusals is the one in NOTES.md.
+pub spec fn Baseline.is_refusal_of(self, batch: Histogram, reason: Refusal) -> Bool {
+  reference = @revealed()
+  if not (reference.has_every_bin_of(batch) and batch.has_every_bin_of(reference)) {
+    reason is :wrong_bins
+  } else if any bin in batch.bins { bin.count < @minimum } {
+    reason is :thin_batch
+  } else {
+    reason is :thin_reference and any bin in reference.bins { bin.count < @minimum }
+  }
 }

@@ -91,6 +91,22 @@ test "a bin on either side may be at the minimum, but not below it" {
   })
 }
 
+// Every refusal applies to the first query, and each later one is rid of one more.
+test "of the refusals that apply, the first is given" {
+  with_baseline(() => {
+    expect send("ada", "minimum ages 2000") == "ok"
+    for _ in 0..5 { _ = send("red", check_ages) }
+    expect code(send("red", "check heights young=1")) == "refused no_such_baseline"
+    expect code(send("red", "check ages young=1")) == "refused over_allowance"
+
+    wait(1m)
+    expect code(send("red", "check ages young=1")) == "refused wrong_bins"
+    expect code(send("red", check_ages)) == "refused thin_batch"
+    expect code(send("red", "check ages young=2000 middle=2000 old=2000 unknown=2000"))
+      == "refused thin_reference"
+  })
+}
+
 test "each baseline has its own minimum, and a minimum of 0 lets in empty bins" {
   with_baseline(() => {
     expect send("ada", "load pets 1 cat=50 dog=50 newt=0") == "ok"

@@ -63,6 +63,9 @@ pub fn State.query(
       and asked.can_answer(batch)
       and (old self).queries_left(team.name, name, now) > 0)
 
+  // The answer is that baseline's for that batch, and a refusal is the first that applies.
+  claim (old self).is_outcome_of(team.name, name, batch, now, result)
+
   // Asking about a baseline uses up one of the team's queries for it, and nobody else's.
   claim if @baselines.has(name) {
     @queries_left(team.name, name, now) == max((old self).queries_left(team.name, name, now) - 1, 0)
@@ -79,6 +82,24 @@ pub fn State.query(
 
   drift = baseline.assess(batch) catch reason { return :refused(reason) }
   :answered(drift)
+}
+
+// The order of the refusals is the one in NOTES.md.
+spec fn State.is_outcome_of(
+  self,
+  team: Name,
+  name: Name,
+  batch: Histogram,
+  now: MonotonicTime,
+  outcome: Outcome,
+) -> Bool {
+  asked = @baselines.get(name) else return outcome is :refused(:no_such_baseline)
+  has_query_left = @queries_left(team, name, now) > 0
+  match outcome {
+    :over_allowance(_) => not has_query_left
+    :refused(reason) => has_query_left and asked.is_refusal_of(batch, reason)
+    :answered(drift) => has_query_left and asked.is_answer_to(batch, drift)
+  }
 }
 
 spec fn State.queries_left(self, team: Name, baseline: Name, now: MonotonicTime) -> Int {
