@@ -45,6 +45,10 @@ pub fn Baseline.assess(self, batch: Histogram) -> Drift fails Refusal uses nothi
   psi.compare(reference, batch)
 }
 
+pub spec fn Baseline.has_same_reference(self, other: Baseline) -> Bool {
+  @revealed() == other.revealed()
+}
+
 // The spec's condition for an answer, in its own terms.
 pub spec fn Baseline.can_answer(self, batch: Histogram) -> Bool {
   reference = @revealed()

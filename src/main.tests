@@ -120,6 +120,18 @@ test "each baseline has its own minimum, and a minimum of 0 lets in empty bins" 
   })
 }
 
+test "the largest minimum is kept exactly, whichever command sets it" {
+  is_set_later = each(false, true)
+  with_baseline(() => {
+    minimum = if is_set_later { 1 } else { 1_000_000_000_000 }
+    expect send("ada", "load large {minimum} a=1000000000000") == "ok"
+    if is_set_later { expect send("ada", "minimum large 1000000000000") == "ok" }
+    expect code(send("red", "check large a=999999999999")) == "refused thin_batch"
+    expect send("red", "check large a=1000000000000") == "ok stable a"
+    expect send("red", check_ages) == ages_answer
+  })
+}
+
 test "loading a baseline again replaces it, unless the line is bad or cut short" {
   with_baseline(() => {
     expect code(send("ada", "load ages 1 young=1 young=2")) == "error repeated_bin"

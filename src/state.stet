@@ -22,6 +22,20 @@ pub type State {
   allowances: Table<(Name, Name), Allowance> = Table(),
   histories: Table<Name, History> = Table(),  // The key is the team.
 }
+  // These bind every method, including one that's added later. Only a query changes an allowance.
+  claim every method { @query_limit == old @query_limit }
+  claim every method except [query] {
+    every key: (Name, Name) { identical(@allowances.get(key), (old @allowances).get(key)) }
+  }
+
+  // Only an administrator's commands change a baseline.
+  claim every method except [load, set_minimum] {
+    every name: Name { identical(@baselines.get(name), (old @baselines).get(name)) }
+  }
+
+  claim every method except [record] {
+    every team: Name { identical(@histories.get(team), (old @histories).get(team)) }
+  }
 
 fn State.visit_tables(edit self, edit visitor: Visitor) {
   @baselines.visit(edit visitor)
@@ -35,17 +49,41 @@ pub fn new(query_limit: WindowLimit) -> SharedState<State> {
 
 // Adds a baseline, or replaces the one that has this name.
 pub fn State.load(edit self, _admin: Admin, name: Name, take baseline: Baseline) {
-  claim identical(@allowances, old @allowances) and @query_limit == old @query_limit
+  // What's stored is what was given, and it's refused only if it's one too many.
+  claim fails == ((old @baselines).size() >= 10_000 and not (old @baselines).has(name))
+  claim if succeeds {
+    identical(@baselines.get(name), some(old baseline))
+  } else {
+    fails Refusal.full and identical(@baselines, old @baselines)
+  }
+
+  claim @has_same_other_baselines(old self, name)
 
   if @baselines.size() >= max_baselines and not @baselines.has(name) { fail Refusal.full }
   @baselines.put(name, baseline)
 }
 
 pub fn State.set_minimum(edit self, _admin: Admin, name: Name, minimum: Count) {
-  claim identical(@allowances, old @allowances) and @query_limit == old @query_limit
+  // The baseline gets the minimum that was asked for, and keeps its reference.
+  claim if (old @baselines).get(name) is some(before) {
+    succeeds
+      and @baselines.get(name) is some(after)
+      and after.minimum == minimum
+      and after.has_same_reference(before)
+  } else {
+    fails Refusal.no_such_baseline and not @baselines.has(name)
+  }
+
+  claim @has_same_other_baselines(old self, name)
 
   edit baseline = @baselines.get_to_edit(name) else fail Refusal.no_such_baseline
   baseline.minimum = minimum
+}
+
+spec fn State.has_same_other_baselines(self, before: State, name: Name) -> Bool {
+  every other: Name {
+    other == name or identical(@baselines.get(other), before.baselines.get(other))
+  }
 }
 
 // A refusal is a result and not a failure, which would drop the draft and make the query free. Even
@@ -71,7 +109,7 @@ pub fn State.query(
     @queries_left(team.name, name, now) == max((old self).queries_left(team.name, name, now) - 1, 0)
   }
 
-  claim @query_limit == old @query_limit
+  claim if not @baselines.has(name) { identical(@allowances, old @allowances) }
   claim every other: (Name, Name) {
     other == (team.name, name) or identical(@allowances.get(other), (old @allowances).get(other))
   }
