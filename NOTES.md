@@ -19,7 +19,7 @@
 - Bins that tie are listed in order of name. Three are listed even if none moved, since a shorter list would confirm a guess at the shares.
 - A batch or a reference whose counts are all 0 has no shares, and is an error.
 - A baseline that's thin by its own minimum can be loaded, and refuses every batch until its minimum is lowered.
-- With an allowance over 64, a query may take up to a 64th of the period longer to come back.
+- With an allowance over 64, a query may take up to a 64th of the period, and a millisecond, longer to come back.
 - The recent queries are a team's last 100 answers and its last 100 refusals, so refusals can't push answers out. They leave out the batch's counts, and lines that were errors.
 - Several tokens may have the same team's name, and then share its allowance. A token can't be both a team's and an administrator's. Changing the tokens takes a restart.
 - A connection is closed after a failed login, a line that's too long (1 KiB for the login, and then 128 KiB), a line that takes over 30 seconds to arrive, or 10 minutes of silence.

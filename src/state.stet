@@ -22,6 +22,11 @@ pub type State {
   allowances: Table<(Name, Name), Allowance> = Table(),
   histories: Table<Name, History> = Table(),  // The key is the team.
 }
+  // Every allowance has the limit that the server was started with.
+  claim every key: (Name, Name) {
+    if @allowances.get(key) is some(allowance) { allowance.limit == @query_limit }
+  }
+
   // These bind every method, including one that's added later. Only a query changes an allowance.
   claim every method { @query_limit == old @query_limit }
   claim every method except [query] {
@@ -109,6 +114,14 @@ pub fn State.query(
     @queries_left(team.name, name, now) == max((old self).queries_left(team.name, name, now) - 1, 0)
   }
 
+  // Each answer, and each refusal of a batch, joins the list that Allowance limits in every period.
+  claim @spent(team.name, name)
+    == if @baselines.has(name) and result is not :over_allowance(_) {
+      (old self).spent(team.name, name) + [(old self).time_of(team.name, name, now)]
+    } else {
+      (old self).spent(team.name, name)
+    }
+
   claim if not @baselines.has(name) { identical(@allowances, old @allowances) }
   claim every other: (Name, Name) {
     other == (team.name, name) or identical(@allowances.get(other), (old @allowances).get(other))
@@ -145,6 +158,18 @@ spec fn State.queries_left(self, team: Name, baseline: Name, now: MonotonicTime)
     allowance.left(now)
   } else {
     @query_limit.n
+  }
+}
+
+spec fn State.spent(self, team: Name, baseline: Name) -> [Int] {
+  if @allowances.get((team, baseline)) is some(allowance) { allowance.spent } else { [] }
+}
+
+spec fn State.time_of(self, team: Name, baseline: Name, now: MonotonicTime) -> Int {
+  if @allowances.get((team, baseline)) is some(allowance) {
+    allowance.time_of(now)
+  } else {
+    rate_limit.micros_of(now)
   }
 }
 
