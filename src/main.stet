@@ -24,6 +24,13 @@ data Options is cli.Cli {
 
 // The exit code is 2 for a bad option or setting, and 1 for any other failure.
 fn main() {
+  // There's one state for the whole run, and its limit is the one in the options.
+  claim before state.new(limit) {
+    not state.new called and any cli.read<Options>(_, _, _, _, _) returned options {
+      limit == WindowLimit { n: options.allowance, per: options.period }
+    }
+  }
+
   Options { listen: address, allowance, period } = cli.read<Options>("drift-desk")
   accounts = Accounts.from_env()
   with Shared = state.new(WindowLimit { n: allowance, per: period }) {

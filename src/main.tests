@@ -8,25 +8,21 @@ with scenarios
 
 fn token_of(name: Str) -> Text { "{name}-secret-test-token" }
 
-// Starts the server, with the teams red and blue, and logs in the administrator ada. A team may
-// make five queries about a baseline in a minute.
-fn with_server(scenario: fn()) {
-  teams = "TEAM_TOKENS=red:{token_of("red")},blue:{token_of("blue")}"
+// Starts the server, with the teams red and blue, and logs in the administrator ada. Red has a
+// spare token.
+fn with_options(options: [Str], scenario: fn()) {
+  teams = "TEAM_TOKENS=red:{token_of("red")},blue:{token_of("blue")},red:{token_of("spare")}"
   admins = "ADMIN_TOKENS=ada:{token_of("ada")}"
-  settings: List<Str> = [
-    "--listen",
-    "127.0.0.1:8090",
-    "--allowance",
-    "5",
-    "--period",
-    "1m",
-    teams,
-    admins,
-  ]
-  scenarios.run(main, settings: settings, () => {
+  settings: List<Str> = ["--listen", "127.0.0.1:8090", teams, admins]
+  scenarios.run(main, settings: settings + options, () => {
     expect send("ada", "login admin {token_of("ada")}") == "ok ada"
     scenario()
   })
+}
+
+// A team may make five queries about a baseline in a minute.
+fn with_server(scenario: fn()) {
+  with_options(["--allowance", "5", "--period", "1m"], scenario)
 }
 
 fn log_in_team(connection: Str, team: Str) {
@@ -164,6 +160,51 @@ test "a query comes back a period after it was made, however often the team asks
     wait(1s)
     expect send("red", check_ages) == ages_answer
     expect code(send("red", check_ages)) == "refused over_allowance"
+  })
+}
+
+test "the allowance is five queries in 24 hours, unless the options say otherwise" {
+  (options, allowance, period) =
+    each(("", 5, 24h), ("--allowance 70", 70, 24h), ("--allowance 2 --period 3h", 2, 3h))
+  with_options(options.words().list(), () => {
+    expect send("ada", load_ages) == "ok"
+    log_in_team("red", "red")
+
+    // The lines go together, so that the queries are all made at one time.
+    lines = List.filled(allowance + 1, check_ages).join("\n")
+    refusal = "refused over_allowance: try again in {period.seconds()} s"
+    expect send("red", lines).lines() == List.filled(allowance, ages_answer) + [refusal]
+  })
+}
+
+test "two tokens of one team share its allowance and its list of queries" {
+  with_baseline(() => {
+    expect send("spare", "login team {token_of("spare")}") == "ok red"
+    for connection in ["red", "spare", "red", "spare", "red"] {
+      expect send(connection, check_ages) == ages_answer
+    }
+
+    for connection in ["red", "spare"] {
+      expect code(send(connection, check_ages)) == "refused over_allowance"
+    }
+
+    expect send("ada", "queries red").starts_with("ok 7\n")
+  })
+}
+
+test "a team that fills its list of recent queries gets no more answers for it" {
+  with_baseline(() => {
+    // Each round has five answers and six refusals, so the list reaches its limit of 200.
+    lines = List.filled(11, check_ages).join("\n")
+    for _ in 0..22 {
+      expect send("red", lines).lines().map(reply => code(reply))
+        == List<Text>.filled(5, ages_answer) + List<Text>.filled(6, "refused over_allowance")
+      wait(1m)
+    }
+
+    // Ada's first connection has been closed for its silence.
+    expect send("later", "login admin {token_of("ada")}") == "ok ada"
+    expect send("later", "queries red").starts_with("ok 200\n")
   })
 }
 
