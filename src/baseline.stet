@@ -49,6 +49,16 @@ pub spec fn Baseline.has_same_reference(self, other: Baseline) -> Bool {
   @revealed() == other.revealed()
 }
 
+// Whether two baselines agree in all that a refusal may give away: their bins' names, their minimum
+// and whether they're thin. Their counts may differ in any other way.
+pub spec fn Baseline.looks_like(self, other: Baseline) -> Bool {
+  (ours, theirs) = (@revealed(), other.revealed())
+  @minimum == other.minimum
+    and ours.has_every_bin_of(theirs)
+    and theirs.has_every_bin_of(ours)
+    and ours.bins.any(bin => bin.count < @minimum) == theirs.bins.any(bin => bin.count < @minimum)
+}
+
 // The spec's condition for an answer, in its own terms.
 pub spec fn Baseline.can_answer(self, batch: Histogram) -> Bool {
   reference = @revealed()

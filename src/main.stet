@@ -9,6 +9,7 @@ import rate_limit { WindowLimit }
 import tasks
 import server/listener
 import ./access { Accounts }
+import ./privacy
 import ./state { Shared }
 import ./talk
 

@@ -365,6 +365,51 @@ test "no reply or log line has a digit in it, whatever is done with a reference'
   })
 }
 
+// Writes the counts as the bins b0, b1 and so on.
+fn bins_text(counts: [Int]) -> Text {
+  List.filled_by(counts.size, i => "b{i}={counts[i]}").join(" ")
+}
+
+// Returns every reply and log line when red tries some batches on a reference whose minimum is 10.
+fn seen_with(reference: [Int], batches: [List<Int>]) -> List<Text> {
+  var seen = List<Text>()
+  with_options(["--allowance", "1000"], () => {
+    since = checkpoint()
+    log_in_team("red", "red")
+    seen.push(send("ada", "load x 10 {bins_text(reference)}"))
+    for batch in batches { seen.push(send("red", "check x {bins_text(batch)}")) }
+
+    // This leaves out the time that each line begins with.
+    for line in send("ada", "queries red").lines() { seen.push(line.cut(' ').1 else "") }
+    seen.append(since.log_lines())
+    seen.push(since.output())
+  })
+
+  seen
+}
+
+// Tripling a reference keeps its shares, and so its answers. The batches have up to eight bins, and
+// guess each count of either reference, and its total, in the first bin or in all of them.
+test "guessing a count gets the same replies and log lines, whether it's right or wrong" {
+  lowest = each(2, 70)
+  reference = [500, lowest, 1_300]
+  tripled = reference.map(count => 3 * count)
+  var batches = List<List<Int>>()
+  for guess in reference + tripled + [reference.sum(), tripled.sum()] {
+    for size in 1..=8 {
+      batches.push(List.filled(size, guess))
+      batches.push([guess] + List.filled(size - 1, 40))
+    }
+  }
+
+  batches.append([reference, tripled])
+  seen = seen_with(reference, batches)
+  expect seen == seen_with(tripled, batches)
+  expect seen.any(
+    text => text.starts_with(if lowest < 10 { "refused thin_ref" } else { "ok drifted" })
+  )
+}
+
 test "a refusal doesn't say which reference bin is thin, or by how much" {
   with_baseline(() => {
     for counts in ["a=9 b=500 c=500", "a=500 b=0 c=500", "a=3 b=2 c=1"] {

@@ -1,0 +1,40 @@
+// Proves that a query gives away no more of a reference than it has to. Nothing calls this code.
+import ./access { Admin, Team }
+import ./baseline { Baseline }
+import ./histogram { Histogram, Name }
+import ./state { State }
+
+// Loads each of two baselines in a copy of the state, and makes the same query of both copies. A
+// query about another baseline ends in the same way. So does one about this baseline, if the two
+// look alike, except that its answers may differ. Those hold only a band and bin names.
+pub fn counts_change_no_outcome(
+  state: State,
+  admin: Admin,
+  loaded: Name,
+  one: Baseline,
+  other: Baseline,
+  team: Team,
+  asked: Name,
+  batch: Histogram,
+  now: MonotonicTime,
+) -> ProofOnly<Bool> fails nothing {
+  claim result
+
+  var first = copy state, second = copy state
+  first.load(admin, loaded, one) catch _ {}
+  second.load(admin, loaded, other) catch _ {}
+  first_outcome = first.query(team, asked, batch, now)
+  second_outcome = second.query(team, asked, batch, now)
+
+  spec are_same = first_outcome == second_outcome
+  spec are_both_answered = first_outcome is :answered(_) and second_outcome is :answered(_)
+  prove (first_outcome is :over_allowance(_)) == (second_outcome is :over_allowance(_))
+  prove if first_outcome is :over_allowance(_) { are_same }
+  proof_only(
+    if asked != loaded {
+      are_same
+    } else {
+      not one.looks_like(other) or are_same or are_both_answered
+    }
+  )
+}
