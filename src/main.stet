@@ -9,9 +9,15 @@ import rate_limit { WindowLimit }
 import tasks
 import server/listener
 import ./access { Accounts }
+import ./baseline { Baseline }
 import ./privacy
-import ./state { Shared }
+import ./state { Shared, State }
 import ./talk
+
+// There's one way from a team to a reference, and the claims along it cover every query.
+claim never uses Baseline.revealed except [Baseline.assess]
+claim never uses Baseline.assess except [State.query]
+claim never uses State.query except [talk.query]
 
 // These are the ranges that a WindowLimit can have.
 type QueryCount = Int where 1 <= it <= 0x7fff_ffff

@@ -99,7 +99,7 @@ pub fn State.query(
   name: Name,
   batch: Histogram,
   now: MonotonicTime,
-) -> Outcome {
+) -> Outcome uses nothing {
   // A team is answered exactly when the batch may be answered, and it has a query left.
   claim (result is :answered(_))
     == ((old @baselines).get(name) is some(asked)

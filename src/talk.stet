@@ -12,7 +12,7 @@ import ./history { Outcome, Query }
 import ./protocol { BadLine }
 import ./psi { Drift }
 import ./refusal { Refusal }
-import ./state { Shared }
+import ./state { Shared, State }
 
 // The name of the one refusal that isn't a Refusal, since it comes with a time to wait.
 const over_allowance: Text = "over_allowance"
@@ -27,6 +27,20 @@ pub const options: listener.Options = listener.Options {
 }
 
 pub fn handle_connection(edit connection: listener.Connection, accounts: Accounts) {
+  // Each line is run for whoever logged in, and nothing is sent but its reply.
+  claim before respond(who, line, _) {
+    last log_in returned some(caller)
+      and who == caller
+      and last listener.Connection.read_line returned read
+      and line == read
+  }
+
+  claim before listener.Connection.send(_, sent) {
+    not log_in returned _
+      or sent == "ok\n"
+      or (last respond returned some(reply) and sent == reply + "\n")
+  }
+
   caller = log_in(edit connection, accounts) else return
   loop {
     connection.mark_idle()  // A shutdown doesn't wait for a connection that is between requests.
@@ -59,6 +73,34 @@ fn log_in(edit connection: listener.Connection, accounts: Accounts) -> Caller? {
 
 // Returns the reply to a line, or none if the caller has quit.
 fn respond(caller: Caller, line: [u8], accounts: Accounts) -> Text? {
+  // Each command is run as it was parsed, and for this caller.
+  claim before query(team, name, batch) {
+    caller == :team(team)
+      and last protocol.parse_command(line) returned :query(n, b)
+      and (n, b) == (name, batch)
+  }
+
+  claim before load(admin, name, baseline) {
+    caller == :admin(admin)
+      and last protocol.parse_command(line) returned :load(n, b)
+      and n == name
+      and identical(b, baseline)
+  }
+
+  claim before set_minimum(admin, name, minimum) {
+    caller == :admin(admin)
+      and last protocol.parse_command(line) returned :set_minimum(n, m)
+      and (n, m) == (name, minimum)
+  }
+
+  claim before list_queries(admin, team, _) {
+    caller == :admin(admin)
+      and last protocol.parse_command(line) returned :list_queries(t)
+      and t == team
+  }
+
+  claim every query returned reply { succeeds and result == reply }
+
   {
     match protocol.parse_command(line) {
       :query(name, batch) => query(caller.as_team(), name, batch)
@@ -76,6 +118,29 @@ fn respond(caller: Caller, line: [u8], accounts: Accounts) -> Text? {
 }
 
 fn query(team: Team, name: Name, batch: Histogram) -> Text {
+  // The state is asked just what the team asked, at the time on the steady clock.
+  claim before State.query(_, asker, asked, sent, now) {
+    (asker, asked, sent) == (team, name, batch) and last Clock.monotonic returned now
+  }
+
+  // The reply, the log and the team's history each get the outcome, and no more of the state.
+  claim if succeeds {
+    last State.query returned decided and result == outcome_text(decided)
+  }
+
+  claim before log_query(asker, asked, logged) {
+    (asker, asked) == (team, name) and last State.query returned logged
+  }
+
+  claim before State.record(_, asker, recorded) {
+    (asker, recorded.baseline) == (team, name)
+      and last State.query returned decided
+      and recorded.outcome == decided
+  }
+
+  claim if succeeds { log_query.calls.size == 1 and State.record called }
+  claim never uses logging.log except [log_query]
+
   outcome = shared_state.change(Shared, (state, _) => {
     decided = state.query(team, name, batch, Clock.monotonic())
     state.record(team, Query { at: Clock.now(), baseline: name, outcome: decided })
@@ -83,6 +148,10 @@ fn query(team: Team, name: Name, batch: Histogram) -> Text {
   })
 
   log_query(team, name, outcome)
+  outcome_text(outcome)
+}
+
+fn outcome_text(outcome: Outcome) -> Text {
   match outcome {
     :answered(drift) => "ok {drift_text(drift)}"
     :refused(reason) => refusal_text(reason)
@@ -92,7 +161,7 @@ fn query(team: Team, name: Name, batch: Histogram) -> Text {
   }
 }
 
-fn log_query(team: Team, name: Name, outcome: Outcome) {
+fn log_query(team: Team, name: Name, outcome: Outcome) uses Log {
   asked: List<(LogLine, LogLine)> = [("team", "{team.name}"), ("baseline", "{name}")]
   match outcome {
     :answered(drift) => logging.info("query answered", asked + [("band", "{drift.band.name}")])
@@ -120,6 +189,9 @@ fn list_queries(admin: Admin, team: Name, accounts: Accounts) -> Text {
 }
 
 fn load(admin: Admin, name: Name, baseline: Baseline) -> Text {
+  claim before State.load(_, _, loaded, given) { loaded == name and identical(given, baseline) }
+  claim if succeeds { State.load returned _ and result == "ok" }
+
   if not config.has_memory_for_growth() { fail Refusal.full }
   shared_state.change(Shared, (state, _) => state.load(admin, name, baseline))
   logging.info("baseline loaded", [("admin", "{admin.name}"), ("baseline", "{name}")])
@@ -128,6 +200,9 @@ fn load(admin: Admin, name: Name, baseline: Baseline) -> Text {
 
 // The minimum isn't logged, since it may have been chosen to match a reference count.
 fn set_minimum(admin: Admin, name: Name, minimum: Count) -> Text {
+  claim before State.set_minimum(_, _, changed, given) { changed == name and given == minimum }
+  claim if succeeds { State.set_minimum returned _ and result == "ok" }
+
   shared_state.change(Shared, (state, _) => state.set_minimum(admin, name, minimum))
   logging.info("minimum set", [("admin", "{admin.name}"), ("baseline", "{name}")])
   "ok"
