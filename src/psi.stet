@@ -22,24 +22,55 @@ data Term { bin: Name, size: F64 }
 pub fn compare(reference: Histogram, batch: Histogram) -> Drift {
   require reference.has_same_bins(batch)
 
-  // An answer names three bins, or all of them if there are fewer, and no name is made up.
+  // An answer names three bins, or all of them if there are fewer, and none is made up or repeated.
   claim result.moved.size == min(batch.bins.size, 3)
   claim every name in result.moved {
     any bin in batch.bins { bin.name == name }
   }
 
+  claim every place, name in result.moved { not result.moved[..place].has(name) }
+
+  // The band is the one for the index, as README.md defines them.
+  claim result.band == defined_band(defined_terms(reference, batch).sum(term => term.size))
+
+  // The bins are those that add most to it, largest first, and in order of name if they tie.
+  claim every place, name in result.moved {
+    any named in defined_terms(reference, batch) {
+      named.bin == name and every other in defined_terms(reference, batch) {
+        result.moved[..=place].has(other.bin) or not comes_before(other, named)
+      }
+    }
+  }
+
   terms = terms_of(reference, batch)
 
   // Bins that didn't move are ranked too, or a short list would confirm a guess at their shares.
-  ranked = terms.sorted_by(term => -term.size)
+  ranked = rank(terms)
   Drift {
     band: band_of(index_of(terms)),
     moved: ranked.first_items(max_moved_bins).map(term => term.bin),
   }
 }
 
+fn rank(terms: [Term]) -> List<Term> {
+  proved require every j in 0..terms.size {
+    every i in 0..j { terms[i].bin < terms[j].bin }
+  }
+
+  claim is_permutation(result, terms)
+  claim every j, later in result {
+    every earlier in result[..j] {
+      earlier.bin != later.bin and not comes_before(later, earlier)
+    }
+  }
+
+  terms.sorted_by(term => -term.size)
+}
+
 fn terms_of(reference: Histogram, batch: Histogram) -> List<Term> {
   require reference.bins.size == batch.bins.size
+
+  claim identical(result, defined_terms(reference, batch))
 
   reference_shares = shares_of(reference)
   batch_shares = shares_of(batch)
@@ -54,6 +85,7 @@ fn shares_of(histogram: Histogram) -> List<F64> {
   // The index never takes the logarithm of 0.
   claim result.size == histogram.bins.size
   claim every share in result { 1e-16 <= share <= 1.0 }
+  claim every i, share in result { identical(share, defined_share(histogram, i)) }
 
   total = histogram.bins.sum(bin => bin.count)
   histogram.bins.map(bin => share_of(bin.count, total))
@@ -73,4 +105,26 @@ fn band_of(index: F64) -> Band {
   require index.is_finite()
 
   if index < shifting_from { :stable } else if index < drifted_from { :shifting } else { :drifted }
+}
+
+// ## The definitions in README.md, for the claims
+
+spec fn defined_share(histogram: Histogram, at: Int) -> F64 {
+  count = histogram.bins.get(at)?.count else 0
+  if count == 0 { 0.0001 } else { F64(count) / F64(histogram.bins.sum(bin => bin.count)) }
+}
+
+spec fn defined_terms(reference: Histogram, batch: Histogram) -> [Term] {
+  range_list(0, batch.bins.size).map(at => {
+    (r, b) = (defined_share(reference, at), defined_share(batch, at))
+    Term { bin: batch.bins[at].name, size: (b - r) * (b.ln() - r.ln()) }
+  })
+}
+
+spec fn defined_band(index: F64) -> Band {
+  if index >= 0.25 { :drifted } else if index >= 0.1 { :shifting } else { :stable }
+}
+
+spec fn comes_before(term: Term, other: Term) -> Bool {
+  term.size > other.size or (term.size == other.size and term.bin < other.bin)
 }
