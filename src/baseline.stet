@@ -45,9 +45,8 @@ pub fn Baseline.assess(self, batch: Histogram) -> Drift fails Refusal uses nothi
   psi.compare(reference, batch)
 }
 
-pub spec fn Baseline.has_same_reference(self, other: Baseline) -> Bool {
-  @revealed() == other.revealed()
-}
+// The reference, for other modules' claims. Code can't call a spec function.
+pub spec fn Baseline.counts(self) -> Histogram { @revealed() }
 
 // Whether two baselines agree in all that a refusal may give away: their bins' names, their minimum
 // and whether they're thin. Their counts may differ in any other way.

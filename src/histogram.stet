@@ -29,6 +29,12 @@ pub fn Histogram.new(bins: [Bin]) -> Histogram {
   // No bin is lost, added or given another's count.
   claim if succeeds { is_permutation(result.bins, bins) }
 
+  // Only a list that can't be a histogram is turned away.
+  claim succeeds
+    == (bins.size <= 1_000 and bins.any(bin => bin.count > 0) and every j, bin in bins {
+      every earlier in bins[..j] { earlier.name != bin.name }
+    })
+
   if bins.size > max_bins { fail Invalid.too_many_bins }
 
   sorted = bins.sorted_by(bin => bin.name[..])

@@ -40,6 +40,11 @@ pub fn parse_login(line: [u8]) -> Login {
 }
 
 pub fn parse_command(line: [u8]) -> Command {
+  // A command holds the names and numbers that are written in the line.
+  claim if succeeds {
+    split_words(line) returns written and spells(written, result)
+  }
+
   words = split_words(line)
   match words {
     ["check", name, ..] => :query(parse_name(name), parse_histogram(words[2..]))
@@ -56,6 +61,8 @@ pub fn parse_command(line: [u8]) -> Command {
 fn split_words(line: [u8]) -> List<Str> { (line.utf8() else fail BadLine.not_text).words().list() }
 
 fn parse_histogram(words: [Str]) -> Histogram {
+  claim if succeeds { spells_bins(words, result) }
+
   bins = words.map(word => parse_bin(word))
   Histogram(bins) catch reason {
     match reason {
@@ -67,6 +74,8 @@ fn parse_histogram(words: [Str]) -> Histogram {
 }
 
 fn parse_bin(word: Str) -> Bin {
+  claim if succeeds { spells_bin(word, result) }
+
   (name, count) = word.cut_last('=')
   Bin { name: parse_name(name), count: parse_count(count else fail BadLine.bad_bin) }
 }
@@ -74,6 +83,45 @@ fn parse_bin(word: Str) -> Bin {
 fn parse_name(word: Str) -> Name { Name.of(word) else fail BadLine.bad_name }
 
 fn parse_count(word: Str) -> Count {
+  claim if succeeds { spells_count(word, result) }
+
   number = word.parse_digits(10) else fail BadLine.bad_count
   Count.of(number) else fail BadLine.bad_count
+}
+
+// ## What a line says, for the claims
+
+spec fn spells(words: [Str], command: Command) -> Bool {
+  match command {
+    :query(name, batch) => words.size >= 2
+      and words[0] == "check"
+      and words[1] == name
+      and spells_bins(words[2..], batch)
+    :load(name, baseline) => words.size >= 3
+      and words[0] == "load"
+      and words[1] == name
+      and spells_count(words[2], baseline.minimum)
+      and spells_bins(words[3..], baseline.counts())
+    :set_minimum(name, minimum) => words.size == 3
+      and words[0] == "minimum"
+      and words[1] == name
+      and spells_count(words[2], minimum)
+    :list_queries(team) => words.size == 2 and words[0] == "queries" and words[1] == team
+    :quit => words.size == 1 and words[0] == "quit"
+  }
+}
+
+spec fn spells_bins(words: [Str], histogram: Histogram) -> Bool {
+  words.size == histogram.bins.size and every bin in histogram.bins {
+    any word in words { spells_bin(word, bin) }
+  }
+}
+
+spec fn spells_bin(word: Str, bin: Bin) -> Bool {
+  (name, count) = word.cut_last('=')
+  name == bin.name and count is some(digits) and spells_count(digits, bin.count)
+}
+
+spec fn spells_count(word: [u8], count: Int) -> Bool {
+  word.parse_digits(10) is some(n) and n == count
 }

@@ -74,7 +74,7 @@ pub fn State.set_minimum(edit self, _admin: Admin, name: Name, minimum: Count) {
     succeeds
       and @baselines.get(name) is some(after)
       and after.minimum == minimum
-      and after.has_same_reference(before)
+      and after.counts() == before.counts()
   } else {
     fails Refusal.no_such_baseline and not @baselines.has(name)
   }
