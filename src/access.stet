@@ -39,6 +39,16 @@ fn has_valid_names(tokens: config.Tokens) -> Bool {
 pub fn Accounts.has_team(self, name: Name) -> Bool { @teams.has(name) }
 
 pub fn Accounts.log_in(self, socket: net.Conn, role: Role, token: Str) -> Caller {
+  // A caller has the role that was asked for, and the name that this token has among that role's.
+  claim if succeeds { (result is :admin(_)) == (role is :admin) }
+  claim before auth_throttle.verify_token_text(_, given, tokens) {
+    given == token and identical(tokens, if role is :admin { @admins } else { @teams })
+  }
+
+  claim if succeeds {
+    last auth_throttle.verify_token_text returned :valid(owner) and result.name() == owner
+  }
+
   match role {
     :team => :team(Team { name: owner_of(socket, token, @teams) })
     :admin => :admin(Admin { name: owner_of(socket, token, @admins) })

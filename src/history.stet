@@ -14,12 +14,23 @@ fn Query.was_answered(self) -> Bool { @outcome is :answered(_) }
 
 // The oldest query is first.
 pub type History { pub readonly queries: List<Query> = [] }
+  claim count_of_kind(@queries, true) <= 100 and count_of_kind(@queries, false) <= 100
+
+spec fn count_of_kind(queries: [Query], answered: Bool) -> Int {
+  queries.count(query => (query.outcome is :answered(_)) == answered)
+}
 
 pub fn History.new() -> History { History {} }
 
 // Answers and refusals are limited separately. A team can be refused as often as it likes, and
 // could otherwise hide its probing by pushing the answers out of the list.
 pub fn History.record(edit self, take query: Query) {
+  // The query goes last. Only one of its own kind can make way for it, and only if there are 100.
+  spec kind = old query.outcome is :answered(_)
+  claim @queries.last() == some(old query)
+  claim count_of_kind(@queries, kind) == min(count_of_kind(old @queries, kind) + 1, 100)
+  claim count_of_kind(@queries, not kind) == count_of_kind(old @queries, not kind)
+
   was_answered = query.was_answered()
   if @queries.count(other => other.was_answered() == was_answered) == max_of_each_kind {
     oldest = @queries.find_where(other => other.was_answered() == was_answered)

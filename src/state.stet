@@ -174,10 +174,18 @@ spec fn State.time_of(self, team: Name, baseline: Name, now: MonotonicTime) -> I
 }
 
 pub fn State.record(edit self, team: Team, take query: Query) {
+  // A query is listed under the team that made it, and no other.
+  claim @histories.get(team.name) is some(history) and history.queries.last() == some(old query)
+  claim every other: Name {
+    other == team.name or identical(@histories.get(other), (old @histories).get(other))
+  }
+
   @histories.get_or_insert(team.name, History()).record(query)
 }
 
 pub fn State.recent_queries(self, _admin: Admin, team: Name) -> List<Query> {
+  claim if @histories.get(team) is some(kept) { result == kept.queries } else { result.is_empty() }
+
   history = @histories.get(team) else return []
   history.queries
 }

@@ -52,6 +52,8 @@ pub fn handle_connection(edit connection: listener.Connection, accounts: Account
 
 // A client gets one try, since one that doesn't log in may be speaking some other protocol.
 fn log_in(edit connection: listener.Connection, accounts: Accounts) -> Caller? {
+  claim if succeeds and result is some(caller) { last Accounts.log_in returned caller }
+
   connection.mark_idle()
   line = connection.read_line(protocol.max_login_size)
   caller = {
