@@ -420,6 +420,86 @@ test "a refusal doesn't say which reference bin is thin, or by how much" {
   })
 }
 
+// ## The whole desk, against a plain model
+
+// There are few of each, so that steps often meet.
+type TeamToken = red | spare | blue
+type BaselineName = x | y
+type Minimum = Int where 0 <= it <= 3
+type Repeats = Int where 0 <= it <= 2
+
+// Any two shapes with the same bins are far enough apart that the answer is plain to see.
+table Shape | bins: Str  | bin_count: Int | lowest: Int | share_of_a: Int {
+  even      | "a=3 b=3"  | 2              | 3           | 50
+  thin_even | "b=1 a=1"  | 2              | 1           | 50
+  mostly_a  | "a=18 b=2" | 2              | 2           | 90
+  only_a    | "a=2"      | 1              | 2           | 100
+}
+
+type Step =
+  | check(TeamToken, BaselineName, Shape, repeats: Repeats)
+  | load(BaselineName, Minimum, Shape)
+  | set_minimum(BaselineName, Minimum)
+  | pause
+
+data ModelBaseline { shape: Shape, minimum: Int }
+data ModelQuery { team: Text, baseline: BaselineName, minute: Int }
+
+// A team may make two queries about a baseline in 90 s, so one counts in its minute and the next.
+type Model {
+  baselines: Map<BaselineName, ModelBaseline> = Map(),
+  spent: List<ModelQuery> = [],
+  minute: Int = 0,
+}
+
+fn Model.check(edit self, team: Str, baseline: BaselineName, batch: Shape) -> Text {
+  ModelBaseline { shape, minimum } = @baselines.get(baseline) else return "refused no_such_baseline"
+  recent = @spent.count(
+    past => past.team == team and past.baseline == baseline and past.minute >= @minute - 1
+  )
+  if recent >= 2 { return "refused over_allowance" }
+
+  @spent.push(ModelQuery { team, baseline, minute: @minute })
+  if batch.bin_count != shape.bin_count { return "refused wrong_bins" }
+  if batch.lowest < minimum { return "refused thin_batch" }
+  if shape.lowest < minimum { return "refused thin_reference" }
+  if batch.share_of_a != shape.share_of_a { return "ok drifted b a" }
+  if batch.bin_count == 1 { "ok stable a" } else { "ok stable a b" }
+}
+
+// Nine steps can't leave a connection silent for the ten minutes that would close it.
+type Steps = List<Step> where it.size <= 9
+
+test "the desk agrees with a plain model" (first: Shape, minimum: Minimum, steps: Steps) {
+  with_options(["--allowance", "2", "--period", "90s"], () => {
+    for token in TeamToken.all { _ = send(token.name, "login team {token_of(token.name)}") }
+
+    var model = Model {}
+    for step in [Step.load(:x, minimum, first)] + steps {
+      match step {
+        :check(token, name, batch, repeats) => for _ in 0..=repeats {
+          team = if token is :blue { "blue" } else { "red" }
+          expect code(send(token.name, "check {name.name} {batch.bins}"))
+            == model.check(team, name, batch)
+        }
+        :load(name, lowest, shape) => {
+          expect send("ada", "load {name.name} {lowest} {shape.bins}") == "ok"
+          model.baselines[name] = ModelBaseline { shape, minimum: lowest }
+        }
+        :set_minimum(name, lowest) => {
+          reply = code(send("ada", "minimum {name.name} {lowest}"))
+          expect reply == if model.baselines.has(name) { "ok" } else { "refused no_such_baseline" }
+          if edit model.baselines.get(name) is some(baseline) { baseline.minimum = lowest }
+        }
+        :pause => {
+          wait(1m)
+          model.minute += 1
+        }
+      }
+    }
+  })
+}
+
 // ## Logging in
 
 test "a client that doesn't log in is cut off, and its later lines aren't run" {
