@@ -534,7 +534,11 @@ test "an administrator can't check a batch" {
 }
 
 test "the server won't start with a token in both roles, or a name that a command can't give" {
-  setting = each("TEAM_TOKENS=red:{token_of("ada")}", "TEAM_TOKENS=red team:{token_of("red")}")
+  setting = each(
+    "TEAM_TOKENS=red:{token_of("ada")}",
+    "TEAM_TOKENS=red team:{token_of("red")}",
+    "ADMIN_TOKENS=ada b:{token_of("ada")}",
+  )
   with_server(() => {
     send_sigterm()
     since = checkpoint()
@@ -568,6 +572,37 @@ test "a mistake in a baseline is explained, and the client can try again" {
 test "a line that's too long closes the connection" {
   with_server(() => {
     expect code(send("ada", "x".repeat(200_000))) == "error too_long"
+  })
+}
+
+test "a login may have 1 KiB and a later line 128 KiB, and no more" {
+  with_server(() => {
+    login = "login team {token_of("red")}"
+    expect send("red", login.pad_end(1_024)) == "ok red"
+    expect code(send("stranger", login.pad_end(1_025))) == "error too_long"
+
+    expect send("ada", load_ages.pad_end(131_072)) == "ok"
+    reply = write_bytes("ada", "{load_ages.pad_end(131_073)}\n", 1s)
+    expect reply.bytes().starts_with("error too_long") and reply.is_closed()
+  })
+}
+
+test "a connection is closed after 10 minutes of silence, or 30 seconds of one line" {
+  (sent, limit) = each(("", 10m), ("queries r", 30s))
+  with_server(() => {
+    expect not write_bytes("ada", sent, limit - 2s).is_closed()
+    expect write_bytes("ada", "", 4s).is_closed()
+  })
+}
+
+test "a line that's an error uses up no query, and isn't listed" {
+  with_baseline(() => {
+    for _ in 0..5 {
+      expect code(send("red", "check ages young=0")) == "error no_counts"
+    }
+
+    expect send("ada", "queries red") == "ok 0"
+    use_up_allowance()
   })
 }
 

@@ -34,3 +34,14 @@ test "there can be 1,000 bins and no more" {
   expect parse_histogram(words.words().list()[..1_000]).bins.size == 1_000
   expect parse_histogram(words.words().list()) fails BadLine.too_many_bins
 }
+
+// The claims say what a command holds, but would let every line be turned away.
+test "any names and counts can be sent" (name: Name, minimum: Count, bins: List<Bin>) {
+  expect parse_command("minimum {name} {minimum}") is :set_minimum(_, _)
+  expect parse_command("queries {name}") is :list_queries(_)
+
+  histogram = Histogram(bins) catch _ { return }
+  words = bins.map(bin => "{bin.name}={bin.count}").join(" ")
+  expect parse_command("check {name} {words}") is :query(_, batch) and batch == histogram
+  expect parse_command("load {name} {minimum} {words}") is :load(_, _)
+}
