@@ -18,6 +18,7 @@ import ./talk
 claim never uses Baseline.revealed except [Baseline.assess]
 claim never uses Baseline.assess except [State.query]
 claim never uses State.query except [talk.query]
+claim never uses Shared except [talk.query, talk.load, talk.set_minimum, talk.list_queries]
 
 // These are the ranges that a WindowLimit can have.
 type QueryCount = Int where 1 <= it <= 0x7fff_ffff

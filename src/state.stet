@@ -161,7 +161,8 @@ spec fn State.queries_left(self, team: Name, baseline: Name, now: MonotonicTime)
   }
 }
 
-spec fn State.spent(self, team: Name, baseline: Name) -> [Int] {
+// When each of the team's queries about the baseline was made, if the allowance let it through.
+pub spec fn State.spent(self, team: Name, baseline: Name) -> [Int] {
   if @allowances.get((team, baseline)) is some(allowance) { allowance.spent } else { [] }
 }
 

@@ -102,6 +102,7 @@ fn respond(caller: Caller, line: [u8], accounts: Accounts) -> Text? {
   }
 
   claim every query returned reply { succeeds and result == reply }
+  claim every list_queries returned reply { succeeds and result == reply }
 
   {
     match protocol.parse_command(line) {
@@ -119,7 +120,7 @@ fn respond(caller: Caller, line: [u8], accounts: Accounts) -> Text? {
   }
 }
 
-fn query(team: Team, name: Name, batch: Histogram) -> Text {
+fn query(team: Team, name: Name, batch: Histogram) -> Text fails nothing {
   // The state is asked just what the team asked, at the time on the steady clock.
   claim before State.query(_, asker, asked, sent, now) {
     (asker, asked, sent) == (team, name, batch) and last Clock.monotonic returned now
@@ -141,9 +142,15 @@ fn query(team: Team, name: Name, batch: Histogram) -> Text {
   }
 
   claim if succeeds { log_query.calls.size == 1 and State.record called }
-  claim never uses logging.log except [log_query]
+  claim never uses Log except [log_query, shared_state.change]
+  claim shared_state.read never called and shared_state.change.calls.size <= 1
 
   outcome = shared_state.change(Shared, (state, _) => {
+    // What's committed has the answer counted against the allowance.
+    claim if result is :answered(_) {
+      state.spent(team.name, name).size == (old state).spent(team.name, name).size + 1
+    }
+
     decided = state.query(team, name, batch, Clock.monotonic())
     state.record(team, Query { at: Clock.now(), baseline: name, outcome: decided })
     decided
@@ -173,9 +180,17 @@ fn log_query(team: Team, name: Name, outcome: Outcome) uses Log {
 }
 
 fn list_queries(admin: Admin, team: Name, accounts: Accounts) -> Text {
-  if not accounts.has_team(team) { fail Refusal.no_such_team }
+  claim if succeeds {
+    last State.recent_queries(_, _, team) returned kept and result == list_text(kept)
+  }
 
-  queries = shared_state.read(Shared, state => state.recent_queries(admin, team))
+  claim never uses Log
+
+  if not accounts.has_team(team) { fail Refusal.no_such_team }
+  list_text(shared_state.read(Shared, state => state.recent_queries(admin, team)))
+}
+
+fn list_text(queries: [Query]) -> Text {
   var reply = "ok {queries.size}"
   for past in queries {
     ending = match past.outcome {
