@@ -71,18 +71,17 @@ pub fn Allowance.spend(edit self, now: MonotonicTime) -> Decision {
   spec before = @window
   spec time = @time_of(now)
   spec span = @limit.per.micros() + rate_limit.merge_interval(@limit)
+
+  // If the window is full, then that many of `spent` are recent.
   proof rate_limit.used_within_recent_groups(before, @limit, rate_limit.micros_of(now))
-  prove counts_no_more(before, @limit, @spent, time)
   prove span <= longest_hold(@limit)
-  prove before.used_at(@limit, rate_limit.micros_of(now)) <= @spent.count(at => time - at < span)
-  prove @spent.count(at => time - at < span) <= @spent.count(at => time - at < longest_hold(@limit))
 
   decision = @window.try_take(@limit, now)
   if decision is :allowed { @spent = proof_only(@spent + [time]) }
 
+  // The window and the list still agree, and the window is never over its limit.
   proof rate_limit.take_keeps_well_formed(before, @window, @limit, now, 1)
   proof rate_limit.take_counts_once(before, @window, @limit, now, 1, rate_limit.micros_of(now))
-  proof rate_limit.take_merges_only_nearby(before, @window, @limit, now, 1, 0, 0)
   prove every t: Int { counts_enough(@window, @limit, @spent, t) } by {
     rate_limit.take_counts_once(before, @window, @limit, now, 1, t)
   }
