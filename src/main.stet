@@ -20,6 +20,10 @@ claim never uses Baseline.assess except [State.query]
 claim never uses State.query except [talk.query]
 claim never uses Shared except [talk.query, talk.load, talk.set_minimum, talk.list_queries]
 
+// A baseline is changed only by the command that asks for that.
+claim never uses State.load except [talk.load]
+claim never uses State.set_minimum except [talk.set_minimum]
+
 // These are the ranges that a WindowLimit can have.
 type QueryCount = Int where 1 <= it <= 0x7fff_ffff
 type Period = Duration where 0s < it <= 8784h, "must be above 0, and at most 366 days"

@@ -49,6 +49,8 @@ fn State.visit_tables(edit self, edit visitor: Visitor) {
 }
 
 pub fn new(query_limit: WindowLimit) -> SharedState<State> {
+  claim shared_state.current(result).query_limit == query_limit
+
   shared_state.new(State { baselines: Table(), query_limit }, State.visit_tables)
 }
 

@@ -52,6 +52,10 @@ pub fn handle_connection(edit connection: listener.Connection, accounts: Account
 
 // A client gets one try, since one that doesn't log in may be speaking some other protocol.
 fn log_in(edit connection: listener.Connection, accounts: Accounts) -> Caller? {
+  claim before Accounts.log_in(_, _, role, token) {
+    last protocol.parse_login returned login and login.role == role and login.token == token
+  }
+
   claim if succeeds and result is some(caller) { last Accounts.log_in returned caller }
 
   connection.mark_idle()
