@@ -6,10 +6,10 @@
 3. **Who sets the allowance?** The spec only has administrators set the minimum. So the allowance is set when the server starts, and is the same for each team and baseline.
 
 ## Rules that must always hold
-1. Nobody is shown a reference count, a reference share or a raw index, in a reply or in the log. That includes administrators.
+1. Nobody is shown a reference count, a reference share or a raw index, in a reply or in the log. That includes administrators. What anyone is shown depends on the counts only through the band, the bins that moved most, and whether the reference is thin.
 2. My batch is answered only if it has exactly the baseline's bins, and every bin on both sides meets the baseline's minimum. If it does, and I have allowance left, it's answered.
 3. An answer has the right band and the bins that moved most, from an index that's finite even if some bins are empty.
-4. No team gets more answers about a baseline than its allowance, however many connections it opens, and no team can use up another's.
+4. No team gets more answers about a baseline in any one period than its allowance, however many connections or tokens it uses, and no team can use up another's.
 5. Only an administrator can load a baseline, set a minimum or see a team's queries, and only a team that has logged in can ask about a batch.
 
 ## Other rules

@@ -43,17 +43,34 @@ A name is one word of up to 64 bytes with no `=`, and its case matters. A count 
 The index is the sum over the bins of `(b - r) * ln(b / r)`, where b and r are the bin's shares of the batch and the reference. An empty bin, which only a minimum of 0 lets in, has a share of 0.0001 on either side. The band is `stable` below 0.1, `drifted` from 0.25, and `shifting` in between.
 
 ## How sure it is
-**Proved,** of the functions that decide a query:
-- A batch is answered exactly when it has the baseline's bins, every bin on both sides meets the minimum, and the team has a query left for that baseline.
-- A query about a baseline uses up one of that team's queries for it, if it has any, and leaves every other allowance alone. Loading a baseline or setting a minimum changes no allowance.
-- An answer names only bins of the baseline that meet its minimum.
-- Every share that goes into the index is above 0 and at most 1.
+**Proved about a query:**
+- A batch is answered exactly when it has the baseline's bins, every bin on both sides meets the minimum, and the team has a query left for that baseline. Otherwise it gets the first refusal that applies, in the order that NOTES.md gives.
+- The answer is the named baseline's for that batch. Its band and its bins follow the definition above, with the largest first and ties in order of name. That's in floating point, with `ln(b / r)` worked out as `ln b - ln r`. How close it comes to the exact index is only tested.
+- An answer names only bins that meet the minimum, and every share that goes into the index is above 0 and at most 1.
 
-**Enforced by the compiler:** once a baseline is made, its counts are sealed, and only src/baseline.stet can open them. The code that opens them can't log or send anything, and returns only a band and bin names, or a fixed refusal. An administrator's commands and a team's each take a value that only the login code can make.
+**Proved about privacy:**
+- Two references with the same bins and minimum, of which both or neither are thin, give a query the same refusal, or both answer it. An answer depends on the counts only through the shares, and a baseline makes no difference to a query about another.
+- A query's reply, its log line and its entry in the recent queries get no more of a baseline than that answer or refusal.
+- This says nothing of how long a reply takes, or of what many answers add up to, which is the first question in NOTES.md. It begins once the counts are sealed, so it doesn't cover what's done with a `load` line before that.
+
+**Proved about allowances:**
+- In no period does a team get more answers about a baseline than the allowance that the server was started with. Periods are measured on the steady clock, within one run of the server.
+- A query about a baseline uses up one of that team's queries for it, if it has any, and leaves every other allowance alone. Nothing else changes an allowance, whether it's loading a baseline, setting a minimum or recording a query.
+- A team is over its allowance only if it has used that many queries in the last period, or in the slightly longer time that NOTES.md gives for an allowance over 64. The wait that it's told is only tested.
+
+**Proved about commands:**
+- A line that's accepted is run with the names and numbers that are written in it, for whoever logged in. That every valid line is accepted is only tested.
+- `load` stores the baseline that was given, and `minimum` changes just the minimum, to the one that was given. Both leave the other baselines alone, and nothing else changes a baseline.
+- A login's token is checked against the tokens of the role that it asks for, and the caller gets that token's name.
+- A query is recorded last in its own team's list. The list holds up to 100 answers and 100 refusals, and neither kind pushes out the other. That it's the oldest that makes way is only tested.
+
+The proofs are about calls that return. They take Stet's libraries on trust, such as those that check a token and commit a change.
+
+**Enforced by the compiler:** once a baseline is made, its counts are sealed, and only src/baseline.stet can open them. The function there that does so can be reached only by a team's query, and the code that it shows them to can't log or send anything. Nothing stops a later change from opening the seal in a second place in that file, so look for `reveal` when you review one. An administrator's commands and a team's each take a value that only src/access.stet can make.
 
 **Checked on every query:** that the index is finite. That it never fails this check is tested.
 
-**Only tested:** the index's value, the band and the order of the bins; when queries come back; parsing and tokens; that replies and log lines have no counts in them; recent queries; and clients that act at the same time.
+**Only tested,** besides what's named above: the default allowance; the wording of replies and log lines, and that errors and an administrator's commands put no count in them; which names are allowed; reading the tokens and the login line; the limits on a connection; and clients that act at the same time. One test compares the whole desk with a plain model. Another guesses at the counts of two references, and expects the same replies and log lines from both.
 
 ## The source
-In src/, main.stet starts the server, talk.stet handles a connection, protocol.stet parses its lines and access.stet checks its token. state.stet has what the connections share, which is the baselines, the allowances and the histories. Each of those has a module of its own, and psi.stet works out the index.
+In src/, main.stet starts the server, talk.stet handles a connection, protocol.stet parses its lines and access.stet checks its token. state.stet has what the connections share, which is the baselines, the allowances and the histories. Each of those has a module of its own, and psi.stet works out the index. privacy.stet holds only a proof.
