@@ -43,6 +43,17 @@ test "a bin that's empty on both sides adds nothing, whatever their sizes" {
   expect index([5_000_000, 0, 5_000_000], [1, 0, 1]) == 0.0
 }
 
+// The rare bins hold 12 rows in a million, so a fair sample of 10,000 seldom has any of them.
+test "a batch that misses only the reference's rarest bins is stable" {
+  reference = List<Count>.filled_by(402, i => if i < 2 { 50_000_000 } else { 3 })
+  batch = List<Count>.filled_by(402, i => if i < 2 { 5_000 } else { 0 })
+  expect compare(numbered(reference), numbered(batch)).band == :stable
+}
+
+test "a bin that lost 1,000 rows has moved more than one that lost a single row" {
+  expect answer([5_000_000, 5_000_000, 1, 1_000], [5_000_000, 5_000_000, 0, 0]) == "stable d c a"
+}
+
 test "the index is finite for the most lopsided histograms" {
   extremes: List<List<Count>> = [
     List.filled_by(max_bins, i => if i == 0 { 1 } else { max_count }),
