@@ -112,3 +112,37 @@ test "an answer agrees with the definition" (pairs: List<Pair>) {
     expect (terms[at] - largest_first[place]).abs() < 1e-12
   }
 }
+
+// ## What smoothing must never do, whatever its rule
+
+// A count of any size, so that empty, rare and common bins often meet.
+type Digit = Int where 0 <= it <= 2
+type Zeros = Int where 0 <= it <= 11
+data RoundCount { digit: Digit, zeros: Zeros }
+data RoundPair { reference: RoundCount, batch: RoundCount }
+
+fn RoundCount.value(self) -> Count { @digit * 10.pow(@zeros) }
+
+fn round_sides(pairs: [RoundPair]) -> (List<Count>, List<Count>)? {
+  sides(pairs.map(pair => Pair { reference: pair.reference.value(), batch: pair.batch.value() }))
+}
+
+// No share is below 10^-15, so no two are further apart than a factor of e^35.
+test "a bin adds to the index only as much as its share moved" (pairs: List<RoundPair>) {
+  (reference, batch) = round_sides(pairs) else return
+  for at, term in terms_of(numbered(reference), numbered(batch)) {
+    moved = F64(batch[at]) / F64(batch.sum()) - F64(reference[at]) / F64(reference.sum())
+    expect 0.0 <= term.size <= 35.0 * moved.abs()
+  }
+}
+
+test "of the bins that emptied, a larger one has always moved more" (pairs: List<RoundPair>) {
+  (reference, batch) = round_sides(pairs) else return
+  terms = terms_of(numbered(reference), numbered(batch))
+  emptied = List.filled_by(pairs.size, at => at).filter(at => batch[at] == 0)
+  for one in emptied {
+    for other in emptied {
+      expect (terms[one].size > terms[other].size) == (reference[one] > reference[other])
+    }
+  }
+}
