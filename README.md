@@ -40,13 +40,13 @@ A reply begins with `ok`, with `refused REASON:`, or with `error REASON:` if the
 
 A name is one word of up to 64 bytes with no `=`, and its case matters. A count is a whole number up to 10^12. A baseline has up to 1,000 bins, which may come in any order, and the desk holds 10,000 baselines.
 
-The index is the sum over the bins of `(b - r) * ln(b / r)`, where b and r are the bin's shares of the batch and the reference. An empty bin, which only a minimum of 0 lets in, has a share of 0.0001 on either side. The band is `stable` below 0.1, `drifted` from 0.25, and `shifting` in between.
+The index is the sum over the bins of `(b - r) * ln(b / r)`, where b and r are the bin's shares of the batch and the reference. An empty bin, which only a minimum of 0 lets in, has a share of 0.0001 on either side, or half of its share on the other side if that's less. One that's empty on both sides adds nothing. The band is `stable` below 0.1, `drifted` from 0.25, and `shifting` in between.
 
 ## How sure it is
 **Proved about a query:**
 - A batch is answered exactly when it has the baseline's bins, every bin on both sides meets the minimum, and the team has a query left for that baseline. Otherwise it gets the first refusal that applies, in the order that NOTES.md gives.
 - The answer is the named baseline's for that batch. Its band and its bins follow the definition above, with the largest first and ties in order of name. That's in floating point, with `ln(b / r)` worked out as `ln b - ln r`. How close it comes to the exact index is only tested.
-- An answer names only bins that meet the minimum, and every share that goes into the index is above 0 and at most 1.
+- An answer names only bins that meet the minimum, and every share that goes into the index is above 0 and at most 1. An empty bin always counts as smaller than the same bin on the other side, unless that's empty too.
 
 **Proved about privacy:**
 - Two references with the same bins and minimum, of which both or neither are thin, give a query the same refusal, or both answer it. An answer depends on the counts only through the shares, and a baseline makes no difference to a query about another.

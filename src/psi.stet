@@ -6,8 +6,8 @@ import ./histogram { Count, Histogram, Name, max_bins, max_count }
 const shifting_from = 0.1
 const drifted_from = 0.25
 
-// The share that an empty bin is given. Its true share of 0 would make the index infinite.
-const empty_share = 0.0001
+// The most that an empty bin is given. Its true share of 0 would make the index infinite.
+const max_empty_share = 0.0001
 
 const max_moved_bins = 3
 
@@ -75,16 +75,34 @@ fn terms_of(reference: Histogram, batch: Histogram) -> List<Term> {
   reference_shares = shares_of(reference)
   batch_shares = shares_of(batch)
   List.filled_by(batch.bins.size, i => {
-    (expected, actual) = (reference_shares[i], batch_shares[i])
+    expected = smoothed(reference_shares[i], batch_shares[i])
+    actual = smoothed(batch_shares[i], reference_shares[i])
     Term { bin: batch.bins[i].name, size: (actual - expected) * (actual.ln() - expected.ln()) }
   })
 }
 
-// Both sides are smoothed here, so they're smoothed in the same way.
-fn shares_of(histogram: Histogram) -> List<F64> {
+// Both sides are smoothed here, so they're smoothed in the same way. `opposite` is the same bin's
+// share on the other side.
+fn smoothed(share: F64, opposite: F64) -> F64 {
+  proved require is_share(share) and is_share(opposite)
+
+  claim identical(result, defined_smoothing(share, opposite))
+
   // The index never takes the logarithm of 0.
+  claim 0.0 < result <= 1.0
+
+  // An empty bin never counts as being as large as one that has something in it.
+  claim if share == 0.0 and opposite > 0.0 { result < opposite }
+
+  if share > 0.0 { return share }
+  if opposite > 0.0 { min(max_empty_share, opposite / 2.0) } else { max_empty_share }
+}
+
+spec fn is_share(share: F64) -> Bool { share == 0.0 or 1e-16 <= share <= 1.0 }
+
+fn shares_of(histogram: Histogram) -> List<F64> {
   claim result.size == histogram.bins.size
-  claim every share in result { 1e-16 <= share <= 1.0 }
+  claim every share in result { is_share(share) }
   claim every i, share in result { identical(share, defined_share(histogram, i)) }
 
   total = histogram.bins.sum(bin => bin.count)
@@ -94,9 +112,9 @@ fn shares_of(histogram: Histogram) -> List<F64> {
 fn share_of(count: Count, total: Int) -> F64 {
   require count <= total <= max_bins * max_count
 
-  claim 1e-16 <= result <= 1.0
+  claim is_share(result) and (result == 0.0) == (count == 0)
 
-  if count == 0 { empty_share } else { F64(count) / F64(total) }
+  if count == 0 { 0.0 } else { F64(count) / F64(total) }
 }
 
 fn index_of(terms: [Term]) -> F64 { terms.sum(term => term.size) }
@@ -111,12 +129,17 @@ fn band_of(index: F64) -> Band {
 
 spec fn defined_share(histogram: Histogram, at: Int) -> F64 {
   count = histogram.bins.get(at)?.count else 0
-  if count == 0 { 0.0001 } else { F64(count) / F64(histogram.bins.sum(bin => bin.count)) }
+  if count == 0 { 0.0 } else { F64(count) / F64(histogram.bins.sum(bin => bin.count)) }
+}
+
+spec fn defined_smoothing(own: F64, other: F64) -> F64 {
+  if own != 0.0 { own } else if other == 0.0 { 0.0001 } else { min(0.0001, other / 2.0) }
 }
 
 spec fn defined_terms(reference: Histogram, batch: Histogram) -> [Term] {
   range_list(0, batch.bins.size).map(at => {
-    (r, b) = (defined_share(reference, at), defined_share(batch, at))
+    r = defined_smoothing(defined_share(reference, at), defined_share(batch, at))
+    b = defined_smoothing(defined_share(batch, at), defined_share(reference, at))
     Term { bin: batch.bins[at].name, size: (b - r) * (b.ln() - r.ln()) }
   })
 }

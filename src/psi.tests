@@ -91,8 +91,11 @@ test "an answer says nothing about the reference's size" (pairs: List<Pair>) {
 
 // The definition of one bin's term, written plainly.
 fn plain_term(reference: [Count], batch: [Count], at: Int) -> F64 {
-  expected = if reference[at] == 0 { 0.0001 } else { F64(reference[at]) / F64(reference.sum()) }
-  actual = if batch[at] == 0 { 0.0001 } else { F64(batch[at]) / F64(batch.sum()) }
+  if reference[at] == 0 and batch[at] == 0 { return 0.0 }
+  var expected = F64(reference[at]) / F64(reference.sum())
+  var actual = F64(batch[at]) / F64(batch.sum())
+  if expected == 0.0 { expected = min(0.0001, actual / 2.0) }
+  if actual == 0.0 { actual = min(0.0001, expected / 2.0) }
   (actual - expected) * (actual / expected).ln()
 }
 
