@@ -61,26 +61,54 @@ fn check_full_desk(admin: net.Conn) {
   expect_reply(admin, "load {long_name(0)} 1 a=1", "ok")
 }
 
-fn main() {
-  program = Env.get("PROGRAM") else panic("PROGRAM isn't set")
-  port = settings.port("PORT") else panic("PORT isn't set")
-  command = exec.any_program(program, ["--listen", "127.0.0.1:{port}", "--allowance", "60"])
-  start = exec.Start {
-    output: :pipe,
-    error: :discard,
-    settings: [
-      exec.EnvVar { name: "TEAM_TOKENS", value: "red:{team_token}" },
-      exec.EnvVar { name: "ADMIN_TOKENS", value: "ada:{admin_token}" },
-    ],
+// Returns the connections that were let in, out of 200.
+fn log_in_all(port: net.Port, role: Str, token: Str) -> List<net.Conn> {
+  var clients = List<net.Conn>()
+  for _ in 0..200 {
+    client = net.connect("127.0.0.1", port)
+    client.add("login {role} {token}\n".bytes)
+    if not read_reply(client).starts_with("ok") { break }
+    clients.push(client)
   }
+
+  clients
+}
+
+// With 64 MB, the desk has room for 128 connections.
+fn check_crowded_desk(port: net.Port) {
+  server = start_server(port, [exec.EnvVar { name: "STET_MEMORY", value: "64M" }])
+  held = log_in_all(port, "team", team_token)
+  expect_reply(log_in(port, "admin", admin_token), "queries red", "ok")
+  expect_reply(held[0], "quit", "ok")
+  stop_server(server)
+}
+
+fn start_server(port: net.Port, more_settings: [exec.EnvVar]) -> exec.Child {
+  program = Env.get("PROGRAM") else panic("PROGRAM isn't set")
+  command = exec.any_program(program, ["--listen", "127.0.0.1:{port}", "--allowance", "60"])
+  tokens: List<exec.EnvVar> = [
+    exec.EnvVar { name: "TEAM_TOKENS", value: "red:{team_token}" },
+    exec.EnvVar { name: "ADMIN_TOKENS", value: "ada:{admin_token}" },
+  ]
+  start = exec.Start { output: :pipe, error: :discard, settings: tokens + more_settings }
 
   :started(server) = exec.start(command, start) else panic("the server didn't start")
   if Exec.stream(server, :output)?.next() is none { panic("the server didn't start") }
+  server
+}
 
+fn stop_server(server: exec.Child) {
+  if exec.stop(server, :term, 10s) is not :exited(0) { panic("the server didn't stop cleanly") }
+}
+
+fn main() {
+  port = settings.port("PORT") else panic("PORT isn't set")
+  server = start_server(port, [])
   admin = log_in(port, "admin", admin_token)
   check_largest_batches(port, admin)
   expect_reply(admin, "load x 1{" a=1".repeat(32_000)}", "error too_many_bins")
   check_full_desk(admin)
+  stop_server(server)
 
-  if exec.stop(server, :term, 10s) is not :exited(0) { panic("the server didn't stop cleanly") }
+  check_crowded_desk(port + 1)
 }
