@@ -3,9 +3,15 @@
 import exec
 import net
 import settings
+import tasks
 
 const team_token: Literal = "red-secret-test-token"
 const admin_token: Literal = "ada-secret-test-token"
+const spare_token: Literal = "spare-secret-test-token"
+const blue_token: Literal = "blue-secret-test-token"
+
+// This administrator has the same name as a team.
+const red_admin_token: Literal = "red-admin-secret-test-token"
 
 fn read_reply(client: net.Conn) -> Text {
   var reply = List<u8>()
@@ -74,12 +80,40 @@ fn log_in_all(port: net.Port, role: Str, token: Str) -> List<net.Conn> {
   clients
 }
 
-// With 64 MB, the desk has room for 128 connections.
+// With 64 MB, the desk has room for 128 connections. Each of its four accounts in turn takes all
+// that it can, and each has a go at being first. The spare token is the team red's too.
 fn check_crowded_desk(port: net.Port) {
   server = start_server(port, [exec.EnvVar { name: "STET_MEMORY", value: "64M" }])
-  held = log_in_all(port, "team", team_token)
-  expect_reply(log_in(port, "admin", admin_token), "queries red", "ok")
-  expect_reply(held[0], "quit", "ok")
+  accounts: List<(Str, Str)> = [
+    ("team", team_token),
+    ("admin", admin_token),
+    ("team", blue_token),
+    ("admin", red_admin_token),
+  ]
+  for first in 0..accounts.size {
+    var held = List<net.Conn>()
+    for (role, token) in accounts[first..] + accounts[..first] {
+      clients = log_in_all(port, role, token)
+      if clients.size != 32 {
+        panic("an account got {clients.size} connections, and not 32")
+      }
+
+      held.append(clients)
+      if token == team_token and not log_in_all(port, role, spare_token).is_empty() {
+        panic("a second token got the team more connections")
+      }
+    }
+
+    // However a connection ends, the account gets it back for the next round.
+    for i, client in held {
+      if i % 3 == 0 { expect_reply(client, "quit", "ok") }
+      if i % 3 == 1 { expect_reply(client, "x".repeat(140_000), "error too_long") }
+    }
+
+    held.clear()
+    _ = tasks.sleep(1s)
+  }
+
   stop_server(server)
 }
 
@@ -87,8 +121,11 @@ fn start_server(port: net.Port, more_settings: [exec.EnvVar]) -> exec.Child {
   program = Env.get("PROGRAM") else panic("PROGRAM isn't set")
   command = exec.any_program(program, ["--listen", "127.0.0.1:{port}", "--allowance", "60"])
   tokens: List<exec.EnvVar> = [
-    exec.EnvVar { name: "TEAM_TOKENS", value: "red:{team_token}" },
-    exec.EnvVar { name: "ADMIN_TOKENS", value: "ada:{admin_token}" },
+    exec.EnvVar {
+      name: "TEAM_TOKENS",
+      value: "red:{team_token},red:{spare_token},blue:{blue_token}",
+    },
+    exec.EnvVar { name: "ADMIN_TOKENS", value: "ada:{admin_token},red:{red_admin_token}" },
   ]
   start = exec.Start { output: :pipe, error: :discard, settings: tokens + more_settings }
 
