@@ -38,6 +38,9 @@ fn has_valid_names(tokens: config.Tokens) -> Bool {
 
 pub fn Accounts.has_team(self, name: Name) -> Bool { @teams.has(name) }
 
+// A team or an administrator is one account, however many tokens it has.
+pub fn Accounts.count(self) -> Size { Set.of(@teams.names()).size + Set.of(@admins.names()).size }
+
 pub fn Accounts.log_in(self, socket: net.Conn, role: Role, token: Str) -> Caller {
   // A caller has the role that was asked for, and the name that this token has among that role's.
   claim if succeeds { (result is :admin(_)) == (role is :admin) }
@@ -67,6 +70,14 @@ pub fn Caller.name(self) -> Name {
   match self {
     :team(team) => team.name
     :admin(admin) => admin.name
+  }
+}
+
+// The role is part of this, since a team and an administrator may have the same name.
+pub fn Caller.account(self) -> Text {
+  match self {
+    :team(team) => "team {team.name}"
+    :admin(admin) => "admin {admin.name}"
   }
 }
 

@@ -45,13 +45,14 @@ fn main() {
 
   Options { listen: address, allowance, period } = cli.read<Options>("drift-desk")
   accounts = Accounts.from_env()
+  logins = talk.login_limit(talk.options.effective_max_connections(), accounts.count())
   with Shared = state.new(WindowLimit { n: allowance, per: period }) {
     has_listened = listener.serve(
       address.host,
       address.port,
       talk.options,
       port => Console.line("listening on {address.line_with_port(port)}"),
-      connection => talk.handle_connection(edit connection, accounts),
+      connection => talk.handle_connection(edit connection, accounts, logins),
       talk.send_goodbye,
     )
     if not has_listened { tasks.quit(1) }

@@ -3,6 +3,7 @@
 pub table Refusal  | explanation: Str {
   bad_token        | "that token isn't valid for that role"
   try_later        | "there have been too many wrong tokens from this address"
+  too_many_logins  | "you already have as many connections open as you may"
   admins_only      | "only an administrator may do that"
   teams_only       | "only a team may do that"
   no_such_team     | "no team has that name"

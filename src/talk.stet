@@ -5,6 +5,7 @@ import shared_state
 import tasks
 import server/config
 import server/listener
+import server/slots
 import ./access { Accounts, Admin, Caller, Team }
 import ./baseline { Baseline }
 import ./histogram { Count, Histogram, Name }
@@ -26,22 +27,45 @@ pub const options: listener.Options = listener.Options {
   limits: tasks.Limits { cpu: :per_slice(10s), memory: 16 << 20 },
 }
 
-pub fn handle_connection(edit connection: listener.Connection, accounts: Accounts) {
-  // Each line is run for whoever logged in, and nothing is sent but its reply.
+// How many connections each account may have at once, when the listener has `room` for that many.
+pub fn login_limit(room: Int, account_count: Size) -> slots.Limit {
+  // If there's room for one each, then no accounts together can take the part that's another's.
+  claim result.max_per_key >= 1
+  claim if account_count <= room { account_count * result.max_per_key <= room }
+
+  slots.Limit { name: "logins", max_per_key: max(room / max(account_count, 1), 1) }
+}
+
+pub fn handle_connection(
+  edit connection: listener.Connection,
+  accounts: Accounts,
+  logins: slots.Limit,
+) {
+  // A session is for whoever logged in.
+  claim before run_session(_, who, _) { last log_in returned some(caller) and who == caller }
+  claim never uses respond except [run_session]
+
+  caller = log_in(edit connection, accounts) else return
+  session =
+    slots.try_run(logins, caller.account(), () => run_session(edit connection, caller, accounts))
+  if session is none {
+    connection.send("{report_refusal("{caller.name()}", :too_many_logins)}\n")
+  }
+}
+
+fn run_session(edit connection: listener.Connection, caller: Caller, accounts: Accounts) {
+  // Each line is run for this caller, and nothing is sent but its reply.
   claim before respond(who, line, _) {
-    last log_in returned some(caller)
-      and who == caller
-      and last listener.Connection.read_line returned read
-      and line == read
+    who == caller and last listener.Connection.read_line returned read and line == read
   }
 
   claim before listener.Connection.send(_, sent) {
-    not log_in returned _
+    not listener.Connection.read_line called
       or sent == "ok\n"
       or (last respond returned some(reply) and sent == reply + "\n")
   }
 
-  caller = log_in(edit connection, accounts) else return
+  connection.send("ok {caller.name()}\n")
   loop {
     connection.mark_idle()  // A shutdown doesn't wait for a connection that is between requests.
     line = connection.read_line(protocol.max_line_size)
@@ -60,7 +84,7 @@ fn log_in(edit connection: listener.Connection, accounts: Accounts) -> Caller? {
 
   connection.mark_idle()
   line = connection.read_line(protocol.max_login_size)
-  caller = {
+  {
     login = protocol.parse_login(line)
     accounts.log_in(connection.socket, login.role, login.token)
   } catch e {
@@ -70,11 +94,8 @@ fn log_in(edit connection: listener.Connection, accounts: Accounts) -> Caller? {
     }
 
     connection.send("{reply}\n")
-    return none
+    none
   }
-
-  connection.send("ok {caller.name()}\n")
-  caller
 }
 
 // Returns the reply to a line, or none if the caller has quit.
