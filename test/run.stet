@@ -117,7 +117,34 @@ fn check_crowded_desk(port: net.Port) {
   stop_server(server)
 }
 
-fn start_server(port: net.Port, more_settings: [exec.EnvVar]) -> exec.Child {
+// The server keeps 1 MB of log lines for a reader that has fallen behind, and then drops them.
+// Red's refusals would come to 2 MB, and the log isn't read until blue has had its answer.
+fn check_flooded_log(port: net.Port) {
+  server = start_server(port, [], log: :pipe)
+  expect_reply(log_in(port, "admin", admin_token), "load ages 1 a=1", "ok")
+  var floods = List<net.Conn>()
+  for _ in 0..10 { floods.push(log_in(port, "team", team_token)) }
+  for flood in floods { flood.add("check x a=1\n".repeat(3_000).bytes) }
+  _ = tasks.sleep(1s)
+  expect_reply(log_in(port, "team", blue_token), "check ages a=1", "ok")
+  floods.clear()
+
+  var log = List<u8>()
+  _ = tasks.within(10s, () => {
+    while not log.contains("query answered") {
+      more = Exec.stream(server, :error)?.next() catch _ { none }
+      log.extend(more else panic("blue's query wasn't logged"))
+    }
+  })
+
+  stop_server(server)
+}
+
+fn start_server(
+  port: net.Port,
+  more_settings: [exec.EnvVar],
+  log: exec.Stdio = :discard,
+) -> exec.Child {
   program = Env.get("PROGRAM") else panic("PROGRAM isn't set")
   command = exec.any_program(program, ["--listen", "127.0.0.1:{port}", "--allowance", "60"])
   tokens: List<exec.EnvVar> = [
@@ -127,7 +154,7 @@ fn start_server(port: net.Port, more_settings: [exec.EnvVar]) -> exec.Child {
     },
     exec.EnvVar { name: "ADMIN_TOKENS", value: "ada:{admin_token},red:{red_admin_token}" },
   ]
-  start = exec.Start { output: :pipe, error: :discard, settings: tokens + more_settings }
+  start = exec.Start { output: :pipe, error: log, settings: tokens + more_settings }
 
   :started(server) = exec.start(command, start) else panic("the server didn't start")
   if Exec.stream(server, :output)?.next() is none { panic("the server didn't start") }
@@ -148,4 +175,5 @@ fn main() {
   stop_server(server)
 
   check_crowded_desk(port + 1)
+  check_flooded_log(port + 2)
 }
