@@ -322,6 +322,43 @@ test "each query and refusal is logged" {
   })
 }
 
+// The allowance is large enough that it doesn't slow the answers. The lines are sent at once, on
+// connections with both of the team's tokens.
+test "whatever a team sends, it adds 1,000 lines to the log and then 100 a second" {
+  line = each("", "queries red", "check heights a=1", "check ages a=1", check_ages)
+  with_options(["--allowance", "10000"], () => {
+    expect send("ada", load_ages) == "ok"
+    log_in_team("blue", "blue")
+    connections = List.filled_by(10, i => "red-{i}")
+    for i, connection in connections {
+      token = token_of(if i % 2 == 0 { "red" } else { "spare" })
+      expect send(connection, "login team {token}") == "ok red"
+    }
+
+    (since, began) = (checkpoint(), Clock.monotonic())
+    _ = tasks.map(connections, connection => write_bytes(connection, "{line}\n".repeat(200), 1s))
+    expect 1_000 <= since.log_lines().size <= 1_000 + (Clock.monotonic() - began).ms() / 10
+
+    // Nobody else has to wait, and all of the team's lines are run and logged in the end.
+    expect send("blue", check_ages) == ages_answer
+    expect send("ada", "minimum ages 10") == "ok"
+    wait(11s)
+    expect since.log_lines().size == 2_002
+  })
+}
+
+test "logins that fail add 100 lines a minute to the log, and each still gets its reply" {
+  (line, reply) = each(("", "error log_in_first"), ("login team wrong", "refused bad_token"))
+  with_server(() => {
+    for round in 0..2 {
+      since = checkpoint()
+      for i in 0..120 { expect code(send("stranger-{round}-{i}", line)) == reply }
+      expect since.log_lines().size == 100
+      wait(2m)
+    }
+  })
+}
+
 // ## Keeping the reference private
 
 test "no reply or log line has a digit in it, whatever is done with a reference's counts" {
