@@ -23,4 +23,5 @@
 - The recent queries are a team's last 100 answers and its last 100 refusals, so refusals can't push answers out. They leave out the batch's counts, and lines that were errors.
 - Several tokens may have the same team's name, and then share its allowance. A token can't be both a team's and an administrator's. Changing the tokens takes a restart.
 - Each team and each administrator may hold an equal part of the connections that the desk has room for, so none can shut out another. A login past that is refused with `too_many_logins`. The room depends on the server's memory and `ulimit -Hn`.
+- A team's lines are run 1,000 at once and then 100 a second, over all of its connections, so that it can't flood the log. The rest wait their turn, unless the server is stopping. Only 100 failed logins a minute are logged.
 - A connection is closed after a failed login, a line that's too long (1 KiB for the login, and then 128 KiB), a line that takes over 30 seconds to arrive, or 10 minutes of silence.

@@ -652,3 +652,13 @@ test "a shutdown doesn't wait for an idle client" {
     expect checkpoint().at - since.at < 1000
   })
 }
+
+test "a shutdown doesn't wait for a team that's being slowed" {
+  with_baseline(() => {
+    _ = write_bytes("red", "check heights a=1\n".repeat(3_000), 1s)
+    since = checkpoint()
+    send_sigterm()
+    expect since.exit_codes() == [0]
+    expect checkpoint().at - since.at < 2000
+  })
+}

@@ -5,6 +5,7 @@ import shared_state
 import tasks
 import server/config
 import server/listener
+import server/rate
 import server/slots
 import ./access { Accounts, Admin, Caller, Team }
 import ./baseline { Baseline }
@@ -17,6 +18,11 @@ import ./state { Shared, State }
 
 // The name of the one refusal that isn't a Refusal, since it comes with a time to wait.
 const over_allowance: Text = "over_allowance"
+
+// A log that falls behind drops lines, so a flood could hide queries. Each line from a team is
+// logged, and so a team is slowed. Logins can't be slowed, so only some that fail are logged.
+const team_pace = rate.Rate { name: "team lines", n: 100, per: 1s, burst: 1_000 }
+const logged_failed_logins = rate.Rate { name: "failed logins", n: 100, per: 1m }
 
 pub const options: listener.Options = listener.Options {
   idle_timeout: 10m,
@@ -49,7 +55,8 @@ pub fn handle_connection(
   session =
     slots.try_run(logins, caller.account(), () => run_session(edit connection, caller, accounts))
   if session is none {
-    connection.send("{report_refusal("{caller.name()}", :too_many_logins)}\n")
+    reply = report_refusal("{caller.name()}", :too_many_logins, is_logged: may_log_failed_login())
+    connection.send("{reply}\n")
   }
 }
 
@@ -69,10 +76,20 @@ fn run_session(edit connection: listener.Connection, caller: Caller, accounts: A
   loop {
     connection.mark_idle()  // A shutdown doesn't wait for a connection that is between requests.
     line = connection.read_line(protocol.max_line_size)
+    if caller is :team(team) { wait_for_turn(edit connection, team) }
     reply = respond(caller, line, accounts) else return connection.send("ok\n")
     connection.send("{reply}\n")
   }
 }
+
+fn wait_for_turn(edit connection: listener.Connection, team: Team) {
+  while not rate.spend(team_pace, team.name, 1) {
+    connection.flush()
+    if listener.is_draining() or tasks.sleep(1s) is not :woke { fail listener.EndReason.draining }
+  }
+}
+
+fn may_log_failed_login() -> Bool { rate.spend(logged_failed_logins, "anyone", 1) }
 
 // A client gets one try, since one that doesn't log in may be speaking some other protocol.
 fn log_in(edit connection: listener.Connection, accounts: Accounts) -> Caller? {
@@ -88,9 +105,10 @@ fn log_in(edit connection: listener.Connection, accounts: Accounts) -> Caller? {
     login = protocol.parse_login(line)
     accounts.log_in(connection.socket, login.role, login.token)
   } catch e {
+    is_logged = may_log_failed_login()
     reply = match e {
-      BadLine(reason) => report_bad_line("(not logged in)", reason)
-      Refusal(reason) => report_refusal("(not logged in)", reason)
+      BadLine(reason) => report_bad_line("(not logged in)", reason, is_logged)
+      Refusal(reason) => report_refusal("(not logged in)", reason, is_logged)
     }
 
     connection.send("{reply}\n")
@@ -251,14 +269,20 @@ fn set_minimum(admin: Admin, name: Name, minimum: Count) -> Text {
 }
 
 // Logs why a line wasn't understood, and returns the reply.
-fn report_bad_line(caller: LogLine, reason: BadLine) -> Text {
-  logging.info("bad line", [("caller", caller), ("reason", "{reason.name}")])
+fn report_bad_line(caller: LogLine, reason: BadLine, is_logged: Bool = true) -> Text {
+  if is_logged {
+    logging.info("bad line", [("caller", caller), ("reason", "{reason.name}")])
+  }
+
   "error {reason.name}: {reason.explanation}"
 }
 
 // Logs why a request was refused, and returns the reply.
-fn report_refusal(caller: LogLine, reason: Refusal) -> Text {
-  logging.warn("request refused", [("caller", caller), ("reason", "{reason.name}")])
+fn report_refusal(caller: LogLine, reason: Refusal, is_logged: Bool = true) -> Text {
+  if is_logged {
+    logging.warn("request refused", [("caller", caller), ("reason", "{reason.name}")])
+  }
+
   refusal_text(reason)
 }
 
