@@ -68,8 +68,14 @@ fn run_session(edit connection: listener.Connection, caller: Caller, accounts: A
 
   claim before listener.Connection.send(_, sent) {
     not listener.Connection.read_line called
-      or sent == "ok\n"
+      or (last respond returned none and sent == "ok\n")
       or (last respond returned some(reply) and sent == reply + "\n")
+  }
+
+  // No line is read until the one before it has been run and has had its reply.
+  claim before listener.Connection.read_line(_, _) {
+    respond.calls.size == listener.Connection.read_line.calls.size
+      and listener.Connection.send.calls.size == respond.calls.size + 1
   }
 
   connection.send("ok {caller.name()}\n")
@@ -144,6 +150,19 @@ fn respond(caller: Caller, line: [u8], accounts: Accounts) -> Text? {
       and t == team
   }
 
+  // No command is skipped, unless the line is bad or the caller has the wrong role. A query is made
+  // just once.
+  claim if succeeds and result is some(reply) {
+    query returned reply
+      or load returned reply
+      or set_minimum returned reply
+      or list_queries returned reply
+      or (protocol.parse_command failed _ and report_bad_line returned reply)
+      or (was_refused() and report_refusal returned reply)
+  }
+
+  claim if succeeds and result is none { protocol.parse_command returned :quit }
+  claim query.calls.size <= 1
   claim every query returned reply { succeeds and result == reply }
   claim every list_queries returned reply { succeeds and result == reply }
 
@@ -161,6 +180,14 @@ fn respond(caller: Caller, line: [u8], accounts: Accounts) -> Text? {
       Refusal(reason) => report_refusal("{caller.name()}", reason)
     }
   }
+}
+
+spec fn was_refused() -> Bool {
+  Caller.as_team failed _
+    or Caller.as_admin failed _
+    or load failed _
+    or set_minimum failed _
+    or list_queries failed _
 }
 
 fn query(team: Team, name: Name, batch: Histogram) -> Text fails nothing {
