@@ -221,6 +221,14 @@ fn query(team: Team, name: Name, batch: Histogram) -> Text fails nothing {
       state.spent(team.name, name).size == (old state).spent(team.name, name).size + 1
     }
 
+    // It's what `query` and then `record` made of the state, and nothing else.
+    claim before State.query(asked, _, _, _, _) { identical(asked, old state) }
+    claim before State.record(given, _, _) {
+      any State.query(after, _, _, _, _) returned _ { identical(given, after) }
+    }
+
+    claim any State.record(after, _, _) returned _ { identical(state, after) }
+
     decided = state.query(team, name, batch, Clock.monotonic())
     state.record(team, Query { at: Clock.now(), baseline: name, outcome: decided })
     decided
@@ -255,6 +263,7 @@ fn list_queries(admin: Admin, team: Name, accounts: Accounts) -> Text {
   }
 
   claim never uses Log
+  claim never uses shared_state.change
 
   if not accounts.has_team(team) { fail Refusal.no_such_team }
   list_text(shared_state.read(Shared, state => state.recent_queries(admin, team)))
@@ -278,9 +287,19 @@ fn list_text(queries: [Query]) -> Text {
 fn load(admin: Admin, name: Name, baseline: Baseline) -> Text {
   claim before State.load(_, _, loaded, given) { loaded == name and identical(given, baseline) }
   claim if succeeds { State.load returned _ and result == "ok" }
+  claim shared_state.change.calls.size <= 1
 
   if not config.has_memory_for_growth() { fail Refusal.full }
-  shared_state.change(Shared, (state, _) => state.load(admin, name, baseline))
+  shared_state.change(Shared, (state, _) => {
+    // What's committed is what `load` made of the state, and nothing else.
+    claim before State.load(given, _, _, _) { identical(given, old state) }
+    claim if succeeds {
+      any State.load(after, _, _, _) returned _ { identical(state, after) }
+    }
+
+    state.load(admin, name, baseline)
+  })
+
   logging.info("baseline loaded", [("admin", "{admin.name}"), ("baseline", "{name}")])
   "ok"
 }
@@ -289,8 +308,18 @@ fn load(admin: Admin, name: Name, baseline: Baseline) -> Text {
 fn set_minimum(admin: Admin, name: Name, minimum: Count) -> Text {
   claim before State.set_minimum(_, _, changed, given) { changed == name and given == minimum }
   claim if succeeds { State.set_minimum returned _ and result == "ok" }
+  claim shared_state.change.calls.size <= 1
 
-  shared_state.change(Shared, (state, _) => state.set_minimum(admin, name, minimum))
+  shared_state.change(Shared, (state, _) => {
+    // What's committed is what `set_minimum` made of the state, and nothing else.
+    claim before State.set_minimum(given, _, _, _) { identical(given, old state) }
+    claim if succeeds {
+      any State.set_minimum(after, _, _, _) returned _ { identical(state, after) }
+    }
+
+    state.set_minimum(admin, name, minimum)
+  })
+
   logging.info("minimum set", [("admin", "{admin.name}"), ("baseline", "{name}")])
   "ok"
 }
