@@ -39,7 +39,8 @@ pub fn parse_login(line: [u8]) -> Login {
   Login { role: Role.from_name(role) else fail BadLine.log_in_first, token }
 }
 
-pub fn parse_command(line: [u8]) -> Command {
+// This uses no port, so it can't log or send a reference's counts before they're sealed.
+pub fn parse_command(line: [u8]) -> Command uses nothing {
   // A command holds the names and numbers that are written in the line.
   claim if succeeds {
     split_words(line) returns written and spells(written, result)

@@ -78,6 +78,17 @@ fn run_session(edit connection: listener.Connection, caller: Caller, accounts: A
       and listener.Connection.send.calls.size == respond.calls.size + 1
   }
 
+  // A line may have counts in it, and only functions that aren't given it can log.
+  claim never uses Log except [
+    query,
+    load,
+    set_minimum,
+    report_bad_line,
+    report_refusal,
+    wait_for_turn,
+    listener.Connection.send,
+  ]
+
   connection.send("ok {caller.name()}\n")
   loop {
     connection.mark_idle()  // A shutdown doesn't wait for a connection that is between requests.
