@@ -1,9 +1,10 @@
 # Notes
 
 ## Open questions about the spec
-1. **An allowance slows probing, but can't stop it. Is that enough?** Every exact answer says a little about the reference's shares, and the spec has allowances refill. In a trial, a team that knew a two-bin baseline's total of 10,000 found its exact counts in 12 queries, from the bands alone. More bins take more queries, and teams that pool their answers go faster. So the default allowance is only 5 a day, which stretches that trial over three days. Stopping it would take a lifetime budget, or rounding or noise that sometimes gives the wrong band. The spec asks for none of those.
+1. **The spec says that probing can't rebuild the counts, but it can, in two days. What may be given up to stop it?** Every exact answer says a little about the reference's shares, and the spec has allowances refill. In trials, a team that knew the total of README.md's four-bin example had every count to within 50 after one day's five queries, and exactly after 8 to 10. Two bins took 11 queries, and three bins with a total of 1,000 took 6 or 7. The order of the named bins gives away more than the band does, and a tie in it confirms an exact guess at the shares. The minimum is no defense, since a team can scale up its batch, and teams that pool their answers go faster. Rounding the reference before it's compared would limit what any number of queries can show, but would sometimes give the wrong band. A lifetime budget would mean that allowances don't refill. The spec asks for neither, so neither is built.
 2. **Should anything survive a restart?** The spec doesn't speak of saving, so nothing is written to disk. After a restart, administrators load the baselines again, every allowance is full and the lists of recent queries are empty.
 3. **Who sets the allowance?** The spec only has administrators set the minimum. So the allowance is set when the server starts, and is the same for each team and baseline.
+4. **Is the customary 0.0001 the right share for an empty bin?** In a batch of over 10,000 rows, that's more than one row's share. So against `a=982 b=18`, the batch `a=99999 b=1` is shifting, but `a=100000 b=0` is stable. A smaller share would raise false alarms on small batches, and one that went by each side's total would give away the reference's size. This only matters with a minimum of 0.
 
 ## Rules that must always hold
 1. Nobody is shown a reference count, a reference share or a raw index, in a reply or in the log. That includes administrators. What anyone is shown depends on the counts only through the band, the bins that moved most, and whether the reference is thin.
@@ -16,9 +17,10 @@
 - Every well-formed `check` of a baseline that exists uses up a query, even if it's refused for its bins. One that's refused for the allowance doesn't.
 - If several refusals apply, the first of these is given: `no_such_baseline`, `over_allowance`, `wrong_bins`, `thin_batch`, `thin_reference`.
 - A refusal never names a bin or gives the minimum, and a bad line is never quoted back or logged.
-- Bins that tie are listed in order of name. Three are listed even if none moved, since a shorter list would confirm a guess at the shares.
+- Bins that tie are listed in order of name. Three are listed even if none moved.
 - A batch or a reference whose counts are all 0 has no shares, and is an error.
 - A baseline that's thin by its own minimum can be loaded, and refuses every batch until its minimum is lowered.
+- `load` is refused with `full` once 70% of the server's memory is in use. At 75%, a query that needs more closes its connection with no reply. The largest baseline takes about 100 KB, and each team takes about 300 bytes for each baseline that it has asked about.
 - With an allowance over 64, a query may take up to a 64th of the period, and a millisecond, longer to come back.
 - The recent queries are a team's last 100 answers and its last 100 refusals, so refusals can't push answers out. They leave out the batch's counts, and lines that were errors.
 - Several tokens may have the same team's name, and then share its allowance. A token can't be both a team's and an administrator's. Changing the tokens takes a restart.

@@ -8,7 +8,7 @@ A line-based TCP server that tells teams how far a batch has drifted from a base
 
 Each variable holds `name:token` pairs, with commas between. Make real tokens from at least 16 random bytes. A team may make `--allowance` queries about each baseline in any `--period`, and the values above are the defaults. The log goes to standard error.
 
-**An allowance slows probing, but a patient team can still work out the shares,** so keep it low, and read the first question in NOTES.md. Connections aren't encrypted, so use a tunnel on a network that you don't trust. Nothing is saved, so load the baselines again after a restart.
+**An allowance slows probing, but a team can still work out a baseline's shares, in as little as two days with the defaults.** So keep it low, and read the first question in NOTES.md. Connections aren't encrypted, so use a tunnel on a network that you don't trust. Nothing is saved, so load the baselines again after a restart.
 
 ## Using it
 Connect with any line client, such as `nc 127.0.0.1 7000`. An administrator loads a baseline:
@@ -51,7 +51,7 @@ The index is the sum over the bins of `(b - r) * ln(b / r)`, where b and r are t
 **Proved about privacy:**
 - Two references with the same bins and minimum, of which both or neither are thin, give a query the same refusal, or both answer it. An answer depends on the counts only through the shares, and a baseline makes no difference to a query about another.
 - A query's reply, its log line and its entry in the recent queries get no more of a baseline than that answer or refusal.
-- This says nothing of how long a reply takes, or of what many answers add up to, which is the first question in NOTES.md. It begins once the counts are sealed, so it doesn't cover what's done with a `load` line before that.
+- This says nothing of how long a reply takes, or of what many answers add up to, which is the first question in NOTES.md. It begins once the counts are sealed. What keeps them out of the log before that is under "Enforced by the compiler".
 
 **Proved about allowances:**
 - In no period does a team get more answers about a baseline than the allowance that the server was started with. Periods are measured on the steady clock, within one run of the server.
@@ -59,18 +59,20 @@ The index is the sum over the bins of `(b - r) * ln(b / r)`, where b and r are t
 - A team is over its allowance only if it has used that many queries in the last period, or in the slightly longer time that NOTES.md gives for an allowance over 64. The wait that it's told is only tested.
 
 **Proved about commands:**
-- A line that's accepted is run with the names and numbers that are written in it, for whoever logged in. That every valid line is accepted is only tested.
+- A line that's accepted is run with the names and numbers that are written in it, for whoever logged in, unless it's for the other role. Its reply is handed to the connection before the next line is read. That every valid line is accepted is only tested.
 - `load` stores the baseline that was given, and `minimum` changes just the minimum, to the one that was given. Both leave the other baselines alone, and nothing else changes a baseline.
 - A login's token is checked against the tokens of the role that it asks for, and the caller gets that token's name.
 - A query is recorded last in its own team's list. The list holds up to 100 answers and 100 refusals, and neither kind pushes out the other. That it's the oldest that makes way is only tested.
 
+**Proved about connections:** the parts that teams and administrators are given add up to no more than the desk's room, if it has room for one each. That they're held to those parts is only tested.
+
 The proofs are about calls that return. They take Stet's libraries on trust, such as those that check a token and commit a change.
 
-**Enforced by the compiler:** once a baseline is made, its counts are sealed, and only src/baseline.stet can open them. The function there that does so can be reached only by a team's query, and the code that it shows them to can't log or send anything. Nothing stops a later change from opening the seal in a second place in that file, so look for `reveal` when you review one. An administrator's commands and a team's each take a value that only src/access.stet can make.
+**Enforced by the compiler:** once a baseline is made, its counts are sealed, and only src/baseline.stet can open them. The function there that does so can be reached only by a team's query, and the code that it shows them to can't log or send anything. Nothing stops a later change from opening the seal in a second place in that file, so look for `reveal` when you review one. The code that parses a command can't log or send anything either, and after a login, only the functions that `run_session` lists can log. An administrator's commands and a team's each take a value that only src/access.stet can make.
 
 **Checked on every query:** that the index is finite. That it never fails this check is tested.
 
-**Only tested,** besides what's named above: the default allowance; the wording of replies and log lines, and that errors and an administrator's commands put no count in them; which names are allowed; reading the tokens and the login line; the limits on a connection; and clients that act at the same time. One test compares the whole desk with a plain model. Another guesses at the counts of two references, and expects the same replies and log lines from both.
+**Only tested,** besides what's named above: the default allowance; the wording of replies and log lines, and that errors and an administrator's commands put no count in them; which names are allowed; reading the tokens and the login line; the limits on a connection; how fast a team or a stranger can add to the log; that smoothing doesn't exaggerate a rare bin or misplace one that emptied; and clients that act at the same time. One test compares the whole desk with a plain model. Another guesses at the counts of two references, and expects the same replies and log lines from both.
 
 ## The source
 In src/, main.stet starts the server, talk.stet handles a connection, protocol.stet parses its lines and access.stet checks its token. state.stet has what the connections share, which is the baselines, the allowances and the histories. Each of those has a module of its own, and psi.stet works out the index. privacy.stet holds only a proof.

@@ -44,7 +44,7 @@ pub fn compare(reference: Histogram, batch: Histogram) -> Drift {
 
   terms = terms_of(reference, batch)
 
-  // Bins that didn't move are ranked too, or a short list would confirm a guess at their shares.
+  // Bins that didn't move are ranked too, so that the list's length says nothing about them.
   ranked = rank(terms)
   Drift {
     band: band_of(index_of(terms)),
