@@ -447,6 +447,16 @@ test "guessing a count gets the same replies and log lines, whether it's right o
   )
 }
 
+// Both references round to a=3140 b=6860, and the band changes between these two batches.
+test "where the band changes doesn't give away the last digit of a count" {
+  reference = each("a=3135 b=6865", "a=3144 b=6856")
+  with_baseline(() => {
+    expect send("ada", "load x 10 {reference}") == "ok"
+    expect send("red", "check x a=4675 b=5325") == "ok stable a b"
+    expect send("red", "check x a=4676 b=5324") == "ok shifting a b"
+  })
+}
+
 test "a refusal doesn't say which reference bin is thin, or by how much" {
   with_baseline(() => {
     for counts in ["a=9 b=500 c=500", "a=500 b=0 c=500", "a=3 b=2 c=1"] {
