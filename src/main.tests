@@ -407,13 +407,13 @@ fn bins_text(counts: [Int]) -> Text {
   List.filled_by(counts.size, i => "b{i}={counts[i]}").join(" ")
 }
 
-// Returns every reply and log line when red tries some batches on a reference whose minimum is 10.
-fn seen_with(reference: [Int], batches: [List<Int>]) -> List<Text> {
+// Returns every reply and log line when red tries some batches on a reference.
+fn seen_with(minimum: Int, reference: [Int], batches: [List<Int>]) -> List<Text> {
   var seen = List<Text>()
   with_options(["--allowance", "1000"], () => {
     since = checkpoint()
     log_in_team("red", "red")
-    seen.push(send("ada", "load x 10 {bins_text(reference)}"))
+    seen.push(send("ada", "load x {minimum} {bins_text(reference)}"))
     for batch in batches { seen.push(send("red", "check x {bins_text(batch)}")) }
 
     // This leaves out the time that each line begins with.
@@ -440,8 +440,8 @@ test "guessing a count gets the same replies and log lines, whether it's right o
   }
 
   batches.append([reference, tripled])
-  seen = seen_with(reference, batches)
-  expect seen == seen_with(tripled, batches)
+  seen = seen_with(10, reference, batches)
+  expect seen == seen_with(10, tripled, batches)
   expect seen.any(
     text => text.starts_with(if lowest < 10 { "refused thin_ref" } else { "ok drifted" })
   )
@@ -455,6 +455,45 @@ test "where the band changes doesn't give away the last digit of a count" {
     expect send("red", "check x a=4675 b=5325") == "ok stable a b"
     expect send("red", "check x a=4676 b=5324") == "ok shifting a b"
   })
+}
+
+// One bin of a rounded reference, in multiples of the minimum. A reference that rounds to it may
+// have its running total anywhere within half a minimum, and `offset` picks the place.
+type Multiples = Int where 2 <= it <= 50
+data RoundedBin { multiples: Multiples, offset: u16 }
+type RoundedBins = List<RoundedBin> where 1 <= it.size <= 8
+type Coarseness = Int where 2 <= it <= 1_000
+type Scale = Int where 1 <= it <= 3
+
+fn counts_that_round_to(bins: [RoundedBin], minimum: Int) -> List<Int> {
+  var counts = List<Int>()
+  for at, bin in bins {
+    rounded_total = minimum * bins[..=at].sum(each => each.multiples)
+    counts.push(rounded_total - minimum / 2 + Int(bin.offset) % minimum - counts.sum())
+  }
+
+  counts
+}
+
+// The team guesses at both references exactly, which would leave every bin tied, and one row off.
+test "references with the same rounded shares give the same replies and log lines" (
+  bins: RoundedBins,
+  minimum: Coarseness,
+  scale: Scale,
+) {
+  uneven = counts_that_round_to(bins, minimum)
+  round = bins.map(bin => scale * bin.multiples * minimum)
+  var batches = List<List<Int>>()
+  for guess in [uneven, round] {
+    batches.push(guess)
+    for at in 0..bins.size {
+      batches.push(List.filled_by(bins.size, i => if i == at { guess[i] + 1 } else { guess[i] }))
+    }
+  }
+
+  seen = seen_with(minimum, uneven, batches)
+  expect seen == seen_with(minimum, round, batches)
+  expect seen.any(text => text.starts_with("ok stable"))
 }
 
 test "a refusal doesn't say which reference bin is thin, or by how much" {
