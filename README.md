@@ -8,7 +8,7 @@ A line-based TCP server that tells teams how far a batch has drifted from a base
 
 Each variable holds `name:token` pairs, with commas between. Make real tokens from at least 16 random bytes. A team may make `--allowance` queries about each baseline in any `--period`, and the values above are the defaults. The log goes to standard error.
 
-**An allowance slows probing, but a team can still work out a baseline's shares, in as little as two days with the defaults.** So keep it low, and read the first question in NOTES.md. Connections aren't encrypted, so use a tunnel on a network that you don't trust. Nothing is saved, so load the baselines again after a restart.
+Connections aren't encrypted, so use a tunnel on a network that you don't trust. Nothing is saved. After a restart, load the baselines again, and expect every allowance to be full and the lists of recent queries to be empty.
 
 ## Using it
 Connect with any line client, such as `nc 127.0.0.1 7000`. An administrator loads a baseline:
@@ -40,7 +40,19 @@ A reply begins with `ok`, with `refused REASON:`, or with `error REASON:` if the
 
 A name is one word of up to 64 bytes with no `=`, and its case matters. A count is a whole number up to 10^12. A baseline has up to 1,000 bins, which may come in any order, and the desk holds 10,000 baselines.
 
-The index is the sum over the bins of `(b - r) * ln(b / r)`, where b and r are the bin's shares of the batch and the reference. An empty bin, which only a minimum of 0 lets in, has a share of 0.0001 on either side, or half of its share on the other side if that's less. One that's empty on both sides adds nothing. The band is `stable` below 0.1, `drifted` from 0.25, and `shifting` in between.
+The index is the sum over the bins of `(b - r) * ln(b / r)`, where b and r are the bin's shares of the batch and the rounded reference. An empty bin, which only a minimum of 0 lets in, has a share of 0.0001 on either side, or half of its share on the other side if that's less. So in a batch of over 10,000 rows, an empty bin can count as having moved less than a bin of one row. One that's empty on both sides adds nothing. The band is `stable` below 0.1, `drifted` from 0.25, and `shifting` in between.
+
+## Rounding, and what it hides
+An allowance only slows probing, since it refills. So a batch is compared with a rounded reference, and no number of answers shows anything finer.
+
+Take the reference's bins in order of name, and round each running total of their counts to the nearest multiple of the baseline's minimum, with halves going up. A bin's rounded count is its rounded running total less the one before. With a minimum of 10, `a=15 b=15 c=15 d=15` rounds to `a=20 b=10 c=20 d=10`. The band and the named bins come from those counts and their own total. The batch is never rounded. Whether a reference is thin goes by the counts as loaded, and `minimum` rounds afresh from those.
+
+**Choose a minimum with these limits in mind:**
+- A team can still learn the rounded shares.
+- A minimum of 0 or 1 rounds nothing, and so hides nothing.
+- Answers under two different minimums narrow the counts further.
+- A count at or near the minimum may be inferred.
+- A minimum that's large beside the bins gives wrong bands.
 
 ## How sure it is
 **Proved about a query:**
@@ -75,4 +87,4 @@ The proofs are about calls that return. They take Stet's libraries on trust, suc
 **Only tested,** besides what's named above: the default allowance; the wording of replies and log lines, and that errors and an administrator's commands put no count in them; which names are allowed; reading the tokens and the login line; the limits on a connection; how fast a team or a stranger can add to the log; that smoothing doesn't exaggerate a rare bin or misplace one that emptied; and clients that act at the same time. One test compares the whole desk with a plain model. Another guesses at the counts of two references, and expects the same replies and log lines from both.
 
 ## The source
-In src/, main.stet starts the server, talk.stet handles a connection, protocol.stet parses its lines and access.stet checks its token. state.stet has what the connections share, which is the baselines, the allowances and the histories. Each of those has a module of its own, and psi.stet works out the index. privacy.stet holds only a proof.
+In src/, main.stet starts the server, talk.stet handles a connection, protocol.stet parses its lines and access.stet checks its token. state.stet has what the connections share, which is the baselines, the allowances and the histories. Each of those has a module of its own. rounding.stet rounds a reference, and psi.stet works out the index. privacy.stet holds only a proof.

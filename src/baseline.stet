@@ -1,8 +1,9 @@
 // A baseline's reference counts. They're sealed, so no other module can read, compare or print
 // them. Keep this module small, since all that it returns may be shown to a team.
-import ./histogram { Count, Histogram }
+import ./histogram { Count, Histogram, WideCounts }
 import ./psi { Drift }
 import ./refusal { Refusal }
+import ./rounding
 import ./state { Shared }
 
 // A seal may be kept in the shared state, and can't be passed to any other port, such as the log.
@@ -27,7 +28,7 @@ pub fn Baseline.assess(self, batch: Histogram) -> Drift fails Refusal uses nothi
   // A batch is answered exactly when it has the baseline's bins, and no bin on either side is thin.
   claim succeeds == @can_answer(batch)
 
-  // The answer compares that batch with this reference, and a refusal is the first that applies.
+  // The answer compares that batch with the rounded reference. A refusal is the first that applies.
   claim if succeeds { @is_answer_to(batch, result) }
   claim if fails Refusal(reason) { @is_refusal_of(batch, reason) }
 
@@ -42,11 +43,15 @@ pub fn Baseline.assess(self, batch: Histogram) -> Drift fails Refusal uses nothi
   if not batch.has_same_bins(reference) { fail Refusal.wrong_bins }
   if batch.bins.any(bin => bin.count < @minimum) { fail Refusal.thin_batch }
   if reference.bins.any(bin => bin.count < @minimum) { fail Refusal.thin_reference }
-  psi.compare(reference, batch)
+  psi.compare(rounding.rounded(reference.counts(), @minimum), batch)
 }
 
 // The reference, for other modules' claims. Code can't call a spec function.
 pub spec fn Baseline.counts(self) -> Histogram { @revealed() }
+
+spec fn Baseline.rounded_counts(self) -> WideCounts {
+  rounding.rounded(@revealed().counts(), @minimum)
+}
 
 // Whether two baselines agree in all that a refusal may give away: their bins' names, their minimum
 // and whether they're thin. Their counts may differ in any other way.
@@ -68,7 +73,7 @@ pub spec fn Baseline.can_answer(self, batch: Histogram) -> Bool {
 }
 
 pub spec fn Baseline.is_answer_to(self, batch: Histogram, drift: Drift) -> Bool {
-  @can_answer(batch) and drift == psi.compare(@revealed(), batch)
+  @can_answer(batch) and drift == psi.compare(@rounded_counts(), batch)
 }
 
 // The order of the refusals is the one in NOTES.md.

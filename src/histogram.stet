@@ -3,8 +3,10 @@
 pub const max_name_size = 64
 pub const max_bins = 1_000
 
-// With this limit, a histogram's total is exact as an F64.
+// With these limits, a total of counts is exact as an F64. Rounding can take a count past the
+// first.
 pub const max_count = 1_000_000_000_000
+pub const max_wide_count = 2 * max_count
 
 // The name of a bin, a baseline or a team. It's one word of a line, and safe to show on a terminal.
 pub type Name = Text where is_name(it)
@@ -15,6 +17,8 @@ fn is_name(text: Str) -> Bool {
 }
 
 pub type Count = Int where 0 <= it <= max_count
+pub type WideCount = Int where 0 <= it <= max_wide_count
+pub type WideCounts = List<WideCount> where it.size <= max_bins
 pub data Bin { name: Name, count: Count }
 
 // The bins are kept in order of name, so the order that they were sent in can't affect an answer.
@@ -47,6 +51,8 @@ pub fn Histogram.new(bins: [Bin]) -> Histogram {
 }
 
 fn Histogram.names(self) -> List<Name> { @bins.map(bin => bin.name) }
+
+pub fn Histogram.counts(self) -> List<Count> { @bins.map(bin => bin.count) }
 
 pub spec fn Histogram.has_every_bin_of(self, other: Histogram) -> Bool {
   every theirs in other.bins {

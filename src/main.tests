@@ -142,6 +142,43 @@ test "loading a baseline again replaces it, unless the line is bad or cut short"
   })
 }
 
+// ## Rounding the reference
+
+const even_batch = "check t a=15 b=15 c=15 d=15"
+
+// The reference rounds to a=20 b=10 c=20 d=10.
+test "the reference is rounded in order of name, and the batch isn't rounded" {
+  with_baseline(() => {
+    expect send("ada", "load t 10 d=15 c=15 b=15 a=15") == "ok"
+    expect send("red", "check t a=20 b=10 c=20 d=10") == "ok stable a b c"
+    expect send("red", even_batch) == "ok shifting b d a"
+  })
+}
+
+test "a new minimum rounds the counts as they were loaded" {
+  with_baseline(() => {
+    expect send("ada", "load t 10 d=15 c=15 b=15 a=15") == "ok"
+    expect send("ada", "minimum t 1") == "ok"
+    expect send("red", even_batch) == "ok stable a b c"
+    expect send("ada", "minimum t 10") == "ok"
+    expect send("red", even_batch) == "ok shifting b d a"
+  })
+}
+
+test "a reference bin is thin even if it would round up to the minimum" {
+  with_baseline(() => {
+    expect send("ada", "load u 10 a=9 b=991") == "ok"
+    expect code(send("red", "check u a=10 b=990")) == "refused thin_reference"
+  })
+}
+
+test "a batch is compared with a rounded count that's past the largest count" {
+  with_baseline(() => {
+    expect send("ada", "load big 600000000000 a=1000000000000 b=1000000000000") == "ok"
+    expect send("red", "check big a=1000000000000 b=1000000000000") == "ok shifting b a"
+  })
+}
+
 // ## Allowances
 
 fn use_up_allowance() {
@@ -514,12 +551,15 @@ type BaselineName = x | y
 type Minimum = Int where 0 <= it <= 3
 type Repeats = Int where 0 <= it <= 2
 
-// Any two shapes with the same bins are far enough apart that the answer is plain to see.
-table Shape | bins: Str  | bin_count: Int | lowest: Int | share_of_a: Int {
-  even      | "a=3 b=3"  | 2              | 3           | 50
-  thin_even | "b=1 a=1"  | 2              | 1           | 50
-  mostly_a  | "a=18 b=2" | 2              | 2           | 90
-  only_a    | "a=2"      | 1              | 2           | 100
+table Shape | bins: Str  | bin_count: Int | lowest: Int | a: Int | total: Int {
+  even      | "a=3 b=3"  | 2              | 3           | 3      | 6
+  thin_even | "b=1 a=1"  | 2              | 1           | 1      | 2
+  mostly_a  | "a=18 b=2" | 2              | 2           | 18     | 20
+  only_a    | "a=2"      | 1              | 2           | 2      | 2
+}
+
+fn nearest_multiple(total: Int, minimum: Int) -> F64 {
+  if minimum <= 1 { F64(total) } else { (F64(total) / F64(minimum)).round() * F64(minimum) }
 }
 
 type Step =
@@ -549,8 +589,20 @@ fn Model.check(edit self, team: Str, baseline: BaselineName, batch: Shape) -> Te
   if batch.bin_count != shape.bin_count { return "refused wrong_bins" }
   if batch.lowest < minimum { return "refused thin_batch" }
   if shape.lowest < minimum { return "refused thin_reference" }
-  if batch.share_of_a != shape.share_of_a { return "ok drifted b a" }
-  if batch.bin_count == 1 { "ok stable a" } else { "ok stable a b" }
+  if batch.bin_count == 1 { return "ok stable a" }
+
+  // These are the shares of a. In no shape is b the larger bin, so it moves more if either moves.
+  expected = nearest_multiple(shape.a, minimum) / nearest_multiple(shape.total, minimum)
+  actual = F64(batch.a) / F64(batch.total)
+  if actual == expected { return "ok stable a b" }
+  index = (actual - expected) * (actual / expected * (1.0 - expected) / (1.0 - actual)).ln()
+  if index >= 0.25 {
+    "ok drifted b a"
+  } else if index >= 0.1 {
+    "ok shifting b a"
+  } else {
+    "ok stable b a"
+  }
 }
 
 // Nine steps can't leave a connection silent for the ten minutes that would close it.

@@ -1,6 +1,6 @@
 // The population stability index. The index and the shares stay in this module, and only a band
 // and bin names leave it.
-import ./histogram { Count, Histogram, Name, max_bins, max_count }
+import ./histogram { Histogram, Name, WideCount, WideCounts, max_bins, max_wide_count }
 
 // These are the thresholds that are customary for the index.
 const shifting_from = 0.1
@@ -19,8 +19,9 @@ pub data Drift { band: Band, moved: List<Name> }
 // One bin's part of the index.
 data Term { bin: Name, size: F64 }
 
-pub fn compare(reference: Histogram, batch: Histogram) -> Drift {
-  require reference.has_same_bins(batch)
+// The reference has a count for each of the batch's bins, in the same order.
+pub fn compare(reference: WideCounts, batch: Histogram) -> Drift {
+  require reference.size == batch.bins.size
 
   // An answer names three bins, or all of them if there are fewer, and none is made up or repeated.
   claim result.moved.size == min(batch.bins.size, 3)
@@ -67,13 +68,13 @@ fn rank(terms: [Term]) -> List<Term> {
   terms.sorted_by(term => -term.size)
 }
 
-fn terms_of(reference: Histogram, batch: Histogram) -> List<Term> {
-  require reference.bins.size == batch.bins.size
+fn terms_of(reference: WideCounts, batch: Histogram) -> List<Term> {
+  require reference.size == batch.bins.size
 
   claim identical(result, defined_terms(reference, batch))
 
   reference_shares = shares_of(reference)
-  batch_shares = shares_of(batch)
+  batch_shares = shares_of(counts_of(batch))
   List.filled_by(batch.bins.size, i => {
     expected = smoothed(reference_shares[i], batch_shares[i])
     actual = smoothed(batch_shares[i], reference_shares[i])
@@ -100,17 +101,19 @@ fn smoothed(share: F64, opposite: F64) -> F64 {
 
 spec fn is_share(share: F64) -> Bool { share == 0.0 or 1e-16 <= share <= 1.0 }
 
-fn shares_of(histogram: Histogram) -> List<F64> {
-  claim result.size == histogram.bins.size
-  claim every share in result { is_share(share) }
-  claim every i, share in result { identical(share, defined_share(histogram, i)) }
+fn counts_of(batch: Histogram) -> WideCounts { batch.bins.map(bin => WideCount(bin.count)) }
 
-  total = histogram.bins.sum(bin => bin.count)
-  histogram.bins.map(bin => share_of(bin.count, total))
+fn shares_of(counts: WideCounts) -> List<F64> {
+  claim result.size == counts.size
+  claim every share in result { is_share(share) }
+  claim every i, share in result { identical(share, defined_share(counts, i)) }
+
+  total = counts.sum()
+  counts.map(count => share_of(count, total))
 }
 
-fn share_of(count: Count, total: Int) -> F64 {
-  require count <= total <= max_bins * max_count
+fn share_of(count: WideCount, total: Int) -> F64 {
+  require count <= total <= max_bins * max_wide_count
 
   claim is_share(result) and (result == 0.0) == (count == 0)
 
@@ -127,19 +130,19 @@ fn band_of(index: F64) -> Band {
 
 // ## The definitions in README.md, for the claims
 
-spec fn defined_share(histogram: Histogram, at: Int) -> F64 {
-  count = histogram.bins.get(at)?.count else 0
-  if count == 0 { 0.0 } else { F64(count) / F64(histogram.bins.sum(bin => bin.count)) }
+spec fn defined_share(counts: WideCounts, at: Int) -> F64 {
+  count = counts.get(at) else 0
+  if count == 0 { 0.0 } else { F64(count) / F64(counts.sum()) }
 }
 
 spec fn defined_smoothing(own: F64, other: F64) -> F64 {
   if own != 0.0 { own } else if other == 0.0 { 0.0001 } else { min(0.0001, other / 2.0) }
 }
 
-spec fn defined_terms(reference: Histogram, batch: Histogram) -> [Term] {
+spec fn defined_terms(reference: WideCounts, batch: Histogram) -> [Term] {
   range_list(0, batch.bins.size).map(at => {
-    r = defined_smoothing(defined_share(reference, at), defined_share(batch, at))
-    b = defined_smoothing(defined_share(batch, at), defined_share(reference, at))
+    r = defined_smoothing(defined_share(reference, at), defined_share(counts_of(batch), at))
+    b = defined_smoothing(defined_share(counts_of(batch), at), defined_share(reference, at))
     Term { bin: batch.bins[at].name, size: (b - r) * (b.ln() - r.ln()) }
   })
 }

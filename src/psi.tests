@@ -1,4 +1,4 @@
-import ./histogram { Bin }
+import ./histogram { Bin, Count, max_count }
 
 // The bins are named a, b, c and so on.
 fn lettered(counts: [Count]) -> Histogram {
@@ -9,12 +9,14 @@ fn numbered(counts: [Count]) -> Histogram {
   Histogram(List.filled_by(counts.size, i => Bin { name: i.zero_pad(4), count: counts[i] }))
 }
 
+fn wide(counts: [Count]) -> WideCounts { counts.map(count => WideCount(count)) }
+
 fn index(reference: [Count], batch: [Count]) -> F64 {
-  index_of(terms_of(numbered(reference), numbered(batch)))
+  index_of(terms_of(wide(reference), numbered(batch)))
 }
 
 fn answer(reference: [Count], batch: [Count]) -> Text {
-  drift = compare(lettered(reference), lettered(batch))
+  drift = compare(wide(reference), lettered(batch))
   "{drift.band.name} {drift.moved.join(" ")}"
 }
 
@@ -47,7 +49,7 @@ test "a bin that's empty on both sides adds nothing, whatever their sizes" {
 test "a batch that misses only the reference's rarest bins is stable" {
   reference = List<Count>.filled_by(402, i => if i < 2 { 50_000_000 } else { 3 })
   batch = List<Count>.filled_by(402, i => if i < 2 { 5_000 } else { 0 })
-  expect compare(numbered(reference), numbered(batch)).band == :stable
+  expect compare(wide(reference), numbered(batch)).band == :stable
 }
 
 test "a bin that lost 1,000 rows has moved more than one that lost a single row" {
@@ -62,7 +64,12 @@ test "the index is finite for the most lopsided histograms" {
     List.filled_by(max_bins, i => if i == 1 { 1 } else { 0 }),
   ]
   for reference in extremes {
-    for batch in extremes { expect 0.0 <= index(reference, batch) < 100.0 }
+    widest =
+      reference.map(count => WideCount(if count == max_count { max_wide_count } else { count }))
+    for batch in extremes {
+      expect 0.0 <= index(reference, batch) < 100.0
+      expect 0.0 <= index_of(terms_of(widest, numbered(batch))) < 100.0
+    }
   }
 }
 
@@ -85,8 +92,7 @@ test "an answer says nothing about the reference's size" (pairs: List<Pair>) {
   (reference, batch) = sides(pairs) else return
   tripled = reference.filter_map(count => Count.of(3 * count))
   if tripled.size < reference.size { return }
-  expect compare(numbered(tripled), numbered(batch))
-    == compare(numbered(reference), numbered(batch))
+  expect compare(wide(tripled), numbered(batch)) == compare(wide(reference), numbered(batch))
 }
 
 // The definition of one bin's term, written plainly.
@@ -101,7 +107,7 @@ fn plain_term(reference: [Count], batch: [Count], at: Int) -> F64 {
 
 test "an answer agrees with the definition" (pairs: List<Pair>) {
   (reference, batch) = sides(pairs) else return
-  drift = compare(numbered(reference), numbered(batch))
+  drift = compare(wide(reference), numbered(batch))
   terms = List.filled_by(pairs.size, at => plain_term(reference, batch, at))
   total = terms.sum()
   expect drift.band
@@ -133,7 +139,7 @@ fn round_sides(pairs: [RoundPair]) -> (List<Count>, List<Count>)? {
 // No share is below 10^-15, so no two are further apart than a factor of e^35.
 test "a bin adds to the index only as much as its share moved" (pairs: List<RoundPair>) {
   (reference, batch) = round_sides(pairs) else return
-  for at, term in terms_of(numbered(reference), numbered(batch)) {
+  for at, term in terms_of(wide(reference), numbered(batch)) {
     moved = F64(batch[at]) / F64(batch.sum()) - F64(reference[at]) / F64(reference.sum())
     expect 0.0 <= term.size <= 35.0 * moved.abs()
   }
@@ -141,7 +147,7 @@ test "a bin adds to the index only as much as its share moved" (pairs: List<Roun
 
 test "of the bins that emptied, a larger one has always moved more" (pairs: List<RoundPair>) {
   (reference, batch) = round_sides(pairs) else return
-  terms = terms_of(numbered(reference), numbered(batch))
+  terms = terms_of(wide(reference), numbered(batch))
   emptied = List.filled_by(pairs.size, at => at).filter(at => batch[at] == 0)
   for one in emptied {
     for other in emptied {
