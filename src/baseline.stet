@@ -49,7 +49,7 @@ pub fn Baseline.assess(self, batch: Histogram) -> Drift fails Refusal uses nothi
 // The reference, for other modules' claims. Code can't call a spec function.
 pub spec fn Baseline.counts(self) -> Histogram { @revealed() }
 
-spec fn Baseline.rounded_counts(self) -> WideCounts {
+pub spec fn Baseline.rounded_counts(self) -> WideCounts {
   rounding.rounded(@revealed().counts(), @minimum)
 }
 

@@ -53,6 +53,17 @@ pub fn compare(reference: WideCounts, batch: Histogram) -> Drift {
   }
 }
 
+// An answer depends on the reference only through its shares.
+pub proof fn only_shares_matter(one: WideCounts, other: WideCounts, batch: Histogram) {
+  require one.size == batch.bins.size, have_same_shares(one, other)
+
+  claim if compare(one, batch) returns first and compare(other, batch) returns second {
+    first == second
+  }
+
+  prove identical(terms_of(one, batch), terms_of(other, batch))
+}
+
 fn rank(terms: [Term]) -> List<Term> {
   proved require every j in 0..terms.size {
     every i in 0..j { terms[i].bin < terms[j].bin }
@@ -133,6 +144,11 @@ fn band_of(index: F64) -> Band {
 spec fn defined_share(counts: WideCounts, at: Int) -> F64 {
   count = counts.get(at) else 0
   if count == 0 { 0.0 } else { F64(count) / F64(counts.sum()) }
+}
+
+pub spec fn have_same_shares(one: WideCounts, other: WideCounts) -> Bool {
+  one.size == other.size
+    and every at in 0..one.size { identical(defined_share(one, at), defined_share(other, at)) }
 }
 
 spec fn defined_smoothing(own: F64, other: F64) -> F64 {

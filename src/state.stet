@@ -93,6 +93,10 @@ spec fn State.has_same_other_baselines(self, before: State, name: Name) -> Bool 
   }
 }
 
+pub spec fn State.has_same_allowances(self, other: State) -> Bool {
+  every key: (Name, Name) { identical(@allowances.get(key), other.allowances.get(key)) }
+}
+
 // A refusal is a result and not a failure, which would drop the draft and make the query free. Even
 // a refused batch tells a team something, such as which bins a baseline doesn't have.
 pub fn State.query(
