@@ -19,6 +19,14 @@ fn read_reply(client: net.Conn) -> Text {
   reply.utf8_lossy().trim_end()
 }
 
+// Sends the lines together, and returns their replies.
+fn ask_all(client: net.Conn, lines: [Text]) -> List<Text> {
+  client.add("{lines.join("\n")}\n".bytes)
+  var replies = read_reply(client)
+  while replies.lines().size < lines.size { replies.add("\n{read_reply(client)}") }
+  replies.lines().map(reply => Text(reply))
+}
+
 fn expect_reply(client: net.Conn, line: Str, start: Str) {
   client.add("{line}\n".bytes)
   reply = read_reply(client)
@@ -80,10 +88,12 @@ fn log_in_all(port: net.Port, role: Str, token: Str) -> List<net.Conn> {
   clients
 }
 
+fn small_memory() -> exec.EnvVar { exec.EnvVar { name: "STET_MEMORY", value: "64M" } }
+
 // With 64 MB, the desk has room for 128 connections. Each of its four accounts in turn takes all
 // that it can, and each has a go at being first. The spare token is the team red's too.
 fn check_crowded_desk(port: net.Port) {
-  server = start_server(port, [exec.EnvVar { name: "STET_MEMORY", value: "64M" }])
+  server = start_server(port, [small_memory()])
   accounts: List<(Str, Str)> = [
     ("team", team_token),
     ("admin", admin_token),
@@ -117,6 +127,39 @@ fn check_crowded_desk(port: net.Port) {
   stop_server(server)
 }
 
+const no_room = "refused full: the desk has no room to count this query"
+
+// Baselines take all the memory that `load` allows, and then 60 teams ask about 1,000 of them.
+fn check_desk_short_of_memory(port: net.Port) {
+  tokens = List.filled_by(61, i => "team-{i}-secret-test-token")
+  accounts = List.filled_by(61, i => "team-{i}:{tokens[i]}").join(",")
+  server = start_server(port, [small_memory()], teams: accounts)
+  admin = log_in(port, "admin", admin_token)
+  for i in 0..1_000 { expect_reply(admin, "load small-{i} 1 a=5 b=5", "ok") }
+  largest = largest_bins(List.filled(3, 1_000_000_000_000))
+  var loaded = 0
+  while ask_all(admin, ["load {long_name(loaded)} 1 {largest}"]) == ["ok"] { loaded += 1 }
+  expect_reply(admin, "load {long_name(loaded)} 1 {largest}", "refused full")
+
+  var teams = List<net.Conn>()
+  for token in tokens[..60] { teams.push(log_in(port, "team", token)) }
+  for team in teams { expect_reply(team, "check small-0 a=5 b=5", "ok stable a b") }
+  for team in teams {
+    replies = ask_all(team, List.filled_by(999, i => "check small-{i + 1} a=5 b=5"))
+    if replies.any(reply => reply != "ok stable a b" and reply != no_room) {
+      panic("a query was neither answered nor refused as full")
+    }
+  }
+
+  latecomer = log_in(port, "team", tokens[60])
+  expect_reply(latecomer, "check small-0 a=5 b=5", no_room)
+  expect_reply(latecomer, "quit", "ok")
+
+  // It takes no new allowance to count this one.
+  expect_reply(teams[0], "check small-0 a=5 b=5", "ok stable a b")
+  stop_server(server)
+}
+
 // The server keeps 1 MB of log lines for a reader that has fallen behind, and then drops them.
 // Red's refusals would come to 2 MB, and the log isn't read until blue has had its answer.
 fn check_flooded_log(port: net.Port) {
@@ -144,14 +187,12 @@ fn start_server(
   port: net.Port,
   more_settings: [exec.EnvVar],
   log: exec.Stdio = :discard,
+  teams: Str = "red:{team_token},red:{spare_token},blue:{blue_token}",
 ) -> exec.Child {
   program = Env.get("PROGRAM") else panic("PROGRAM isn't set")
   command = exec.any_program(program, ["--listen", "127.0.0.1:{port}", "--allowance", "60"])
   tokens: List<exec.EnvVar> = [
-    exec.EnvVar {
-      name: "TEAM_TOKENS",
-      value: "red:{team_token},red:{spare_token},blue:{blue_token}",
-    },
+    exec.any_env("TEAM_TOKENS", teams),
     exec.EnvVar { name: "ADMIN_TOKENS", value: "ada:{admin_token},red:{red_admin_token}" },
   ]
   start = exec.Start { output: :pipe, error: log, settings: tokens + more_settings }
@@ -176,4 +217,5 @@ fn main() {
 
   check_crowded_desk(port + 1)
   check_flooded_log(port + 2)
+  check_desk_short_of_memory(port + 3)
 }
