@@ -1,4 +1,5 @@
 // These tests run the real main on a simulated network and clock.
+import runtime
 import tasks
 import time
 import server/scenarios { checkpoint, close, move_clock, send_sigterm, start, wait, write_bytes }
@@ -307,6 +308,48 @@ test "a query during a reload meets the old baseline or the new one, and never a
   })
 }
 
+// ## A desk that's short of memory
+
+// Red has asked before, and blue hasn't.
+test "with no room left, each check gets the first refusal that applies, and is logged" {
+  with_baseline(() => {
+    expect send("ada", "load pets 1 cat=5 dog=5") == "ok"
+    use_up_allowance()
+    log_in_team("blue", "blue")
+    runtime.simulate_memory_shortage(true)
+
+    for (team, baseline, bins, reason) in [
+      ("red", "heights", "tall=1", "no_such_baseline"),
+      ("blue", "heights", "tall=1", "no_such_baseline"),
+      ("red", "ages", "young=1", "over_allowance"),
+      ("red", "pets", "cat=1 dog=1", "full"),
+      ("blue", "pets", "cat=1 dog=1", "full"),
+      ("blue", "pets", "cat=1", "full"),
+      ("blue", "pets", "cat=1 dog=0", "full"),
+    ] {
+      since = checkpoint()
+      expect code(send(team, "check {baseline} {bins}")) == "refused {reason}"
+      expect since.log_lines()
+        == ["warn: query refused team=\"{team}\" baseline=\"{baseline}\" reason=\"{reason}\""]
+    }
+
+    expect send("blue", "quit") == "ok"
+  })
+}
+
+test "queries that are refused as full use up nothing, even when they come at once" {
+  with_baseline(() => {
+    for i in 0..8 { log_in_team("red-{i}", "red") }
+    runtime.simulate_memory_shortage(true)
+    expect tasks.map_index(8, i => send("red-{i}", check_ages))
+      == List<Text>.filled(8, "refused full: the desk has no room to count this query")
+
+    runtime.simulate_memory_shortage(false)
+    use_up_allowance()
+    expect code(send("red", check_ages)) == "refused over_allowance"
+  })
+}
+
 // ## Recent queries and the log
 
 // Sends queries that end in each kind of way.
@@ -567,6 +610,7 @@ type Step =
   | load(BaselineName, Minimum, Shape)
   | set_minimum(BaselineName, Minimum)
   | pause
+  | set_shortage(Bool)
 
 data ModelBaseline { shape: Shape, minimum: Int }
 data ModelQuery { team: Text, baseline: BaselineName, minute: Int }
@@ -576,6 +620,7 @@ type Model {
   baselines: Map<BaselineName, ModelBaseline> = Map(),
   spent: List<ModelQuery> = [],
   minute: Int = 0,
+  is_short_of_memory: Bool = false,
 }
 
 fn Model.check(edit self, team: Str, baseline: BaselineName, batch: Shape) -> Text {
@@ -584,6 +629,7 @@ fn Model.check(edit self, team: Str, baseline: BaselineName, batch: Shape) -> Te
     past => past.team == team and past.baseline == baseline and past.minute >= @minute - 1
   )
   if recent >= 2 { return "refused over_allowance" }
+  if @is_short_of_memory { return "refused full" }
 
   @spent.push(ModelQuery { team, baseline, minute: @minute })
   if batch.bin_count != shape.bin_count { return "refused wrong_bins" }
@@ -620,6 +666,9 @@ test "the desk agrees with a plain model" (first: Shape, minimum: Minimum, steps
           expect code(send(token.name, "check {name.name} {batch.bins}"))
             == model.check(team, name, batch)
         }
+        :load(name, lowest, shape) if model.is_short_of_memory => {
+          expect code(send("ada", "load {name.name} {lowest} {shape.bins}")) == "refused full"
+        }
         :load(name, lowest, shape) => {
           expect send("ada", "load {name.name} {lowest} {shape.bins}") == "ok"
           model.baselines[name] = ModelBaseline { shape, minimum: lowest }
@@ -632,6 +681,10 @@ test "the desk agrees with a plain model" (first: Shape, minimum: Minimum, steps
         :pause => {
           wait(1m)
           model.minute += 1
+        }
+        :set_shortage(is_on) => {
+          runtime.simulate_memory_shortage(is_on)
+          model.is_short_of_memory = is_on
         }
       }
     }

@@ -136,6 +136,7 @@ fn check_desk_short_of_memory(port: net.Port) {
   server = start_server(port, [small_memory()], teams: accounts)
   admin = log_in(port, "admin", admin_token)
   for i in 0..1_000 { expect_reply(admin, "load small-{i} 1 a=5 b=5", "ok") }
+  expect_reply(admin, "load {long_name(9_999)} 1 {long_bins()}", "ok")
   largest = largest_bins(List.filled(3, 1_000_000_000_000))
   var loaded = 0
   while ask_all(admin, ["load {long_name(loaded)} 1 {largest}"]) == ["ok"] { loaded += 1 }
@@ -143,7 +144,12 @@ fn check_desk_short_of_memory(port: net.Port) {
 
   var teams = List<net.Conn>()
   for token in tokens[..60] { teams.push(log_in(port, "team", token)) }
-  for team in teams { expect_reply(team, "check small-0 a=5 b=5", "ok stable a b") }
+  for team in teams {
+    expect_reply(team, "check small-0 a=5 b=5", "ok stable a b")
+    expect_reply(team, "check {long_name(9_999)} {long_bins()}", "ok stable")
+    expect_reply(team, "check {long_name(0)} {largest}", "ok stable")
+  }
+
   for team in teams {
     replies = ask_all(team, List.filled_by(999, i => "check small-{i + 1} a=5 b=5"))
     if replies.any(reply => reply != "ok stable a b" and reply != no_room) {
@@ -157,7 +163,34 @@ fn check_desk_short_of_memory(port: net.Port) {
 
   // It takes no new allowance to count this one.
   expect_reply(teams[0], "check small-0 a=5 b=5", "ok stable a b")
+  check_memory_used_up(teams, admin)
   stop_server(server)
+}
+
+// Returns three bins with names of the greatest length, whose answer takes the most room to record.
+fn long_bins() -> Text { List.filled_by(3, i => "{long_name(i)}=5").join(" ") }
+
+// The teams have allowances for these baselines, and their recent queries take what memory is left.
+// Meanwhile they send the longest line that there can be.
+fn check_memory_used_up(teams: [net.Conn], admin: net.Conn) {
+  longest =
+    "check {long_name(0)} {largest_bins(List.filled(3, 1_000_000_000_000))}".pad_end(128 << 10)
+  lines = List.filled(10, "check {long_name(9_999)} {long_bins()}") + [longest]
+  var refused = 0
+  for _ in 0..5 {
+    for team in teams {
+      for reply in ask_all(team, lines) {
+        if reply == no_room {
+          refused += 1
+        } else if not reply.starts_with("ok stable") {
+          panic("got {reply}")
+        }
+      }
+    }
+  }
+
+  if refused == 0 { panic("the memory wasn't used up") }
+  expect_reply(admin, "minimum small-0 2", "ok")
 }
 
 // The server keeps 1 MB of log lines for a reader that has fallen behind, and then drops them.
