@@ -36,7 +36,7 @@ A team checks its batches, on a connection of its own:
 | `queries TEAM` | an administrator | Replies `ok N`, and then N lines, oldest first, each with a time, a baseline and how the query ended |
 | `quit` | either | Closes the connection |
 
-A reply begins with `ok`, with `refused REASON:`, or with `error REASON:` if the line wasn't understood. A refusal for `over_allowance` says how many seconds to wait.
+A reply begins with `ok`, with `refused REASON:`, or with `error REASON:` if the line wasn't understood. A refusal for `over_allowance` says how many seconds to wait. A query that the desk has no memory left to count is refused with `full`, and uses up nothing. `STET_MEMORY=2G` sets the memory limit, and NOTES.md has the sizes to plan by.
 
 A name is one word of up to 64 bytes with no `=`, and its case matters. A count is a whole number up to 10^12. A baseline has up to 1,000 bins, which may come in any order, and the desk holds 10,000 baselines.
 
@@ -87,4 +87,4 @@ The proofs are about calls that return. They take Stet's libraries on trust, suc
 **Only tested,** besides what's named above: the default allowance; the wording of replies and log lines, and that errors and an administrator's commands put no count in them; which names are allowed; reading the tokens and the login line; the limits on a connection; how fast a team or a stranger can add to the log; that smoothing doesn't exaggerate a rare bin or misplace one that emptied; and clients that act at the same time. One test compares the whole desk with a plain model. Another guesses at the counts of two references, and expects the same replies and log lines from both.
 
 ## The source
-In src/, main.stet starts the server, talk.stet handles a connection, protocol.stet parses its lines and access.stet checks its token. state.stet has what the connections share, which is the baselines, the allowances and the histories. Each of those has a module of its own. rounding.stet rounds a reference, and psi.stet works out the index. privacy.stet holds only a proof.
+In src/, main.stet starts the server, talk.stet handles a connection, protocol.stet parses its lines and access.stet checks its token. state.stet has what the connections share, which is the baselines, the allowances and the histories. Each of those has a module of its own. rounding.stet rounds a reference, and psi.stet works out the index. room.stet measures the memory that's left, and privacy.stet holds only a proof.

@@ -3,6 +3,7 @@ import ./access { Admin, Team }
 import ./baseline { Baseline }
 import ./histogram { Histogram, Name }
 import ./psi
+import ./room { Room }
 import ./state { State }
 
 // Loads each of two baselines in a copy of the state, and makes the same query of both copies. A
@@ -19,14 +20,15 @@ pub fn counts_change_no_outcome(
   asked: Name,
   batch: Histogram,
   now: MonotonicTime,
+  room: Room,
 ) -> ProofOnly<Bool> fails nothing {
   claim result
 
   var first = copy state, second = copy state
   first.load(admin, loaded, one) catch _ {}
   second.load(admin, loaded, other) catch _ {}
-  first_outcome = first.query(team, asked, batch, now)
-  second_outcome = second.query(team, asked, batch, now)
+  first_outcome = first.query(team, asked, batch, now, room)
+  second_outcome = second.query(team, asked, batch, now, room)
 
   spec are_same = first_outcome == second_outcome
   spec are_both_answered = first_outcome is :answered(_) and second_outcome is :answered(_)

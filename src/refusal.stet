@@ -12,4 +12,11 @@ pub table Refusal  | explanation: Str {
   thin_batch       | "a bin of the batch is below the baseline's minimum"
   thin_reference   | "the baseline is too thin to answer about"
   full             | "the desk has no room for another baseline"
+  full_for_query   | "the desk has no room to count this query"
+  full_for_minimum | "the desk has no room to change a minimum"
+}
+
+// The word for it in a reply and in the log.
+pub fn Refusal.code(self) -> Str {
+  if self is :full_for_query | :full_for_minimum { "full" } else { @name }
 }

@@ -8,6 +8,7 @@ import ./baseline { Baseline }
 import ./histogram { Count, Histogram, Name }
 import ./history { History, Outcome, Query }
 import ./refusal { Refusal }
+import ./room { Room }
 
 const max_baselines = 10_000
 
@@ -105,40 +106,66 @@ pub fn State.query(
   name: Name,
   batch: Histogram,
   now: MonotonicTime,
+  room: Room,
 ) -> Outcome uses nothing {
-  // A team is answered exactly when the batch may be answered, and it has a query left.
+  // A team is answered exactly when the batch may be answered, it has a query left, and there's
+  // room to count it.
   claim (result is :answered(_))
     == ((old @baselines).get(name) is some(asked)
       and asked.can_answer(batch)
-      and (old self).queries_left(team.name, name, now) > 0)
+      and (old self).queries_left(team.name, name, now) > 0
+      and (old self).can_count(team.name, name, room))
 
   // The answer is that baseline's for that batch, and a refusal is the first that applies.
-  claim (old self).is_outcome_of(team.name, name, batch, now, result)
+  claim (old self).is_outcome_of(team.name, name, batch, now, room, result)
 
   // Asking about a baseline uses up one of the team's queries for it, and nobody else's.
-  claim if @baselines.has(name) {
+  claim if @baselines.has(name) and result is not :refused(:full_for_query) {
     @queries_left(team.name, name, now) == max((old self).queries_left(team.name, name, now) - 1, 0)
   }
 
   // Each answer, and each refusal of a batch, joins the list that Allowance limits in every period.
   claim @spent(team.name, name)
-    == if @baselines.has(name) and result is not :over_allowance(_) {
+    == if @baselines.has(name) and result is not :over_allowance(_) | :refused(:full_for_query) {
       (old self).spent(team.name, name) + [(old self).time_of(team.name, name, now)]
     } else {
       (old self).spent(team.name, name)
     }
 
-  claim if not @baselines.has(name) { identical(@allowances, old @allowances) }
+  claim if not @baselines.has(name) or result is :refused(:full_for_query) {
+    identical(@allowances, old @allowances)
+  }
+
   claim every other: (Name, Name) {
     other == (team.name, name) or identical(@allowances.get(other), (old @allowances).get(other))
   }
 
   baseline = @baselines.get(name) else return :refused(:no_such_baseline)
+  if not @can_count(team.name, name, room) {
+    // Being over the allowance comes first, and a copy shows that without spending anything.
+    var trial = copy (@allowances.get((team.name, name)) else Allowance(@query_limit))
+    if trial.spend(now) is :wait(wait) { return :over_allowance(wait) }
+    return :refused(:full_for_query)
+  }
+
   edit allowance = @allowances.get_or_insert((team.name, name), Allowance(@query_limit))
   if allowance.spend(now) is :wait(wait) { return :over_allowance(wait) }
 
   drift = baseline.assess(batch) catch reason { return :refused(reason) }
   :answered(drift)
+}
+
+// A query that's counted is always recorded too, so there has to be room for both.
+fn State.can_count(self, team: Name, baseline: Name, room: Room) -> Bool {
+  // Until the room is used up, a team can go on asking about a baseline that it has asked about.
+  spec has_asked = @allowances.has((team, baseline)) and @histories.has(team)
+  claim result == (room is :for_new_rows or (room is :for_existing_rows and has_asked))
+
+  room.allows_change(adds_row: not @allowances.has((team, baseline))) and @can_record(team, room)
+}
+
+pub fn State.can_record(self, team: Name, room: Room) -> Bool {
+  room.allows_change(adds_row: not @histories.has(team))
 }
 
 // The order of the refusals is the one in NOTES.md.
@@ -148,14 +175,17 @@ spec fn State.is_outcome_of(
   name: Name,
   batch: Histogram,
   now: MonotonicTime,
+  room: Room,
   outcome: Outcome,
 ) -> Bool {
   asked = @baselines.get(name) else return outcome is :refused(:no_such_baseline)
   has_query_left = @queries_left(team, name, now) > 0
+  has_room = @can_count(team, name, room)
   match outcome {
     :over_allowance(_) => not has_query_left
-    :refused(reason) => has_query_left and asked.is_refusal_of(batch, reason)
-    :answered(drift) => has_query_left and asked.is_answer_to(batch, drift)
+    :refused(:full_for_query) => has_query_left and not has_room
+    :refused(reason) => has_query_left and has_room and asked.is_refusal_of(batch, reason)
+    :answered(drift) => has_query_left and has_room and asked.is_answer_to(batch, drift)
   }
 }
 

@@ -14,6 +14,7 @@ import ./history { Outcome, Query }
 import ./protocol { BadLine }
 import ./psi { Drift }
 import ./refusal { Refusal }
+import ./room
 import ./state { Shared, State }
 
 // The name of the one refusal that isn't a Refusal, since it comes with a time to wait.
@@ -201,10 +202,15 @@ spec fn was_refused() -> Bool {
     or list_queries failed _
 }
 
+// Drops a change that there's no room to commit, and keeps its query's refusal for the reply.
+type Unrecorded { outcome: Outcome }
+
 fn query(team: Team, name: Name, batch: Histogram) -> Text fails nothing {
   // The state is asked just what the team asked, at the time on the steady clock.
-  claim before State.query(_, asker, asked, sent, now) {
-    (asker, asked, sent) == (team, name, batch) and last Clock.monotonic returned now
+  claim before State.query(_, asker, asked, sent, now, given_room) {
+    (asker, asked, sent) == (team, name, batch)
+      and last Clock.monotonic returned now
+      and last room.for_queries returned given_room
   }
 
   // The reply, the log and the team's history each get the outcome, and no more of the state.
@@ -222,28 +228,42 @@ fn query(team: Team, name: Name, batch: Histogram) -> Text fails nothing {
       and recorded.outcome == decided
   }
 
-  claim if succeeds { log_query.calls.size == 1 and State.record called }
+  claim if succeeds {
+    log_query.calls.size == 1 and (State.record called or State.can_record returned false)
+  }
+
   claim never uses Log except [log_query, shared_state.change]
   claim shared_state.read never called and shared_state.change.calls.size <= 1
 
+  room_left = room.for_queries()
   outcome = shared_state.change(Shared, (state, _) => {
     // What's committed has the answer counted against the allowance.
-    claim if result is :answered(_) {
+    claim if succeeds and result is :answered(_) {
       state.spent(team.name, name).size == (old state).spent(team.name, name).size + 1
     }
 
-    // It's what `query` and then `record` made of the state, and nothing else.
-    claim before State.query(asked, _, _, _, _) { identical(asked, old state) }
-    claim before State.record(given, _, _) {
-      any State.query(after, _, _, _, _) returned _ { identical(given, after) }
+    // What's dropped is a refusal that uses up no query, so no answer goes uncounted or unlisted.
+    claim if fails Unrecorded(dropped) {
+      dropped.outcome is :refused(:no_such_baseline | :full_for_query) | :over_allowance(_)
     }
 
-    claim any State.record(after, _, _) returned _ { identical(state, after) }
+    // It's what `query` and then `record` made of the state, and nothing else.
+    claim before State.query(asked, _, _, _, _, _) { identical(asked, old state) }
+    claim before State.record(given, _, _) {
+      any State.query(after, _, _, _, _, _) returned _ { identical(given, after) }
+    }
 
-    decided = state.query(team, name, batch, Clock.monotonic())
+    claim if succeeds {
+      any State.record(after, _, _) returned _ { identical(state, after) }
+    }
+
+    decided = state.query(team, name, batch, Clock.monotonic(), room_left)
+    if not state.can_record(team.name, room_left) { fail Unrecorded { outcome: decided } }
     state.record(team, Query { at: Clock.now(), baseline: name, outcome: decided })
     decided
-  })
+  }) catch dropped {
+    dropped.outcome
+  }
 
   log_query(team, name, outcome)
   outcome_text(outcome)
@@ -263,7 +283,7 @@ fn log_query(team: Team, name: Name, outcome: Outcome) uses Log {
   asked: List<(LogLine, LogLine)> = [("team", "{team.name}"), ("baseline", "{name}")]
   match outcome {
     :answered(drift) => logging.info("query answered", asked + [("band", "{drift.band.name}")])
-    :refused(reason) => logging.warn("query refused", asked + [("reason", "{reason.name}")])
+    :refused(reason) => logging.warn("query refused", asked + [("reason", "{reason.code()}")])
     :over_allowance(_) => logging.warn("query refused", asked + [("reason", "{over_allowance}")])
   }
 }
@@ -285,7 +305,7 @@ fn list_text(queries: [Query]) -> Text {
   for past in queries {
     ending = match past.outcome {
       :answered(drift) => drift_text(drift)
-      :refused(reason) => "refused {reason.name}"
+      :refused(reason) => "refused {reason.code()}"
       :over_allowance(_) => "refused {over_allowance}"
     }
 
@@ -321,6 +341,7 @@ fn set_minimum(admin: Admin, name: Name, minimum: Count) -> Text {
   claim if succeeds { State.set_minimum returned _ and result == "ok" }
   claim shared_state.change.calls.size <= 1
 
+  if not room.can_set_minimum() { fail Refusal.full_for_minimum }
   shared_state.change(Shared, (state, _) => {
     // What's committed is what `set_minimum` made of the state, and nothing else.
     claim before State.set_minimum(given, _, _, _) { identical(given, old state) }
@@ -347,13 +368,13 @@ fn report_bad_line(caller: LogLine, reason: BadLine, is_logged: Bool = true) -> 
 // Logs why a request was refused, and returns the reply.
 fn report_refusal(caller: LogLine, reason: Refusal, is_logged: Bool = true) -> Text {
   if is_logged {
-    logging.warn("request refused", [("caller", caller), ("reason", "{reason.name}")])
+    logging.warn("request refused", [("caller", caller), ("reason", "{reason.code()}")])
   }
 
   refusal_text(reason)
 }
 
-fn refusal_text(reason: Refusal) -> Text { "refused {reason.name}: {reason.explanation}" }
+fn refusal_text(reason: Refusal) -> Text { "refused {reason.code()}: {reason.explanation}" }
 
 fn drift_text(drift: Drift) -> Text { "{drift.band.name} {drift.moved.join(" ")}" }
 

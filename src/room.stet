@@ -1,0 +1,27 @@
+// How much memory the desk has left for changes to the shared state.
+//
+// shared_state panics, and so hangs up, on a change that adds a row once 75% of the memory limit is
+// in lasting use, and on any change at 80%. So each command stops short of those. `load` stops at
+// 70%, which leaves teams some room. Queries stop early enough to leave room for reading the
+// longest line.
+import serving
+
+pub type Room = for_new_rows | for_existing_rows | used_up
+
+pub fn for_queries() -> Room {
+  if not is_past(percent: 73) { return :for_new_rows }
+  if is_past(percent: 77) { :used_up } else { :for_existing_rows }
+}
+
+// This goes further than queries do, so that they can't keep an administrator from raising one.
+pub fn can_set_minimum() -> Bool { not is_past(percent: 79) }
+
+fn is_past(percent: Int) -> Bool { serving.lasts_past(percent, pages: 0) }
+
+pub fn Room.allows_change(self, adds_row: Bool) -> Bool {
+  match self {
+    :for_new_rows => true
+    :for_existing_rows => not adds_row
+    :used_up => false
+  }
+}
