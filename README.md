@@ -80,7 +80,7 @@ Take the reference's bins in order of name, and round each running total of thei
 
 The proofs are about calls that return. They take Stet's libraries on trust, such as those that check a token and commit a change.
 
-**Enforced by the compiler:** once a baseline is made, its counts are sealed, and only src/baseline.stet can open them. The function there that does so can be reached only by a team's query, and the code that it shows them to can't log or send anything. Nothing stops a later change from opening the seal in a second place in that file, so look for `reveal` when you review one. The code that parses a command can't log or send anything either, and after a login, only the functions that `run_session` lists can log. An administrator's commands and a team's each take a value that only src/access.stet can make.
+**Enforced by the compiler:** once a baseline is made, its counts are sealed, and only src/baseline.stet can open them. The function there that does so can be reached only by a team's query, and the code that it shows them to can't log or send anything. That it's the only place where the seal is opened is tested, by reading that file. The code that parses a command can't log or send anything either, and after a login, only the functions that `run_session` lists can log. An administrator's commands and a team's each take a value that only src/access.stet can make.
 
 **Checked on every query:** that the index is finite. That it never fails this check is tested.
 

@@ -482,6 +482,18 @@ test "no reply or log line has a digit in it, whatever is done with a reference'
   })
 }
 
+test "a load's reply and log line are the same however many bins it has" {
+  with_server(() => {
+    lines: List<Text> = ["load week 10 a=4137 b=20 c=20 d=20 e=20 f=20 g=20"]
+    others = List.filled_by(40, i => "load week 10 {bins_text(List.filled(i + 1, 4_137))}")
+    for line in lines + others {
+      since = checkpoint()
+      expect send("ada", line) == "ok"
+      expect since.log_lines() == [`info: baseline loaded admin="ada" baseline="week"`]
+    }
+  })
+}
+
 // Writes the counts as the bins b0, b1 and so on.
 fn bins_text(counts: [Int]) -> Text {
   List.filled_by(counts.size, i => "b{i}={counts[i]}").join(" ")
