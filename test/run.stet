@@ -3,6 +3,7 @@
 import exec
 import net
 import settings
+import system { Setting }
 import tasks
 
 const team_token: Literal = "red-secret-test-token"
@@ -88,12 +89,12 @@ fn log_in_all(port: net.Port, role: Str, token: Str) -> List<net.Conn> {
   clients
 }
 
-fn small_memory() -> exec.EnvVar { exec.EnvVar { name: "STET_MEMORY", value: "64M" } }
+fn memory(limit: Setting) -> exec.EnvVar { exec.EnvVar { name: "STET_MEMORY", value: limit } }
 
 // With 64 MB, the desk has room for 128 connections. Each of its four accounts in turn takes all
 // that it can, and each has a go at being first. The spare token is the team red's too.
 fn check_crowded_desk(port: net.Port) {
-  server = start_server(port, [small_memory()])
+  server = start_server(port, [memory("64M")])
   accounts: List<(Str, Str)> = [
     ("team", team_token),
     ("admin", admin_token),
@@ -129,25 +130,39 @@ fn check_crowded_desk(port: net.Port) {
 
 const no_room = "refused full: the desk has no room to count this query"
 
+fn load_until_full(admin: net.Conn) {
+  bins = largest_bins(List.filled(3, 1_000_000_000_000))
+  for i in 0..9_000 {
+    [reply] =
+      ask_all(admin, ["load {long_name(i)} 1 {bins}"]) else panic("one line got two replies")
+    if reply.starts_with("refused full") { return }
+    if reply != "ok" { panic("expected ok, but got {reply}") }
+  }
+
+  panic("the memory never filled")
+}
+
+// This asks about the first baseline that `load_until_full` loads.
+fn longest_check() -> Text {
+  "check {long_name(0)} {largest_bins(List.filled(3, 1_000_000_000_000))}".pad_end(128 << 10)
+}
+
 // Baselines take all the memory that `load` allows, and then 60 teams ask about 1,000 of them.
 fn check_desk_short_of_memory(port: net.Port) {
   tokens = List.filled_by(61, i => "team-{i}-secret-test-token")
   accounts = List.filled_by(61, i => "team-{i}:{tokens[i]}").join(",")
-  server = start_server(port, [small_memory()], teams: accounts)
+  server = start_server(port, [memory("64M")], teams: accounts)
   admin = log_in(port, "admin", admin_token)
   for i in 0..1_000 { expect_reply(admin, "load small-{i} 1 a=5 b=5", "ok") }
   expect_reply(admin, "load {long_name(9_999)} 1 {long_bins()}", "ok")
-  largest = largest_bins(List.filled(3, 1_000_000_000_000))
-  var loaded = 0
-  while ask_all(admin, ["load {long_name(loaded)} 1 {largest}"]) == ["ok"] { loaded += 1 }
-  expect_reply(admin, "load {long_name(loaded)} 1 {largest}", "refused full")
+  load_until_full(admin)
 
   var teams = List<net.Conn>()
   for token in tokens[..60] { teams.push(log_in(port, "team", token)) }
   for team in teams {
     expect_reply(team, "check small-0 a=5 b=5", "ok stable a b")
     expect_reply(team, "check {long_name(9_999)} {long_bins()}", "ok stable")
-    expect_reply(team, "check {long_name(0)} {largest}", "ok stable")
+    expect_reply(team, longest_check(), "ok stable")
   }
 
   for team in teams {
@@ -173,9 +188,7 @@ fn long_bins() -> Text { List.filled_by(3, i => "{long_name(i)}=5").join(" ") }
 // The teams have allowances for these baselines, and their recent queries take what memory is left.
 // Meanwhile they send the longest line that there can be.
 fn check_memory_used_up(teams: [net.Conn], admin: net.Conn) {
-  longest =
-    "check {long_name(0)} {largest_bins(List.filled(3, 1_000_000_000_000))}".pad_end(128 << 10)
-  lines = List.filled(10, "check {long_name(9_999)} {long_bins()}") + [longest]
+  lines = List.filled(10, "check {long_name(9_999)} {long_bins()}") + [longest_check()]
   var refused = 0
   for _ in 0..5 {
     for team in teams {
@@ -191,6 +204,14 @@ fn check_memory_used_up(teams: [net.Conn], admin: net.Conn) {
 
   if refused == 0 { panic("the memory wasn't used up") }
   expect_reply(admin, "minimum small-0 2", "ok")
+}
+
+// The less memory a desk has, the larger the part of it that one line takes.
+fn check_small_desk(port: net.Port, limit: Setting) {
+  server = start_server(port, [memory(limit)])
+  load_until_full(log_in(port, "admin", admin_token))
+  expect_reply(log_in(port, "team", team_token), longest_check(), "ok stable")
+  stop_server(server)
 }
 
 // The server keeps 1 MB of log lines for a reader that has fallen behind, and then drops them.
@@ -251,4 +272,6 @@ fn main() {
   check_crowded_desk(port + 1)
   check_flooded_log(port + 2)
   check_desk_short_of_memory(port + 3)
+  limits: List<Setting> = ["16M", "20M", "32M", "48M"]
+  for limit in limits { check_small_desk(port + 4, limit) }
 }
