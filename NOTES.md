@@ -19,7 +19,7 @@
 - Bins that tie are listed in order of name. Three are listed even if none moved.
 - A batch or a reference whose counts are all 0 has no shares, and is an error.
 - A baseline that's thin by its own minimum can be loaded, and refuses every batch until its minimum is lowered.
-- `load` is refused with `full` once 70% of the server's memory is in use. So is a team's first query about a baseline at 73%, any query at 77%, and `minimum` at 79%. A query that's refused with `full` is logged, but may be missing from the recent queries. Allowances are kept until a restart, so a full desk stays about as full. The largest baseline takes about 100 KB, and each team takes about 300 bytes for each baseline that it has asked about.
+- `load` is refused with `full` once 70% of the server's memory is in use. So is a team's first query about a baseline at 73%, any query at 77%, and `minimum` at 79%. With under 64 MB, each comes up to 3 MB sooner, to leave room for the longest line. A query that's refused with `full` is logged, but may be missing from the recent queries. Allowances are kept until a restart, so a full desk stays about as full. The largest baseline takes about 100 KB, and each team takes about 300 bytes for each baseline that it has asked about.
 - With an allowance over 64, a query may take up to a 64th of the period, and a millisecond, longer to come back.
 - The recent queries are a team's last 100 answers and its last 100 refusals, so refusals can't push answers out. They leave out the batch's counts, and lines that were errors.
 - Several tokens may have the same team's name, and then share its allowance. A token can't be both a team's and an administrator's. Changing the tokens takes a restart.

@@ -4,9 +4,13 @@
 // in lasting use, and on any change at 80%. So each command stops short of those. `load` stops at
 // 70%, which leaves teams some room. Queries stop early enough to leave room for reading the
 // longest line.
+import runtime
 import serving
+import server/config
 
 pub type Room = for_new_rows | for_existing_rows | used_up
+
+pub fn can_load() -> Bool { config.has_memory_for_growth(kept_back()) }
 
 pub fn for_queries() -> Room {
   if not is_past(percent: 73) { return :for_new_rows }
@@ -16,7 +20,15 @@ pub fn for_queries() -> Room {
 // This goes further than queries do, so that they can't keep an administrator from raising one.
 pub fn can_set_minimum() -> Bool { not is_past(percent: 79) }
 
-fn is_past(percent: Int) -> Bool { serving.lasts_past(percent, pages: 0) }
+fn is_past(percent: Int) -> Bool { serving.lasts_past(percent, pages: kept_back() / 4_096) }
+
+// Near the limit, a connection may use an eighth of what's left, and the longest line takes about
+// half a megabyte. With 64 MB the percentages leave enough, and with less they need these bytes
+// too.
+fn kept_back() -> Int {
+  limit = runtime.read(:memory_limit) else return 0
+  max((64 << 20) - limit, 0) / 16
+}
 
 pub fn Room.allows_change(self, adds_row: Bool) -> Bool {
   match self {

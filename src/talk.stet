@@ -3,7 +3,6 @@ import logging
 import net
 import shared_state
 import tasks
-import server/config
 import server/listener
 import server/rate
 import server/slots
@@ -320,7 +319,7 @@ fn load(admin: Admin, name: Name, baseline: Baseline) -> Text {
   claim if succeeds { State.load returned _ and result == "ok" }
   claim shared_state.change.calls.size <= 1
 
-  if not config.has_memory_for_growth() { fail Refusal.full }
+  if not room.can_load() { fail Refusal.full }
   shared_state.change(Shared, (state, _) => {
     // What's committed is what `load` made of the state, and nothing else.
     claim before State.load(given, _, _, _) { identical(given, old state) }
