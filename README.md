@@ -56,25 +56,26 @@ Take the reference's bins in order of name, and round each running total of thei
 
 ## How sure it is
 **Proved about a query:**
-- A batch is answered exactly when it has the baseline's bins, every bin on both sides meets the minimum, and the team has a query left for that baseline. Otherwise it gets the first refusal that applies, in the order that NOTES.md gives.
-- The answer is the named baseline's for that batch. Its band and its bins follow the definition above, with the largest first and ties in order of name. That's in floating point, with `ln(b / r)` worked out as `ln b - ln r`. How close it comes to the exact index is only tested.
-- An answer names only bins that meet the minimum, and every share that goes into the index is above 0 and at most 1. An empty bin always counts as smaller than the same bin on the other side, unless that's empty too.
+- A batch is answered exactly when it has the baseline's bins, every bin on both sides meets the minimum, the team has a query left for that baseline, and the desk has room to count it. Otherwise it gets the first refusal that applies, in the order that NOTES.md gives. All of that goes by the counts as loaded. Measuring the room is only tested.
+- The answer is the named baseline's for that batch, with its reference rounded by its current minimum. The rounding, the band and the bins follow the definitions above, with the largest first and ties in order of name. That's in floating point, with `ln(b / r)` worked out as `ln b - ln r`. How close it comes to the exact index is only tested.
+- An answer names only bins that meet the minimum, and rounding takes no such bin below it. Every share that goes into the index is above 0 and at most 1. An empty bin always counts as smaller than the same bin on the other side, unless that's empty too.
 
 **Proved about privacy:**
-- Two references with the same bins and minimum, of which both or neither are thin, give a query the same refusal, or both answer it. An answer depends on the counts only through the shares, and a baseline makes no difference to a query about another.
+- Two references with the same bins and minimum, of which both or neither are thin, give a query the same refusal, or both answer it. If their rounded shares are the same too, so is the answer. They leave the same allowances behind, so that holds however many queries are made. A baseline makes no difference to a query about another, given the same room.
+- The shares there are floating-point numbers. That equal fractions give equal shares is only tested.
 - A query's reply, its log line and its entry in the recent queries get no more of a baseline than that answer or refusal.
-- This says nothing of how long a reply takes, or of what many answers add up to, which is the first question in NOTES.md. It begins once the counts are sealed. What keeps them out of the log before that is under "Enforced by the compiler".
+- This says nothing of how long a reply takes, or of the limits under "Rounding, and what it hides". It begins once the counts are sealed. What keeps them out of the log before that is under "Enforced by the compiler".
 
 **Proved about allowances:**
 - In no period does a team get more answers about a baseline than the allowance that the server was started with. Periods are measured on the steady clock, within one run of the server.
-- A query about a baseline uses up one of that team's queries for it, if it has any, and leaves every other allowance alone. Nothing else changes an allowance, whether it's loading a baseline, setting a minimum or recording a query.
+- A query about a baseline uses up one of that team's queries for it, if it has any and isn't refused with `full`, and leaves every other allowance alone. No answer is given without being counted. Nothing else changes an allowance, whether it's loading a baseline, setting a minimum or recording a query.
 - A team is over its allowance only if it has used that many queries in the last period, or in the slightly longer time that NOTES.md gives for an allowance over 64. The wait that it's told is only tested.
 
 **Proved about commands:**
 - A line that's accepted is run with the names and numbers that are written in it, for whoever logged in, unless it's for the other role. Its reply is handed to the connection before the next line is read. That every valid line is accepted is only tested.
 - `load` stores the baseline that was given, and `minimum` changes just the minimum, to the one that was given. Both leave the other baselines alone, and nothing else changes a baseline.
 - A login's token is checked against the tokens of the role that it asks for, and the caller gets that token's name.
-- A query is recorded last in its own team's list. The list holds up to 100 answers and 100 refusals, and neither kind pushes out the other. That it's the oldest that makes way is only tested.
+- A query is recorded last in its own team's list, unless it used up nothing and there's no room to record it. The list holds up to 100 answers and 100 refusals, and neither kind pushes out the other. That it's the oldest that makes way is only tested.
 
 **Proved about connections:** the parts that teams and administrators are given add up to no more than the desk's room, if it has room for one each. That they're held to those parts is only tested.
 
@@ -84,7 +85,7 @@ The proofs are about calls that return. They take Stet's libraries on trust, suc
 
 **Checked on every query:** that the index is finite. That it never fails this check is tested.
 
-**Only tested,** besides what's named above: the default allowance; the wording of replies and log lines, and that errors and an administrator's commands put no count in them; which names are allowed; reading the tokens and the login line; the limits on a connection; how fast a team or a stranger can add to the log; that smoothing doesn't exaggerate a rare bin or misplace one that emptied; and clients that act at the same time. One test compares the whole desk with a plain model. Another guesses at the counts of two references, and expects the same replies and log lines from both.
+**Only tested,** besides what's named above: the default allowance; the wording of replies and log lines, and that errors and an administrator's commands put no count in them; which names are allowed; reading the tokens and the login line; the limits on a connection; that a desk that's short of memory still replies to a query, and that loading leaves teams room; how fast a team or a stranger can add to the log; that smoothing doesn't exaggerate a rare bin or misplace one that emptied; and clients that act at the same time. One test compares the whole desk with a plain model. Two others guess at the counts of two references with the same rounded shares, and expect the same replies and log lines from both.
 
 ## The source
 In src/, main.stet starts the server, talk.stet handles a connection, protocol.stet parses its lines and access.stet checks its token. state.stet has what the connections share, which is the baselines, the allowances and the histories. Each of those has a module of its own. rounding.stet rounds a reference, and psi.stet works out the index. room.stet measures the memory that's left, and privacy.stet holds only a proof.
