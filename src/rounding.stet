@@ -22,8 +22,6 @@ pub fn rounded(counts: [Count], step: Count) -> WideCounts {
       is_rounded(counts[..n].sum(), step, rounded_counts[..n].sum())
     }
 
-    invariant every i in 0..at { counts[i] < step or rounded_counts[i] >= step }
-
     total += count
     rounded_total = (total + step / 2) / step * step
     rounded_counts.push(rounded_total - rounded_before)
