@@ -2,7 +2,7 @@
 
 ## Open questions about the spec
 1. **May a full desk leave other refusals out of `queries`?** Only `full` is meant to go missing. But `no_such_baseline` and `over_allowance` come before it, and take memory to list too. So with no room to list them, they're replied to and logged, and not listed.
-2. **Should the desk keep memory back for long lines that are still arriving?** Rule 6 holds once a line has arrived. Until then, lines share what the baselines and allowances leave. On a full desk with 64 MB, 30 lines of 80 KB that paused halfway were too many, and most of those connections were closed, with `error busy` or with no reply. Room for the longest line on every connection would take half of the memory from the baselines, so none is kept back.
+2. **Should the desk keep memory back for long lines that are still arriving?** Rule 6 holds once a line has arrived. Until then, lines share what the baselines and allowances leave. On a full desk with 64 MB, 30 lines of 80 KB that all paused before their ends were too many, and 24 got `error busy` and were closed. With 60, some were closed with no reply. Room for the longest line on every connection would take half of the memory from the baselines, so none is kept back.
 
 ## Rules that must always hold
 1. Nobody is shown a reference count, a reference share or a raw index, in a reply or in the log. That includes administrators. Two references with the same bins, minimum and rounded shares, of which both or neither are thin, give the same replies and log lines, whatever is asked and however often.

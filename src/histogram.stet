@@ -52,7 +52,11 @@ pub fn Histogram.new(bins: [Bin]) -> Histogram {
 
 fn Histogram.names(self) -> List<Name> { @bins.map(bin => bin.name) }
 
-pub fn Histogram.counts(self) -> List<Count> { @bins.map(bin => bin.count) }
+pub fn Histogram.counts(self) -> List<Count> {
+  claim result.size == @bins.size and every at, bin in @bins { result[at] == bin.count }
+
+  @bins.map(bin => bin.count)
+}
 
 pub spec fn Histogram.has_every_bin_of(self, other: Histogram) -> Bool {
   every theirs in other.bins {

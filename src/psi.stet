@@ -112,7 +112,12 @@ fn smoothed(share: F64, opposite: F64) -> F64 {
 
 spec fn is_share(share: F64) -> Bool { share == 0.0 or 1e-16 <= share <= 1.0 }
 
-fn counts_of(batch: Histogram) -> WideCounts { batch.bins.map(bin => WideCount(bin.count)) }
+fn counts_of(batch: Histogram) -> WideCounts {
+  claim result.size == batch.bins.size
+  claim every at, bin in batch.bins { result[at] == bin.count }
+
+  batch.bins.map(bin => WideCount(bin.count))
+}
 
 fn shares_of(counts: WideCounts) -> List<F64> {
   claim result.size == counts.size
