@@ -1,16 +1,17 @@
 # Notes
 
 ## Open questions about the spec
-1. **May a full desk leave other refusals out of `queries`?** Only `full` is meant to go missing. But `no_such_baseline` and `over_allowance` come before it, and take memory to list too. So with no room to list them, they're replied to and logged, and not listed.
-2. **Should the desk keep memory back for long lines that are still arriving?** Rule 6 holds once a line has arrived. Until then, lines share what the baselines and allowances leave. On a full desk with 64 MB, 30 lines of 80 KB that all paused before their ends were too many, and 24 got `error busy` and were closed. With 60, some were closed with no reply. Room for the longest line on every connection would take half of the memory from the baselines, so none is kept back.
+None.
 
 ## Rules that must always hold
-1. Nobody is shown a reference count, a reference share or a raw index, in a reply or in the log. That includes administrators. Two references with the same bins, minimum and rounded shares, of which both or neither are thin, give the same replies and log lines, whatever is asked and however often.
-2. My batch is answered only if it has exactly the baseline's bins, and every bin on both sides meets the baseline's minimum. If it does, I have allowance left, and the desk has room to count it, it's answered. Rounding never changes whether it's answered, or which refusal it gets.
+1. Nobody is shown a reference count, a reference share or a raw index, in a reply, the log or a startup message, even from a damaged folder. That includes administrators. Two references with the same bins, minimum and rounded shares, of which both or neither are thin, give the same replies and log lines, whatever is asked and however often.
+2. My batch is answered only if it has exactly the baseline's bins, and every bin on both sides meets the baseline's minimum. If it does, I have allowance left, and the desk has room to count it and can save it, it's answered. Rounding never changes whether it's answered, or which refusal it gets.
 3. An answer has the right band and the bins that moved most against the rounded reference, from an index that's finite even if some bins are empty.
-4. No team gets more answers about a baseline in any one period than its allowance, however many connections or tokens it uses, and no team can use up another's.
-5. Only an administrator can load a baseline, set a minimum or see a team's queries, and only a team that has logged in can ask about a batch.
-6. However full the desk is, a well-formed `check` gets a reply, and no answer goes uncounted against the allowance.
+4. No team gets more answers about a baseline in any one period than its allowance, however many connections or tokens it uses, and no team can use up another's. With the same options and an honest clock, no restart, kill, removal or reload changes that.
+5. Only an administrator can load, list or remove baselines, set a minimum or see a team's queries, and only a team that has logged in can ask about a batch.
+6. However full the desk is, a well-formed `check` gets a reply once its line has arrived, and no answer goes uncounted against the allowance. `baselines` and `remove` work too, and the desk starts again with the same memory limit.
+7. However the desk stopped, every baseline change that got `ok` is still in force, and every answer that was sent is still counted and recorded. No command takes effect in part.
+8. The desk never starts empty in place of a folder that's damaged, unusable or in use. Tokens and batches' counts are never saved.
 
 ## Other rules
 - Every well-formed `check` of a baseline that exists uses up a query, even if it's refused for its bins. One that's refused with `over_allowance` or `full` doesn't.
@@ -19,10 +20,11 @@
 - Bins that tie are listed in order of name. Three are listed even if none moved.
 - A batch or a reference whose counts are all 0 has no shares, and is an error.
 - A baseline that's thin by its own minimum can be loaded, and refuses every batch until its minimum is lowered.
-- `load` is refused with `full` once 70% of the server's memory is in use. So is a team's first query about a baseline at 73%, any query at 77%, and `minimum` at 79%. With under 64 MB, each comes up to 3 MB sooner, to leave room for the longest line. A query that's refused with `full` is logged, but may be missing from the recent queries. Allowances are kept until a restart, so a full desk stays about as full. The largest baseline takes about 100 KB, and each team takes about 300 bytes for each baseline that it has asked about.
-- With an allowance over 64, a query may take up to a 64th of the period, and a millisecond, longer to come back.
+- `load` is refused with `full` once 70% of the server's memory is in use. So is a team's first query about a baseline at 73%, any query at 77%, and `minimum` at 79%. With under 64 MB, each comes up to 3 MB sooner, to leave room for the longest line. Removing a baseline frees its room at once, and a query stops taking room about a second after it comes back. The largest baseline takes about 100 KB, and each team takes about 300 bytes for each baseline that it has asked about in the last period.
+- A refusal that uses up no query is replied to and logged even if it can't be saved. It may be missing from the recent queries after a crash, or if the memory or the disk had no room for it.
+- While a team has over 64 queries out for one baseline, a new one may take up to a 64th of the period longer to come back. That's the period in force when it was made.
 - The recent queries are a team's last 100 answers and its last 100 refusals, so refusals can't push answers out. They leave out the batch's counts, and lines that were errors.
-- Several tokens may have the same team's name, and then share its allowance. A token can't be both a team's and an administrator's. Changing the tokens takes a restart.
+- Several tokens may have the same team's name, and then share its allowance. A token can't be both a team's and an administrator's. Changing the tokens takes a restart. `queries` refuses a team that has no token now, though its queries are kept.
 - Each team and each administrator may hold an equal part of the connections that the desk has room for, so none can shut out another. A login past that is refused with `too_many_logins`. The room depends on the server's memory and `ulimit -Hn`.
 - A team's lines are run 1,000 at once and then 100 a second, over all of its connections, so that it can't flood the log. The rest wait their turn, unless the server is stopping. Only 100 failed logins a minute are logged.
 - A connection is closed after a failed login, a line that's too long (1 KiB for the login, and then 128 KiB), a line that takes over 30 seconds to arrive, or 10 minutes of silence.
