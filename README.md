@@ -33,6 +33,8 @@ A team checks its batches, on a connection of its own:
 | `check BASELINE BIN=COUNT ...` | a team | Replies with the band, and the three bins that add most to the index, largest first |
 | `load BASELINE MINIMUM BIN=COUNT ...` | an administrator | Adds or replaces a baseline |
 | `minimum BASELINE MINIMUM` | an administrator | Sets the smallest bin count that's answered about |
+| `remove BASELINE` | an administrator | Removes a baseline. Recent queries about it stay, and loading it again refills no allowance |
+| `baselines` | an administrator | Replies `ok N`, and then N lines of `NAME MINIMUM NUMBER_OF_BINS`, in order of name |
 | `queries TEAM` | an administrator | Replies `ok N`, and then N lines, oldest first, each with a time, a baseline and how the query ended |
 | `quit` | either | Closes the connection |
 

@@ -1,100 +1,89 @@
-// How many queries one team has left for one baseline. Times in claims are in microseconds.
-import rate_limit { Decision, Window, WindowLimit }
+// The queries that one team has used for one baseline. The limit is kept apart from them, since a
+// restart may change it. Times are in microseconds.
+import ./clock { DeskTime }
 
-// A sliding window, unlike a bucket, never lets more than the limit through in any one period.
-pub type Allowance {
-  pub readonly limit: WindowLimit,
-  window: Window,
+pub type QueryCount = Int where 1 <= it <= 0x7fff_ffff
+pub type Period = Duration where 0s < it <= 8784h, "must be above 0, and at most 366 days"
 
-  // When each query that was ever allowed was made. Only the proofs have this list.
-  pub readonly spent: ProofOnly<List<Int>> = proof_only([]),
+// A team may make `n` queries about a baseline in any period of length `per`.
+pub data Limit { n: QueryCount, per: Period }
+
+// Past this many queries, those that are close in time share a group, to bound the memory.
+const max_exact = 64
+
+// The queries that were made until then have come back by now.
+pub fn Limit.cutoff(self, now: DeskTime) -> Int { now - @per.micros() }
+
+// How much longer than a period a query may take to come back.
+pub fn Limit.grace(self) -> Int {
+  claim result == if @n <= 64 { 0 } else { @per.micros() / 64 }
+
+  if @n <= max_exact { 0 } else { @per.micros() / max_exact }
 }
-  // No period, wherever it ends, has more queries in it than the limit.
-  claim every end: Int {
-    @spent.count(at => end - @limit.per.micros() < at <= end) <= @limit.n
+
+// Queries that were made from `first` to `last`. They all come back a period after the last.
+data Group { first: DeskTime, last: DeskTime, count: QueryCount }
+
+// The oldest group is first.
+pub type Allowance { groups: List<Group> = [] }
+
+pub fn Allowance.new() -> Allowance {
+  claim result.is_empty()
+
+  Allowance {}
+}
+
+pub fn Allowance.is_empty(self) -> Bool { @groups.is_empty() }
+
+// These two bound how many queries were made after a time.
+pub spec fn Allowance.most_after(self, t: Int) -> Int {
+  @groups.sum(group => if group.last > t { group.count } else { 0 })
+}
+
+pub spec fn Allowance.least_after(self, t: Int) -> Int {
+  @groups.sum(group => if group.first > t { group.count } else { 0 })
+}
+
+pub spec fn Allowance.has_short_groups(self, limit: Limit) -> Bool {
+  every group in @groups { group.last - group.first <= limit.grace() }
+}
+
+pub spec fn Allowance.left(self, limit: Limit, now: DeskTime) -> Int {
+  max(limit.n - @most_after(now - limit.per.micros()), 0)
+}
+
+// Returns how long it is until there's a query left, or none if there's one now. After the limit
+// has been lowered, several may have to come back first.
+pub fn Allowance.wait(self, limit: Limit, now: DeskTime) -> Duration? {
+  claim (result is none) == (@left(limit, now) > 0)
+
+  cutoff = limit.cutoff(now)
+  var used = 0
+  for group in reverse @groups {
+    if group.last > cutoff { used += group.count }
+    if used >= limit.n { return 1us * (group.last - cutoff) }
   }
 
-  // The rest tie that list to the window, which counts each query for a period, or slightly longer.
-  claim @window.is_well_formed(@limit) and @window.has_short_groups(@limit)
-  claim every at in @spent { at <= @window.last_seen_micros() }
-  claim every t: Int { counts_enough(@window, @limit, @spent, t) }
-  claim every t: Int { counts_no_more(@window, @limit, @spent, t) }
-
-spec fn counts_enough(window: Window, limit: WindowLimit, spent: [Int], t: Int) -> Bool {
-  t < window.last_seen_micros()
-    or spent.count(at => t - at < limit.per.micros()) <= window.used_at(limit, t)
+  none
 }
 
-spec fn counts_no_more(window: Window, limit: WindowLimit, spent: [Int], t: Int) -> Bool {
-  span = limit.per.micros() + rate_limit.merge_interval(limit)
-  window.taken_in_recent_groups(span, t) <= spent.count(at => t - at < span)
-}
+pub fn Allowance.spend(edit self, limit: Limit, now: DeskTime) {
+  proved require @left(limit, now) > 0
 
-pub fn Allowance.new(limit: WindowLimit) -> Allowance {
-  claim every now: MonotonicTime {
-    result.left(now) == limit.n and result.time_of(now) == rate_limit.micros_of(now)
+  claim @left(limit, now) == (old self).left(limit, now) - 1
+
+  @forget(limit.cutoff(now))
+  if @groups.size >= max_exact {
+    edit newest = @groups[@groups.size - 1]
+    if newest.last <= now <= newest.first + limit.grace() {
+      newest.last = now
+      newest.count += 1
+      return
+    }
   }
 
-  claim result.limit == limit and result.spent.size == 0
-
-  Allowance { limit, window: Window() }
+  @groups.push(Group { first: now, last: now, count: 1 })
 }
 
-pub spec fn Allowance.left(self, now: MonotonicTime) -> Int {
-  @window.available_at(@limit, rate_limit.micros_of(now))
-}
-
-// When a query counts as made. That's `now`, unless the clock has gone back since the last one.
-pub spec fn Allowance.time_of(self, now: MonotonicTime) -> Int {
-  max(rate_limit.micros_of(now), @window.last_seen_micros())
-}
-
-// The longest that a query counts against a limit. A window groups queries to bound its memory.
-spec fn longest_hold(limit: WindowLimit) -> Int {
-  period = limit.per.micros()
-  if limit.n <= limit.exact { period } else { period + period / limit.exact + 1_000 }
-}
-
-pub fn Allowance.spend(edit self, now: MonotonicTime) -> Decision {
-  // A query is allowed exactly when there's one left. It then costs one, and otherwise nothing.
-  claim (result is :allowed) == ((old self).left(now) > 0)
-  claim @left(now) == max((old self).left(now) - 1, 0)
-  claim @spent
-    == if result is :allowed { old @spent + [(old self).time_of(now)] } else { old @spent }
-  claim @limit == old @limit and @window.last_seen_micros() == (old self).time_of(now)
-
-  // Queries come back: one is refused only if the limit's worth were allowed that recently.
-  claim if result is :wait(_) {
-    @spent.count(at => (old self).time_of(now) - at < longest_hold(@limit)) >= @limit.n
-  }
-
-  spec before = @window
-  spec time = @time_of(now)
-  spec span = @limit.per.micros() + rate_limit.merge_interval(@limit)
-
-  // If the window is full, then that many of `spent` are recent.
-  proof rate_limit.used_within_recent_groups(before, @limit, rate_limit.micros_of(now))
-  prove span <= longest_hold(@limit)
-
-  decision = @window.try_take(@limit, now)
-  if decision is :allowed { @spent = proof_only(@spent + [time]) }
-
-  // The window and the list still agree, and the window is never over its limit.
-  proof rate_limit.take_keeps_well_formed(before, @window, @limit, now, 1)
-  proof rate_limit.take_counts_once(before, @window, @limit, now, 1, rate_limit.micros_of(now))
-  prove every t: Int { counts_enough(@window, @limit, @spent, t) } by {
-    rate_limit.take_counts_once(before, @window, @limit, now, 1, t)
-  }
-
-  prove every t: Int { counts_no_more(@window, @limit, @spent, t) } by {
-    rate_limit.take_merges_only_nearby(before, @window, @limit, now, 1, span, t)
-  }
-
-  prove every end: Int {
-    @spent.count(at => end - @limit.per.micros() < at <= end) <= @limit.n
-  } by {
-    rate_limit.used_never_grows(@window, @limit, end, end)
-  }
-
-  decision
-}
+// Drops the queries that were made until the cutoff.
+fn Allowance.forget(edit self, cutoff: Int) { @groups.retain(group => group.last > cutoff) }

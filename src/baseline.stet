@@ -23,6 +23,12 @@ pub fn Baseline.new(take reference: Histogram, minimum: Count) -> Baseline {
 // The one place where the seal is opened.
 fn Baseline.revealed(self) -> read Histogram { reveal @reference.histogram }
 
+pub fn Baseline.bin_count(self) -> Size uses nothing {
+  claim result == @counts().bins.size
+
+  @revealed().bins.size
+}
+
 // This uses no port, so nothing that it shows the reference to can log or send it.
 pub fn Baseline.assess(self, batch: Histogram) -> Drift fails Refusal uses nothing {
   // A batch is answered exactly when it has the baseline's bins, and no bin on either side is thin.

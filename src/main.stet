@@ -5,28 +5,34 @@
 // between.
 import cli
 import net
-import rate_limit { WindowLimit }
 import tasks
 import server/listener
 import ./access { Accounts }
+import ./allowance { Limit, Period, QueryCount }
 import ./baseline { Baseline }
 import ./privacy
 import ./state { Shared, State }
 import ./talk
 
 // There's one way from a team to a reference, and the claims along it cover every query.
-claim never uses Baseline.revealed except [Baseline.assess]
+claim never uses Baseline.revealed except [Baseline.assess, Baseline.bin_count]
+claim never uses Baseline.bin_count except [talk.list_baselines]
 claim never uses Baseline.assess except [State.query]
 claim never uses State.query except [talk.query]
-claim never uses Shared except [talk.query, talk.load, talk.set_minimum, talk.list_queries]
+
+claim never uses Shared except [
+  talk.query,
+  talk.load,
+  talk.set_minimum,
+  talk.remove,
+  talk.list_baselines,
+  talk.list_queries,
+]
 
 // A baseline is changed only by the command that asks for that.
 claim never uses State.load except [talk.load]
 claim never uses State.set_minimum except [talk.set_minimum]
-
-// These are the ranges that a WindowLimit can have.
-type QueryCount = Int where 1 <= it <= 0x7fff_ffff
-type Period = Duration where 0s < it <= 8784h, "must be above 0, and at most 366 days"
+claim never uses State.remove except [talk.remove]
 
 data Options is cli.Cli {
   listen: net.Address,        // where clients connect
@@ -39,14 +45,14 @@ fn main() {
   // There's one state for the whole run, and its limit is the one in the options.
   claim before state.new(limit) {
     not state.new called and any cli.read<Options>(_, _, _, _, _) returned options {
-      limit == WindowLimit { n: options.allowance, per: options.period }
+      limit == Limit { n: options.allowance, per: options.period }
     }
   }
 
   Options { listen: address, allowance, period } = cli.read<Options>("drift-desk")
   accounts = Accounts.from_env()
   logins = talk.login_limit(talk.options.effective_max_connections(), accounts.count())
-  with Shared = state.new(WindowLimit { n: allowance, per: period }) {
+  with Shared = state.new(Limit { n: allowance, per: period }) {
     has_listened = listener.serve(
       address.host,
       address.port,

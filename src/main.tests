@@ -143,6 +143,58 @@ test "loading a baseline again replaces it, unless the line is bad or cut short"
   })
 }
 
+// ## Listing and removing baselines
+
+test "baselines are listed in order of name, each with its minimum and its number of bins" {
+  with_server(() => {
+    expect send("ada", "baselines") == "ok 0"
+    for line in [
+      "load t 10 a=15 b=15",
+      "load é 7 a=9",
+      load_ages,
+      "load Z 0 a=5",
+      "load t! 2 a=5",
+    ] {
+      expect send("ada", line) == "ok"
+    }
+
+    expect send("ada", "minimum t 1") == "ok"
+    expect send("ada", "baselines") == "ok 5\nZ 0 1\nages 10 4\nt 1 2\nt! 2 1\né 7 1"
+  })
+}
+
+test "a removed baseline is gone, but the queries about it stay listed and counted" {
+  with_baseline(() => {
+    use_up_allowance()
+    expect send("ada", "load pets 1 cat=5 dog=5") == "ok"
+    listed = send("ada", "queries red")
+
+    since = checkpoint()
+    expect send("ada", "remove ages") == "ok"
+    expect since.log_lines() == [`info: baseline removed admin="ada" baseline="ages"`]
+    expect send("ada", "baselines") == "ok 1\npets 1 2"
+    expect send("ada", "queries red") == listed
+    expect code(send("ada", "remove ages")) == "refused no_such_baseline"
+    expect code(send("ada", "minimum ages 5")) == "refused no_such_baseline"
+    expect code(send("red", check_ages)) == "refused no_such_baseline"
+
+    expect send("ada", load_ages) == "ok"
+    expect code(send("red", check_ages)) == "refused over_allowance"
+  })
+}
+
+test "of several removals at once, just one gets ok" {
+  with_baseline(() => {
+    for i in 0..3 {
+      expect send("ada-{i}", "login admin {token_of("ada")}") == "ok ada"
+    }
+
+    replies =
+      simulate(only: [], () => tasks.map_index(3, i => code(send("ada-{i}", "remove ages"))))
+    expect replies.sorted() == ["ok", "refused no_such_baseline", "refused no_such_baseline"]
+  })
+}
+
 // ## Rounding the reference
 
 const even_batch = "check t a=15 b=15 c=15 d=15"
@@ -621,6 +673,7 @@ type Step =
   | check(TeamToken, BaselineName, Shape, repeats: Repeats)
   | load(BaselineName, Minimum, Shape)
   | set_minimum(BaselineName, Minimum)
+  | remove(BaselineName)
   | pause
   | set_shortage(Bool)
 
@@ -663,6 +716,11 @@ fn Model.check(edit self, team: Str, baseline: BaselineName, batch: Shape) -> Te
   }
 }
 
+fn Model.listing(self) -> Text {
+  lines = @baselines.map((name, kept) => "\n{name.name} {kept.minimum} {kept.shape.bin_count}")
+  "ok {lines.size}{lines.sorted().join("")}"
+}
+
 // Nine steps can't leave a connection silent for the ten minutes that would close it.
 type Steps = List<Step> where it.size <= 9
 
@@ -690,6 +748,11 @@ test "the desk agrees with a plain model" (first: Shape, minimum: Minimum, steps
           expect reply == if model.baselines.has(name) { "ok" } else { "refused no_such_baseline" }
           if edit model.baselines.get(name) is some(baseline) { baseline.minimum = lowest }
         }
+        :remove(name) => {
+          reply = code(send("ada", "remove {name.name}"))
+          expect reply == if model.baselines.has(name) { "ok" } else { "refused no_such_baseline" }
+          _ = model.baselines.swap_remove(name)
+        }
         :pause => {
           wait(1m)
           model.minute += 1
@@ -700,6 +763,8 @@ test "the desk agrees with a plain model" (first: Shape, minimum: Minimum, steps
         }
       }
     }
+
+    expect send("ada", "baselines") == model.listing()
   })
 }
 
@@ -728,6 +793,8 @@ test "a team can't do an administrator's work" {
     log_in_team("red", "red")
     expect code(send("red", "load ages 0 young=1 old=1")) == "refused admins_only"
     expect code(send("red", "minimum ages 0")) == "refused admins_only"
+    expect code(send("red", "remove ages")) == "refused admins_only"
+    expect code(send("red", "baselines")) == "refused admins_only"
     expect code(send("red", "queries blue")) == "refused admins_only"
   })
 }

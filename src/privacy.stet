@@ -1,6 +1,7 @@
 // Proves that a query gives away no more of a reference than it has to. Nothing calls this code.
 import ./access { Admin, Team }
 import ./baseline { Baseline }
+import ./clock { DeskTime }
 import ./histogram { Histogram, Name }
 import ./psi
 import ./room { Room }
@@ -19,7 +20,7 @@ pub fn counts_change_no_outcome(
   team: Team,
   asked: Name,
   batch: Histogram,
-  now: MonotonicTime,
+  now: DeskTime,
   room: Room,
 ) -> ProofOnly<Bool> fails nothing {
   claim result

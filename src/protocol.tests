@@ -1,6 +1,9 @@
 test "a line that isn't a command says what's wrong with it" {
   expect parse_command("") fails BadLine.bad_command
   expect parse_command("load ages") fails BadLine.bad_command
+  expect parse_command("remove") fails BadLine.bad_command
+  expect parse_command("remove ages pets") fails BadLine.bad_command
+  expect parse_command("baselines ages") fails BadLine.bad_command
   expect parse_command([0xff]) fails BadLine.not_text
   expect parse_command("load a=1 5 b=2") fails BadLine.bad_name
   expect parse_command("load ages 5 young") fails BadLine.bad_bin
@@ -38,6 +41,7 @@ test "there can be 1,000 bins and no more" {
 // The claims say what a command holds, but would let every line be turned away.
 test "any names and counts can be sent" (name: Name, minimum: Count, bins: List<Bin>) {
   expect parse_command("minimum {name} {minimum}") is :set_minimum(_, _)
+  expect parse_command("remove {name}") is :remove(_)
   expect parse_command("queries {name}") is :list_queries(_)
 
   histogram = Histogram(bins) catch _ { return }

@@ -1,10 +1,10 @@
 // The state that all connections share. A change runs on a draft, so if it fails or panics, the
 // state stays as it was and the other connections carry on.
-import rate_limit { WindowLimit }
 import shared_state { SharedState, Table, Visitor }
 import ./access { Admin, Team }
-import ./allowance { Allowance }
+import ./allowance { Allowance, Limit }
 import ./baseline { Baseline }
+import ./clock { DeskClock, DeskTime }
 import ./histogram { Count, Histogram, Name }
 import ./history { History, Outcome, Query }
 import ./refusal { Refusal }
@@ -16,26 +16,22 @@ pub shared port Shared = SharedState<State>
 
 pub type State {
   baselines: Table<Name, Baseline>,
-  query_limit: WindowLimit,
+  query_limit: Limit,
+  pub readonly clock: DeskClock,
 
   // The key is the team and the baseline. These are apart from the baselines, so that loading one
   // again doesn't refill them.
   allowances: Table<(Name, Name), Allowance> = Table(),
   histories: Table<Name, History> = Table(),  // The key is the team.
 }
-  // Every allowance has the limit that the server was started with.
-  claim every key: (Name, Name) {
-    if @allowances.get(key) is some(allowance) { allowance.limit == @query_limit }
-  }
-
   // These bind every method, including one that's added later. Only a query changes an allowance.
-  claim every method { @query_limit == old @query_limit }
+  claim every method { @query_limit == old @query_limit and @clock == old @clock }
   claim every method except [query] {
     every key: (Name, Name) { identical(@allowances.get(key), (old @allowances).get(key)) }
   }
 
   // Only an administrator's commands change a baseline.
-  claim every method except [load, set_minimum] {
+  claim every method except [load, set_minimum, remove] {
     every name: Name { identical(@baselines.get(name), (old @baselines).get(name)) }
   }
 
@@ -49,10 +45,13 @@ fn State.visit_tables(edit self, edit visitor: Visitor) {
   @histories.visit(edit visitor)
 }
 
-pub fn new(query_limit: WindowLimit) -> SharedState<State> {
+pub fn new(query_limit: Limit) -> SharedState<State> {
   claim shared_state.current(result).query_limit == query_limit
 
-  shared_state.new(State { baselines: Table(), query_limit }, State.visit_tables)
+  shared_state.new(
+    State { baselines: Table(), query_limit, clock: DeskClock() },
+    State.visit_tables,
+  )
 }
 
 // Adds a baseline, or replaces the one that has this name.
@@ -88,6 +87,35 @@ pub fn State.set_minimum(edit self, _admin: Admin, name: Name, minimum: Count) {
   baseline.minimum = minimum
 }
 
+pub fn State.remove(edit self, _admin: Admin, name: Name) {
+  // The baseline is gone, and its place is free. It's refused only if there was none.
+  claim not @baselines.has(name)
+  claim if (old @baselines).has(name) {
+    succeeds and @baselines.size() == (old @baselines).size() - 1
+  } else {
+    fails Refusal.no_such_baseline
+  }
+
+  claim @has_same_other_baselines(old self, name)
+
+  if not @baselines.has(name) { fail Refusal.no_such_baseline }
+  @baselines.remove(name)
+}
+
+// What an administrator is shown of a baseline.
+pub data Summary { name: Name, minimum: Count, bin_count: Size }
+
+// They're in order of name.
+pub fn State.summaries(self, _admin: Admin) -> List<Summary> {
+  var found = List<Summary>()
+  @baselines.each((name, baseline) => {
+    found.push(Summary { name, minimum: baseline.minimum, bin_count: baseline.bin_count() })
+  })
+
+  found.sort_by(summary => summary.name[..])
+  found
+}
+
 spec fn State.has_same_other_baselines(self, before: State, name: Name) -> Bool {
   every other: Name {
     other == name or identical(@baselines.get(other), before.baselines.get(other))
@@ -105,7 +133,7 @@ pub fn State.query(
   team: Team,
   name: Name,
   batch: Histogram,
-  now: MonotonicTime,
+  now: DeskTime,
   room: Room,
 ) -> Outcome uses nothing {
   // A team is answered exactly when the batch may be answered, it has a query left, and there's
@@ -124,14 +152,6 @@ pub fn State.query(
     @queries_left(team.name, name, now) == max((old self).queries_left(team.name, name, now) - 1, 0)
   }
 
-  // Each answer, and each refusal of a batch, joins the list that Allowance limits in every period.
-  claim @spent(team.name, name)
-    == if @baselines.has(name) and result is not :over_allowance(_) | :refused(:full_for_query) {
-      (old self).spent(team.name, name) + [(old self).time_of(team.name, name, now)]
-    } else {
-      (old self).spent(team.name, name)
-    }
-
   claim if not @baselines.has(name) or result is :refused(:full_for_query) {
     identical(@allowances, old @allowances)
   }
@@ -141,15 +161,12 @@ pub fn State.query(
   }
 
   baseline = @baselines.get(name) else return :refused(:no_such_baseline)
-  if not @can_count(team.name, name, room) {
-    // Being over the allowance comes first, and a copy shows that without spending anything.
-    var trial = copy (@allowances.get((team.name, name)) else Allowance(@query_limit))
-    if trial.spend(now) is :wait(wait) { return :over_allowance(wait) }
-    return :refused(:full_for_query)
-  }
+  var allowance = @allowance(team.name, name)
+  if allowance.wait(@query_limit, now) is some(wait) { return :over_allowance(wait) }
+  if not @can_count(team.name, name, room) { return :refused(:full_for_query) }
 
-  edit allowance = @allowances.get_or_insert((team.name, name), Allowance(@query_limit))
-  if allowance.spend(now) is :wait(wait) { return :over_allowance(wait) }
+  allowance.spend(@query_limit, now)
+  @allowances.put((team.name, name), allowance)
 
   drift = baseline.assess(batch) catch reason { return :refused(reason) }
   :answered(drift)
@@ -174,7 +191,7 @@ spec fn State.is_outcome_of(
   team: Name,
   name: Name,
   batch: Histogram,
-  now: MonotonicTime,
+  now: DeskTime,
   room: Room,
   outcome: Outcome,
 ) -> Bool {
@@ -189,25 +206,12 @@ spec fn State.is_outcome_of(
   }
 }
 
-spec fn State.queries_left(self, team: Name, baseline: Name, now: MonotonicTime) -> Int {
-  if @allowances.get((team, baseline)) is some(allowance) {
-    allowance.left(now)
-  } else {
-    @query_limit.n
-  }
+pub fn State.allowance(self, team: Name, baseline: Name) -> Allowance {
+  @allowances.get((team, baseline)) else Allowance()
 }
 
-// When each of the team's queries about the baseline was made, if the allowance let it through.
-pub spec fn State.spent(self, team: Name, baseline: Name) -> [Int] {
-  if @allowances.get((team, baseline)) is some(allowance) { allowance.spent } else { [] }
-}
-
-spec fn State.time_of(self, team: Name, baseline: Name, now: MonotonicTime) -> Int {
-  if @allowances.get((team, baseline)) is some(allowance) {
-    allowance.time_of(now)
-  } else {
-    rate_limit.micros_of(now)
-  }
+pub spec fn State.queries_left(self, team: Name, baseline: Name, now: DeskTime) -> Int {
+  @allowance(team, baseline).left(@query_limit, now)
 }
 
 pub fn State.record(edit self, team: Team, take query: Query) {

@@ -8,6 +8,7 @@ import server/rate
 import server/slots
 import ./access { Accounts, Admin, Caller, Team }
 import ./baseline { Baseline }
+import ./clock { DeskClock }
 import ./histogram { Count, Histogram, Name }
 import ./history { Outcome, Query }
 import ./protocol { BadLine }
@@ -83,6 +84,7 @@ fn run_session(edit connection: listener.Connection, caller: Caller, accounts: A
     query,
     load,
     set_minimum,
+    remove,
     report_bad_line,
     report_refusal,
     wait_for_turn,
@@ -155,6 +157,14 @@ fn respond(caller: Caller, line: [u8], accounts: Accounts) -> Text? {
       and (n, m) == (name, minimum)
   }
 
+  claim before remove(admin, name) {
+    caller == :admin(admin) and last protocol.parse_command(line) returned :remove(n) and n == name
+  }
+
+  claim before list_baselines(admin) {
+    caller == :admin(admin) and last protocol.parse_command(line) returned :list_baselines
+  }
+
   claim before list_queries(admin, team, _) {
     caller == :admin(admin)
       and last protocol.parse_command(line) returned :list_queries(t)
@@ -167,6 +177,8 @@ fn respond(caller: Caller, line: [u8], accounts: Accounts) -> Text? {
     query returned reply
       or load returned reply
       or set_minimum returned reply
+      or remove returned reply
+      or list_baselines returned reply
       or list_queries returned reply
       or (protocol.parse_command failed _ and report_bad_line returned reply)
       or (was_refused() and report_refusal returned reply)
@@ -175,6 +187,7 @@ fn respond(caller: Caller, line: [u8], accounts: Accounts) -> Text? {
   claim if succeeds and result is none { protocol.parse_command returned :quit }
   claim query.calls.size <= 1
   claim every query returned reply { succeeds and result == reply }
+  claim every list_baselines returned reply { succeeds and result == reply }
   claim every list_queries returned reply { succeeds and result == reply }
 
   {
@@ -182,6 +195,8 @@ fn respond(caller: Caller, line: [u8], accounts: Accounts) -> Text? {
       :query(name, batch) => query(caller.as_team(), name, batch)
       :load(name, baseline) => load(caller.as_admin(), name, baseline)
       :set_minimum(name, minimum) => set_minimum(caller.as_admin(), name, minimum)
+      :remove(name) => remove(caller.as_admin(), name)
+      :list_baselines => list_baselines(caller.as_admin())
       :list_queries(team) => list_queries(caller.as_admin(), team, accounts)
       :quit => return none
     }
@@ -198,6 +213,7 @@ spec fn was_refused() -> Bool {
     or Caller.as_admin failed _
     or load failed _
     or set_minimum failed _
+    or remove failed _
     or list_queries failed _
 }
 
@@ -205,10 +221,10 @@ spec fn was_refused() -> Bool {
 type Unrecorded { outcome: Outcome }
 
 fn query(team: Team, name: Name, batch: Histogram) -> Text fails nothing {
-  // The state is asked just what the team asked, at the time on the steady clock.
+  // The state is asked just what the team asked, at the time on the desk's clock.
   claim before State.query(_, asker, asked, sent, now, given_room) {
     (asker, asked, sent) == (team, name, batch)
-      and last Clock.monotonic returned now
+      and last DeskClock.now returned now
       and last room.for_queries returned given_room
   }
 
@@ -238,7 +254,9 @@ fn query(team: Team, name: Name, batch: Histogram) -> Text fails nothing {
   outcome = shared_state.change(Shared, (state, _) => {
     // What's committed has the answer counted against the allowance.
     claim if succeeds and result is :answered(_) {
-      state.spent(team.name, name).size == (old state).spent(team.name, name).size + 1
+      last DeskClock.now returned now
+        and state.queries_left(team.name, name, now)
+          == (old state).queries_left(team.name, name, now) - 1
     }
 
     // What's dropped is a refusal that uses up no query, so no answer goes uncounted or unlisted.
@@ -256,7 +274,7 @@ fn query(team: Team, name: Name, batch: Histogram) -> Text fails nothing {
       any State.record(after, _, _) returned _ { identical(state, after) }
     }
 
-    decided = state.query(team, name, batch, Clock.monotonic(), room_left)
+    decided = state.query(team, name, batch, state.clock.now(), room_left)
     if not state.can_record(team.name, room_left) { fail Unrecorded { outcome: decided } }
     state.record(team, Query { at: Clock.now(), baseline: name, outcome: decided })
     decided
@@ -353,6 +371,38 @@ fn set_minimum(admin: Admin, name: Name, minimum: Count) -> Text {
 
   logging.info("minimum set", [("admin", "{admin.name}"), ("baseline", "{name}")])
   "ok"
+}
+
+fn remove(admin: Admin, name: Name) -> Text {
+  claim before State.remove(_, _, removed) { removed == name }
+  claim if succeeds { State.remove returned _ and result == "ok" }
+  claim shared_state.change.calls.size <= 1
+
+  shared_state.change(Shared, (state, _) => {
+    // What's committed is what `remove` made of the state, and nothing else.
+    claim before State.remove(given, _, _) { identical(given, old state) }
+    claim if succeeds {
+      any State.remove(after, _, _) returned _ { identical(state, after) }
+    }
+
+    state.remove(admin, name)
+  })
+
+  logging.info("baseline removed", [("admin", "{admin.name}"), ("baseline", "{name}")])
+  "ok"
+}
+
+fn list_baselines(admin: Admin) -> Text {
+  claim never uses Log
+  claim never uses shared_state.change
+
+  summaries = shared_state.read(Shared, state => state.summaries(admin))
+  var reply = "ok {summaries.size}"
+  for summary in summaries {
+    reply.add("\n{summary.name} {summary.minimum} {summary.bin_count}")
+  }
+
+  reply
 }
 
 // Logs why a line wasn't understood, and returns the reply.

@@ -69,11 +69,15 @@ fn check_largest_batches(port: net.Port, admin: net.Conn) {
   }
 }
 
-// The desk holds 10,000 baselines, and one of those can still be replaced.
+// The desk holds 10,000 baselines, and one of those can still be replaced. Removing one frees its
+// place.
 fn check_full_desk(admin: net.Conn) {
   for i in 300..10_000 { expect_reply(admin, "load {long_name(i)} 1 a=1", "ok") }
   expect_reply(admin, "load one-more 1 a=1", "refused full")
   expect_reply(admin, "load {long_name(0)} 1 a=1", "ok")
+  expect_reply(admin, "remove {long_name(1)}", "ok")
+  expect_reply(admin, "load one-more 1 a=1", "ok")
+  expect_reply(admin, "load two-more 1 a=1", "refused full")
 }
 
 // Returns the connections that were let in, out of 200.
