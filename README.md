@@ -8,7 +8,7 @@ A line-based TCP server that tells teams how far a batch has drifted from a base
 
 Each variable holds `name:token` pairs, with commas between. Make real tokens from at least 16 random bytes. A team may make `--allowance` queries about each baseline in any `--period`, and the values above are the defaults. The log goes to standard error.
 
-Connections aren't encrypted, so use a tunnel on a network that you don't trust. Nothing is saved. After a restart, load the baselines again, and expect every allowance to be full and the lists of recent queries to be empty.
+Connections aren't encrypted, so use a tunnel on a network that you don't trust. `--data FOLDER` says where the desk keeps its state, and the default is `data`.
 
 ## Using it
 Connect with any line client, such as `nc 127.0.0.1 7000`. An administrator loads a baseline:

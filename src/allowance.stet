@@ -1,5 +1,6 @@
 // The queries that one team has used for one baseline. The limit is kept apart from them, since a
 // restart may change it. Times are in microseconds.
+import bytes { Bytes }
 import ./clock { DeskTime }
 
 pub type QueryCount = Int where 1 <= it <= 0x7fff_ffff
@@ -26,6 +27,7 @@ data Group { first: DeskTime, last: DeskTime, count: QueryCount }
 
 // The oldest group is first.
 pub type Allowance { groups: List<Group> = [] }
+pub Allowance is Bytes
 
 pub fn Allowance.new() -> Allowance {
   claim result.is_empty()

@@ -4,10 +4,10 @@ import ./histogram { Count, Histogram, WideCounts }
 import ./psi { Drift }
 import ./refusal { Refusal }
 import ./rounding
-import ./state { Shared }
+import ./saving { Shared }
 
 // A seal may be kept in the shared state, and can't be passed to any other port, such as the log.
-sealed Confidential from host to Shared.stage
+sealed Confidential from host to Shared.commit
 
 type Reference { histogram: Confidential<Histogram> }
 
@@ -18,6 +18,15 @@ pub fn Baseline.new(take reference: Histogram, minimum: Count) -> Baseline {
   claim result.revealed() == reference and result.minimum == minimum
 
   Baseline { reference: Frozen.of(Reference { histogram: Confidential(reference) }), minimum }
+}
+
+// A baseline is saved with its counts as loaded. A claim in main.stet says who may write it so.
+pub data Unsealed { reference: Histogram, minimum: Count }
+
+pub Baseline is StandIn {
+  fn stand_in(self) -> Unsealed { Unsealed { reference: @revealed(), minimum: @minimum } }
+
+  fn from_stand_in(take saved: Unsealed) -> Baseline? { Baseline(saved.reference, saved.minimum) }
 }
 
 // The one place where the seal is opened.

@@ -1,4 +1,5 @@
 // Named bins with a count in each. A reference and a batch are both one of these.
+import bytes { Bytes }
 
 pub const max_name_size = 64
 pub const max_bins = 1_000
@@ -26,6 +27,8 @@ pub type Histogram { pub readonly bins: List<Bin> }
   claim 1 <= @bins.size <= max_bins
   claim every i in 1..@bins.size { @bins[i - 1].name < @bins[i].name }
   claim @bins.any(bin => bin.count > 0)
+
+pub Histogram is Bytes
 
 pub type Invalid = too_many_bins | repeated_bin | no_counts
 

@@ -8,6 +8,11 @@ const max_of_each_kind = 100
 // How a query ended.
 pub type Outcome = answered(Drift) | refused(Refusal) | over_allowance(wait: Duration)
 
+// Whether it uses up one of the team's queries.
+pub fn Outcome.is_counted(self) -> Bool {
+  self is not :refused(:no_such_baseline | :full_for_query) | :over_allowance(_)
+}
+
 pub data Query { at: Moment, baseline: Name, outcome: Outcome }
 
 fn Query.was_answered(self) -> Bool { @outcome is :answered(_) }

@@ -1,4 +1,4 @@
-// drift-desk --listen HOST:PORT [--allowance N] [--period DURATION]
+// drift-desk --listen HOST:PORT [--data FOLDER] [--allowance N] [--period DURATION]
 //
 // Tells teams how far their batches have drifted from baselines that they never see. README.md
 // lists the commands. TEAM_TOKENS and ADMIN_TOKENS each hold `name:token` pairs, with commas
@@ -7,15 +7,24 @@ import cli
 import net
 import tasks
 import server/listener
+import server/wal
 import ./access { Accounts }
 import ./allowance { Limit, Period, QueryCount }
 import ./baseline { Baseline }
+import ./journal
 import ./privacy
-import ./state { Shared, State }
+import ./saving { Shared }
+import ./state { State }
 import ./talk
 
 // There's one way from a team to a reference, and the claims along it cover every query.
-claim never uses Baseline.revealed except [Baseline.assess, Baseline.bin_count]
+claim never uses Baseline.revealed except [
+  Baseline.assess,
+  Baseline.bin_count,
+  journal.encode,
+  journal.decode,
+]
+
 claim never uses Baseline.bin_count except [talk.list_baselines]
 claim never uses Baseline.assess except [State.query]
 claim never uses State.query except [talk.query]
@@ -27,6 +36,7 @@ claim never uses Shared except [
   talk.remove,
   talk.list_baselines,
   talk.list_queries,
+  saving.while_serving,
 ]
 
 // A baseline is changed only by the command that asks for that.
@@ -35,31 +45,36 @@ claim never uses State.set_minimum except [talk.set_minimum]
 claim never uses State.remove except [talk.remove]
 
 data Options is cli.Cli {
-  listen: net.Address,        // where clients connect
+  listen: net.Address,  // where clients connect
+  data: cli.File?,  // the folder where the desk keeps its state, which is `data` by default
   allowance: QueryCount = 5,  // how many queries a team may make about a baseline in any period
-  period: Period = 24h,       // how long a query counts against the allowance
+  period: Period = 24h,  // how long a query counts against the allowance
 }
 
 // The exit code is 2 for a bad option or setting, and 1 for any other failure.
 fn main() {
   // There's one state for the whole run, and its limit is the one in the options.
-  claim before state.new(limit) {
-    not state.new called and any cli.read<Options>(_, _, _, _, _) returned options {
+  claim before State.new(limit) {
+    not State.new called and any cli.read<Options>(_, _, _, _, _) returned options {
       limit == Limit { n: options.allowance, per: options.period }
     }
   }
 
-  Options { listen: address, allowance, period } = cli.read<Options>("drift-desk")
+  Options { listen: address, data, allowance, period } = cli.read<Options>("drift-desk")
   accounts = Accounts.from_env()
   logins = talk.login_limit(talk.options.effective_max_connections(), accounts.count())
-  with Shared = state.new(Limit { n: allowance, per: period }) {
-    has_listened = listener.serve(
-      address.host,
-      address.port,
-      talk.options,
-      port => Console.line("listening on {address.line_with_port(port)}"),
-      connection => talk.handle_connection(edit connection, accounts, logins),
-      talk.send_goodbye,
+  folder: Path = if data is some(given) { given.path() } else { "data" }
+  (writer, desk) = saving.open(folder, Limit { n: allowance, per: period })
+  with wal.Wal = take writer, Shared = take desk {
+    has_listened = saving.while_serving(
+      () => listener.serve(
+        address.host,
+        address.port,
+        talk.options,
+        port => Console.line("listening on {address.line_with_port(port)}"),
+        connection => talk.handle_connection(edit connection, accounts, logins),
+        talk.send_goodbye,
+      )
     )
     if not has_listened { tasks.quit(1) }
   }

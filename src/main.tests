@@ -2,7 +2,9 @@
 import runtime
 import tasks
 import time
-import server/scenarios { checkpoint, close, move_clock, send_sigterm, start, wait, write_bytes }
+import server/scenarios {
+  checkpoint, close, kill, move_clock, power_loss, send_sigterm, start, wait, write_bytes,
+}
 import ./protocol { BadLine }
 
 with scenarios
@@ -765,6 +767,62 @@ test "the desk agrees with a plain model" (first: Shape, minimum: Minimum, steps
     }
 
     expect send("ada", "baselines") == model.listing()
+  })
+}
+
+// ## Restarts
+
+type Stop = sigterm | kill | power_cut
+
+fn stop(how: Stop) {
+  match how {
+    :sigterm => send_sigterm()
+    :kill => kill()
+    :power_cut => power_loss()
+  }
+}
+
+// Starts the desk again with just these options, and logs in ada and red.
+fn start_with(options: Str) {
+  start("--listen 127.0.0.1:8090 {options}".words().map(word => Text(word)))
+  for connection in ["ada", "red"] { close(connection) }
+  expect send("ada", "login admin {token_of("ada")}") == "ok ada"
+  log_in_team("red", "red")
+}
+
+fn restart(how: Stop, options: Str = "--period 1m") {
+  stop(how)
+  start_with(options)
+}
+
+test "baselines, minimums, removals, used queries and recent queries outlast any stop" {
+  how = each(Stop.all)
+  with_baseline(() => {
+    make_assorted_queries()
+    for line in ["load t 10 d=15 c=15 b=15 a=15", "minimum t 1", "load x 1 a=1", "remove x"] {
+      expect send("ada", line) == "ok"
+    }
+
+    listed = send("ada", "queries red")
+
+    // The first start replays the changes, and the second reads the journal that it rewrote.
+    for _ in 0..2 {
+      restart(how)
+      expect send("ada", "baselines") == "ok 2\nages 10 4\nt 1 4"
+      expect send("ada", "queries red") == listed
+    }
+
+    expect send("red", even_batch) == "ok stable a b c"
+    expect code(send("red", check_ages)) == "refused over_allowance"
+  })
+}
+
+test "the state is kept in the folder that --data names, which is data by default" {
+  with_baseline(() => {
+    restart(:sigterm, "--data other/desk")
+    expect send("ada", "baselines") == "ok 0"
+    restart(:sigterm, "--data data")
+    expect send("ada", "baselines") == "ok 1\nages 10 4"
   })
 }
 

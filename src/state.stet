@@ -1,18 +1,17 @@
 // The state that all connections share. A change runs on a draft, so if it fails or panics, the
 // state stays as it was and the other connections carry on.
-import shared_state { SharedState, Table, Visitor }
+import shared_state { Table, Visitor }
 import ./access { Admin, Team }
 import ./allowance { Allowance, Limit }
 import ./baseline { Baseline }
-import ./clock { DeskClock, DeskTime }
+import ./clock { DeskClock, DeskTime, Reading }
 import ./histogram { Count, Histogram, Name }
 import ./history { History, Outcome, Query }
+import ./journal { Edit }
 import ./refusal { Refusal }
 import ./room { Room }
 
 const max_baselines = 10_000
-
-pub shared port Shared = SharedState<State>
 
 pub type State {
   baselines: Table<Name, Baseline>,
@@ -24,34 +23,35 @@ pub type State {
   allowances: Table<(Name, Name), Allowance> = Table(),
   histories: Table<Name, History> = Table(),  // The key is the team.
 }
-  // These bind every method, including one that's added later. Only a query changes an allowance.
-  claim every method { @query_limit == old @query_limit and @clock == old @clock }
-  claim every method except [query] {
+  // These bind every method, including one that's added later. `restore` and `resume` are for
+  // startup.
+  claim every method { @query_limit == old @query_limit }
+  claim every method except [resume] { @clock == old @clock }
+
+  // Only a query changes an allowance.
+  claim every method except [query, restore] {
     every key: (Name, Name) { identical(@allowances.get(key), (old @allowances).get(key)) }
   }
 
   // Only an administrator's commands change a baseline.
-  claim every method except [load, set_minimum, remove] {
+  claim every method except [load, set_minimum, remove, restore] {
     every name: Name { identical(@baselines.get(name), (old @baselines).get(name)) }
   }
 
-  claim every method except [record] {
+  claim every method except [record, restore] {
     every team: Name { identical(@histories.get(team), (old @histories).get(team)) }
   }
 
-fn State.visit_tables(edit self, edit visitor: Visitor) {
+pub fn State.visit_tables(edit self, edit visitor: Visitor) {
   @baselines.visit(edit visitor)
   @allowances.visit(edit visitor)
   @histories.visit(edit visitor)
 }
 
-pub fn new(query_limit: Limit) -> SharedState<State> {
-  claim shared_state.current(result).query_limit == query_limit
+pub fn State.new(query_limit: Limit) -> State {
+  claim result.query_limit == query_limit
 
-  shared_state.new(
-    State { baselines: Table(), query_limit, clock: DeskClock() },
-    State.visit_tables,
-  )
+  State { baselines: Table(), query_limit, clock: DeskClock() }
 }
 
 // Adds a baseline, or replaces the one that has this name.
@@ -230,3 +230,33 @@ pub fn State.recent_queries(self, _admin: Admin, team: Name) -> List<Query> {
   history = @histories.get(team) else return []
   history.queries
 }
+
+// ## Saving and restoring
+
+// Calls `visit` with the edits that rebuild this state from an empty one.
+pub fn State.each_row(self, visit: fn(take Edit)) {
+  @allowances.each(((team, name), allowance) => visit(:allowance(team, name, allowance)))
+  @histories.each((team, history) => for query in history.queries { visit(:query(team, query)) })
+  @baselines.each((name, baseline) => visit(:baseline(name, baseline)))
+}
+
+// Replays a saved edit. Returns false if it couldn't have been made to this state.
+pub fn State.restore(edit self, saved: Edit) -> Bool uses nothing {
+  match saved {
+    :baseline(name, baseline) => @baselines.put(name, baseline)
+    :minimum(name, minimum) => {
+      edit baseline = @baselines.get_to_edit(name) else return false
+      baseline.minimum = minimum
+    }
+    :removal(name) => {
+      if not @baselines.has(name) { return false }
+      @baselines.remove(name)
+    }
+    :allowance(team, name, allowance) => @allowances.put((team, name), allowance)
+    :query(team, query) => @histories.get_or_insert(team, History()).record(query)
+  }
+
+  true
+}
+
+pub fn State.resume(edit self, last: Reading) { @clock = DeskClock.resumed(last) }

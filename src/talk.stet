@@ -1,7 +1,6 @@
 // Handles one connection: it reads each line, runs its command, and sends the reply.
 import logging
 import net
-import shared_state
 import tasks
 import server/listener
 import server/rate
@@ -15,7 +14,8 @@ import ./protocol { BadLine }
 import ./psi { Drift }
 import ./refusal { Refusal }
 import ./room
-import ./state { Shared, State }
+import ./saving { Receipt }
+import ./state { State }
 
 // The name of the one refusal that isn't a Refusal, since it comes with a time to wait.
 const over_allowance: Text = "over_allowance"
@@ -87,6 +87,7 @@ fn run_session(edit connection: listener.Connection, caller: Caller, accounts: A
     remove,
     report_bad_line,
     report_refusal,
+    report_not_saved,
     wait_for_turn,
     listener.Connection.send,
   ]
@@ -98,6 +99,7 @@ fn run_session(edit connection: listener.Connection, caller: Caller, accounts: A
     if caller is :team(team) { wait_for_turn(edit connection, team) }
     reply = respond(caller, line, accounts) else return connection.send("ok\n")
     connection.send("{reply}\n")
+    connection.flush()  // The next line may have to wait for the disk.
   }
 }
 
@@ -181,6 +183,7 @@ fn respond(caller: Caller, line: [u8], accounts: Accounts) -> Text? {
       or list_baselines returned reply
       or list_queries returned reply
       or (protocol.parse_command failed _ and report_bad_line returned reply)
+      or (wait_until_saved failed _ and report_not_saved returned reply)
       or (was_refused() and report_refusal returned reply)
   }
 
@@ -204,6 +207,7 @@ fn respond(caller: Caller, line: [u8], accounts: Accounts) -> Text? {
     match e {
       BadLine(reason) => report_bad_line("{caller.name()}", reason)
       Refusal(reason) => report_refusal("{caller.name()}", reason)
+      NotSaved(unsaved) => report_not_saved(caller.name(), unsaved.baseline)
     }
   }
 }
@@ -217,10 +221,17 @@ spec fn was_refused() -> Bool {
     or list_queries failed _
 }
 
+// A command about this baseline may or may not have taken effect.
+type NotSaved { baseline: Name }
+
+fn wait_until_saved(receipt: Receipt, baseline: Name) {
+  if not receipt.is_saved() { fail NotSaved { baseline } }
+}
+
 // Drops a change that there's no room to commit, and keeps its query's refusal for the reply.
 type Unrecorded { outcome: Outcome }
 
-fn query(team: Team, name: Name, batch: Histogram) -> Text fails nothing {
+fn query(team: Team, name: Name, batch: Histogram) -> Text fails NotSaved {
   // The state is asked just what the team asked, at the time on the desk's clock.
   claim before State.query(_, asker, asked, sent, now, given_room) {
     (asker, asked, sent) == (team, name, batch)
@@ -247,11 +258,11 @@ fn query(team: Team, name: Name, batch: Histogram) -> Text fails nothing {
     log_query.calls.size == 1 and (State.record called or State.can_record returned false)
   }
 
-  claim never uses Log except [log_query, shared_state.change]
-  claim shared_state.read never called and shared_state.change.calls.size <= 1
+  claim never uses Log except [log_query, saving.change]
+  claim saving.read never called and saving.change.calls.size <= 1
 
   room_left = room.for_queries()
-  outcome = shared_state.change(Shared, (state, _) => {
+  (outcome, receipt) = saving.change((state, edits) => {
     // What's committed has the answer counted against the allowance.
     claim if succeeds and result is :answered(_) {
       last DeskClock.now returned now
@@ -276,12 +287,21 @@ fn query(team: Team, name: Name, batch: Histogram) -> Text fails nothing {
 
     decided = state.query(team, name, batch, state.clock.now(), room_left)
     if not state.can_record(team.name, room_left) { fail Unrecorded { outcome: decided } }
-    state.record(team, Query { at: Clock.now(), baseline: name, outcome: decided })
+
+    made = Query { at: Clock.now(), baseline: name, outcome: decided }
+    state.record(team, made)
+    edits.push(:query(team.name, made))
+    if decided.is_counted() {
+      edits.push(:allowance(team.name, name, state.allowance(team.name, name)))
+    }
+
     decided
   }) catch dropped {
-    dropped.outcome
+    log_query(team, name, dropped.outcome)
+    return outcome_text(dropped.outcome)
   }
 
+  if outcome.is_counted() { wait_until_saved(receipt, name) }
   log_query(team, name, outcome)
   outcome_text(outcome)
 }
@@ -311,10 +331,10 @@ fn list_queries(admin: Admin, team: Name, accounts: Accounts) -> Text {
   }
 
   claim never uses Log
-  claim never uses shared_state.change
+  claim never uses saving.change
 
   if not accounts.has_team(team) { fail Refusal.no_such_team }
-  list_text(shared_state.read(Shared, state => state.recent_queries(admin, team)))
+  list_text(saving.read(state => state.recent_queries(admin, team)))
 }
 
 fn list_text(queries: [Query]) -> Text {
@@ -335,10 +355,10 @@ fn list_text(queries: [Query]) -> Text {
 fn load(admin: Admin, name: Name, baseline: Baseline) -> Text {
   claim before State.load(_, _, loaded, given) { loaded == name and identical(given, baseline) }
   claim if succeeds { State.load returned _ and result == "ok" }
-  claim shared_state.change.calls.size <= 1
+  claim saving.change.calls.size <= 1
 
   if not room.can_load() { fail Refusal.full }
-  shared_state.change(Shared, (state, _) => {
+  (_, receipt) = saving.change((state, edits) => {
     // What's committed is what `load` made of the state, and nothing else.
     claim before State.load(given, _, _, _) { identical(given, old state) }
     claim if succeeds {
@@ -346,8 +366,10 @@ fn load(admin: Admin, name: Name, baseline: Baseline) -> Text {
     }
 
     state.load(admin, name, baseline)
+    edits.push(:baseline(name, baseline))
   })
 
+  wait_until_saved(receipt, name)
   logging.info("baseline loaded", [("admin", "{admin.name}"), ("baseline", "{name}")])
   "ok"
 }
@@ -356,10 +378,10 @@ fn load(admin: Admin, name: Name, baseline: Baseline) -> Text {
 fn set_minimum(admin: Admin, name: Name, minimum: Count) -> Text {
   claim before State.set_minimum(_, _, changed, given) { changed == name and given == minimum }
   claim if succeeds { State.set_minimum returned _ and result == "ok" }
-  claim shared_state.change.calls.size <= 1
+  claim saving.change.calls.size <= 1
 
   if not room.can_set_minimum() { fail Refusal.full_for_minimum }
-  shared_state.change(Shared, (state, _) => {
+  (_, receipt) = saving.change((state, edits) => {
     // What's committed is what `set_minimum` made of the state, and nothing else.
     claim before State.set_minimum(given, _, _, _) { identical(given, old state) }
     claim if succeeds {
@@ -367,8 +389,10 @@ fn set_minimum(admin: Admin, name: Name, minimum: Count) -> Text {
     }
 
     state.set_minimum(admin, name, minimum)
+    edits.push(:minimum(name, minimum))
   })
 
+  wait_until_saved(receipt, name)
   logging.info("minimum set", [("admin", "{admin.name}"), ("baseline", "{name}")])
   "ok"
 }
@@ -376,9 +400,9 @@ fn set_minimum(admin: Admin, name: Name, minimum: Count) -> Text {
 fn remove(admin: Admin, name: Name) -> Text {
   claim before State.remove(_, _, removed) { removed == name }
   claim if succeeds { State.remove returned _ and result == "ok" }
-  claim shared_state.change.calls.size <= 1
+  claim saving.change.calls.size <= 1
 
-  shared_state.change(Shared, (state, _) => {
+  (_, receipt) = saving.change((state, edits) => {
     // What's committed is what `remove` made of the state, and nothing else.
     claim before State.remove(given, _, _) { identical(given, old state) }
     claim if succeeds {
@@ -386,17 +410,23 @@ fn remove(admin: Admin, name: Name) -> Text {
     }
 
     state.remove(admin, name)
-  })
+    edits.push(:removal(name))
+  }) catch reason {
+    // It may be missing only through an earlier removal that a crash could still undo.
+    wait_until_saved(Receipt.latest(), name)
+    fail reason
+  }
 
+  wait_until_saved(receipt, name)
   logging.info("baseline removed", [("admin", "{admin.name}"), ("baseline", "{name}")])
   "ok"
 }
 
 fn list_baselines(admin: Admin) -> Text {
   claim never uses Log
-  claim never uses shared_state.change
+  claim never uses saving.change
 
-  summaries = shared_state.read(Shared, state => state.summaries(admin))
+  summaries = saving.read(state => state.summaries(admin))
   var reply = "ok {summaries.size}"
   for summary in summaries {
     reply.add("\n{summary.name} {summary.minimum} {summary.bin_count}")
@@ -421,6 +451,11 @@ fn report_refusal(caller: LogLine, reason: Refusal, is_logged: Bool = true) -> T
   }
 
   refusal_text(reason)
+}
+
+fn report_not_saved(caller: Name, baseline: Name) -> Text {
+  logging.error("request not saved", [("caller", "{caller}"), ("baseline", "{baseline}")])
+  "error not_saved: the desk couldn't save that, though it may still have taken effect"
 }
 
 fn refusal_text(reason: Refusal) -> Text { "refused {reason.code()}: {reason.explanation}" }

@@ -98,7 +98,7 @@ fn memory(limit: Setting) -> exec.EnvVar { exec.EnvVar { name: "STET_MEMORY", va
 // With 64 MB, the desk has room for 128 connections. Each of its four accounts in turn takes all
 // that it can, and each has a go at being first. The spare token is the team red's too.
 fn check_crowded_desk(port: net.Port) {
-  server = start_server(port, [memory("64M")])
+  server = start_server(port, "crowded", [memory("64M")])
   accounts: List<(Str, Str)> = [
     ("team", team_token),
     ("admin", admin_token),
@@ -155,7 +155,7 @@ fn longest_check() -> Text {
 fn check_desk_short_of_memory(port: net.Port) {
   tokens = List.filled_by(61, i => "team-{i}-secret-test-token")
   accounts = List.filled_by(61, i => "team-{i}:{tokens[i]}").join(",")
-  server = start_server(port, [memory("64M")], teams: accounts)
+  server = start_server(port, "short", [memory("64M")], teams: accounts)
   admin = log_in(port, "admin", admin_token)
   for i in 0..1_000 { expect_reply(admin, "load small-{i} 1 a=5 b=5", "ok") }
   expect_reply(admin, "load {long_name(9_999)} 1 {long_bins()}", "ok")
@@ -212,7 +212,7 @@ fn check_memory_used_up(teams: [net.Conn], admin: net.Conn) {
 
 // The less memory a desk has, the larger the part of it that one line takes.
 fn check_small_desk(port: net.Port, limit: Setting) {
-  server = start_server(port, [memory(limit)])
+  server = start_server(port, "small-{limit}", [memory(limit)])
   load_until_full(log_in(port, "admin", admin_token))
   expect_reply(log_in(port, "team", team_token), longest_check(), "ok stable")
   stop_server(server)
@@ -221,7 +221,7 @@ fn check_small_desk(port: net.Port, limit: Setting) {
 // The server keeps 1 MB of log lines for a reader that has fallen behind, and then drops them.
 // Red's refusals would come to 2 MB, and the log isn't read until blue has had its answer.
 fn check_flooded_log(port: net.Port) {
-  server = start_server(port, [], log: :pipe)
+  server = start_server(port, "flooded", [], log: :pipe)
   expect_reply(log_in(port, "admin", admin_token), "load ages 1 a=1", "ok")
   var floods = List<net.Conn>()
   for _ in 0..10 { floods.push(log_in(port, "team", team_token)) }
@@ -241,14 +241,23 @@ fn check_flooded_log(port: net.Port) {
   stop_server(server)
 }
 
+// Each desk has a folder of its own, inside the empty one that this script starts in.
 fn start_server(
   port: net.Port,
+  folder: Str,
   more_settings: [exec.EnvVar],
   log: exec.Stdio = :discard,
   teams: Str = "red:{team_token},red:{spare_token},blue:{blue_token}",
 ) -> exec.Child {
   program = Env.get("PROGRAM") else panic("PROGRAM isn't set")
-  command = exec.any_program(program, ["--listen", "127.0.0.1:{port}", "--allowance", "60"])
+  command = exec.any_program(program, [
+    "--listen",
+    "127.0.0.1:{port}",
+    "--data",
+    folder,
+    "--allowance",
+    "60",
+  ])
   tokens: List<exec.EnvVar> = [
     exec.any_env("TEAM_TOKENS", teams),
     exec.EnvVar { name: "ADMIN_TOKENS", value: "ada:{admin_token},red:{red_admin_token}" },
@@ -266,7 +275,7 @@ fn stop_server(server: exec.Child) {
 
 fn main() {
   port = settings.port("PORT") else panic("PORT isn't set")
-  server = start_server(port, [])
+  server = start_server(port, "largest", [])
   admin = log_in(port, "admin", admin_token)
   check_largest_batches(port, admin)
   expect_reply(admin, "load x 1{" a=1".repeat(32_000)}", "error too_many_bins")

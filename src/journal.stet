@@ -1,0 +1,24 @@
+// What the desk's folder holds: a list of entries, which rebuild the state when they're replayed.
+// There's no place in one for a token or a batch's counts.
+import bytes { Bytes }
+import ./allowance { Allowance }
+import ./baseline { Baseline }
+import ./clock { Reading }
+import ./histogram { Count, Name }
+import ./history { Query }
+
+pub type Edit =
+  | baseline(name: Name, baseline: Baseline)
+  | minimum(name: Name, minimum: Count)
+  | removal(name: Name)
+  | allowance(team: Name, baseline: Name, allowance: Allowance)
+  | query(team: Name, query: Query)
+
+// An entry is saved whole or not at all, so each command has just one.
+pub data Entry { at: Reading, edits: List<Edit> }
+Entry is Bytes
+
+// The bytes may have a baseline's exact counts in them.
+pub fn encode(entry: Entry) -> List<u8> uses nothing { bytes.encode(entry) }
+
+pub fn decode(saved: [u8]) -> Entry? uses nothing { bytes.try_decode<Entry>(saved) }

@@ -1,0 +1,117 @@
+// Keeps the state that all connections share, and saves each change to it in the desk's folder.
+//
+// A change is written to the journal in the same step as it's committed, or else it's dropped, so
+// the two have the same changes in the same order. It's durable once its receipt says so.
+import clock { Rerunnable }
+import shared_state { Draft, SharedState }
+import system
+import tasks
+import server/wal
+import ./allowance { Limit }
+import ./clock as desk_clock { Reading }
+import ./journal { Edit, Entry }
+import ./state { State }
+
+pub shared port Shared = Desk { handle, commit, dump }
+
+pub type Desk { state: SharedState<State> }
+
+fn Desk.handle(edit self, request: shared_state.Request) -> shared_state.Response<State> {
+  @state.handle(request)
+}
+
+// Returns the entry's number, or none if the draft is out of date.
+fn Desk.commit(edit self, take draft: Draft<State>, entry: [u8]) -> Int? fails system.FsError {
+  shared_state.commit_with(edit @state, draft, () => wal.write(entry))
+}
+
+// This is one step, so no change falls inside it. It holds a copy of just one row at a time.
+fn Desk.dump(self, checkpoint: wal.Checkpoint) {
+  current = shared_state.current(@state)
+  at = current.clock.read()
+  current.each_row(row => checkpoint.put(journal.encode(Entry { at, edits: [row] })))
+}
+
+// Why the desk can't start. The words are fixed, so they can't give away what's in the folder.
+pub table BadFolder | explanation: Literal {
+  damaged           | "the data folder is damaged"
+  in_use            | "the data folder is in use by another desk"
+  unusable          | "the data folder is unusable"
+}
+
+BadFolder is Shown {
+  fn text(self) -> LogLine { "{@explanation}" }
+}
+
+// Opens the folder, or creates it, and returns its journal and the state that it holds.
+pub fn open(folder: Path, query_limit: Limit) -> (wal.Writer, Desk) fails BadFolder {
+  system.private_file_modes()
+
+  var restored = State(query_limit), latest: Reading? = none
+  writer = wal.open(folder, "desk", saved => {
+    Entry { at, edits } = journal.decode(saved) else return false
+    latest = at
+    edits.all(row => restored.restore(row))
+  }) catch e {
+    fail match e.cause {
+      :damaged => BadFolder.damaged
+      :busy => BadFolder.in_use
+      else => BadFolder.unusable
+    }
+  }
+
+  if latest is some(reading) { restored.resume(reading) }
+  (writer, Desk { state: shared_state.new(restored, State.visit_tables) })
+}
+
+// Runs `serve`, and meanwhile syncs the journal and rewrites it from time to time.
+pub fn while_serving(serve: fn() -> Bool) -> Bool {
+  tasks.cancel_when(
+    () => {
+      // Otherwise, a desk that's often restarted would keep its removed baselines on the disk. If
+      // there's no room for this, the old journal stays in use.
+      _ = wal.checkpoint_now()
+      serve()
+    },
+    () => wal.run_writer(
+      checkpoint => {
+        Shared.dump(checkpoint)
+        true
+      },
+      saved => journal.decode(saved) is not none,
+    ),
+  )
+}
+
+pub type Receipt { number: Int? }
+
+// Waits for the disk, and returns whether the change will now outlast a crash.
+pub fn Receipt.is_saved(self) -> Bool { @number is some(number) and wal.wait_synced(number) }
+
+// Covers every change that has been committed so far.
+pub fn Receipt.latest() -> Receipt { Receipt { number: wal.last_seq() } }
+
+// Calls `f` with a draft of the state, and a list for the edits that replay what it does.
+pub fn change<R: Copy + Owned, E>(
+  f: pure fn(edit State, edit List<Edit>) -> R fails E allowing Rerunnable,
+) -> (R, Receipt) fails E {
+  shared_state.change_with(
+    request => Shared.handle(request),
+    (draft, (value, entry)) => {
+      number = Shared.commit(draft, entry) catch _ { return (value, Receipt { number: none }) }
+      (value, Receipt { number: try number })
+    },
+    (draft, _) => {
+      var edits = List<Edit>()
+      value = f(edit draft, edit edits)
+      (value, journal.encode(Entry { at: draft.clock.read(), edits }))
+    },
+  )
+}
+
+// This waits for what it saw to be saved, unless the disk is failing.
+pub fn read<R: Owned>(f: pure fn(State) -> R) -> R {
+  seen = shared_state.read_with(request => Shared.handle(request), f)
+  _ = Receipt.latest().is_saved()
+  seen
+}
