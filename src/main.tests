@@ -3,7 +3,8 @@ import runtime
 import tasks
 import time
 import server/scenarios {
-  checkpoint, close, kill, move_clock, power_loss, send_sigterm, start, wait, write_bytes,
+  DiskFault, checkpoint, close, count_writes_containing, kill, move_clock, power_loss,
+  read_file_bytes, send_sigterm, set_disk_fault, start, wait, write_bytes,
 }
 import ./protocol { BadLine }
 
@@ -677,6 +678,7 @@ type Step =
   | set_minimum(BaselineName, Minimum)
   | remove(BaselineName)
   | pause
+  | restart(Stop)
   | set_shortage(Bool)
 
 data ModelBaseline { shape: Shape, minimum: Int }
@@ -723,12 +725,16 @@ fn Model.listing(self) -> Text {
   "ok {lines.size}{lines.sorted().join("")}"
 }
 
+fn log_in_tokens(tokens: [TeamToken]) {
+  for token in tokens { _ = send(token.name, "login team {token_of(token.name)}") }
+}
+
 // Nine steps can't leave a connection silent for the ten minutes that would close it.
 type Steps = List<Step> where it.size <= 9
 
 test "the desk agrees with a plain model" (first: Shape, minimum: Minimum, steps: Steps) {
   with_options(["--allowance", "2", "--period", "90s"], () => {
-    for token in TeamToken.all { _ = send(token.name, "login team {token_of(token.name)}") }
+    log_in_tokens(TeamToken.all)
 
     var model = Model {}
     for step in [Step.load(:x, minimum, first)] + steps {
@@ -758,6 +764,12 @@ test "the desk agrees with a plain model" (first: Shape, minimum: Minimum, steps
         :pause => {
           wait(1m)
           model.minute += 1
+        }
+        :restart(how) => {
+          restart(how, "--allowance 2 --period 90s")
+          for token in ["spare", "blue"] { close(token) }
+          log_in_tokens([:spare, :blue])
+          runtime.simulate_memory_shortage(model.is_short_of_memory)
         }
         :set_shortage(is_on) => {
           runtime.simulate_memory_shortage(is_on)
@@ -823,6 +835,228 @@ test "the state is kept in the folder that --data names, which is data by defaul
     expect send("ada", "baselines") == "ok 0"
     restart(:sigterm, "--data data")
     expect send("ada", "baselines") == "ok 1\nages 10 4"
+  })
+}
+
+fn expect_answers_left(team: Str, left: Int) {
+  for _ in 0..left { expect send(team, check_ages) == ages_answer }
+  expect code(send(team, check_ages)) == "refused over_allowance"
+}
+
+// These go on from each other, with the default options.
+test "a desk goes on through new tokens, kills, a removal and new allowances" {
+  with_options([], () => {
+    check_new_token()
+    check_kills()
+    check_removal()
+    check_new_allowances()
+  })
+}
+
+fn check_new_token() {
+  expect send("ada", "baselines") == "ok 0"
+  expect send("ada", load_ages) == "ok"
+  for team in ["red", "blue"] { log_in_team(team, team) }
+  for team in ["red", "red", "red", "blue"] { expect send(team, check_ages) == ages_answer }
+  before = send("ada", "queries red")
+
+  start(["TEAM_TOKENS=red:{token_of("new")}"])
+  close("ada")
+  expect send("ada", "login admin {token_of("ada")}") == "ok ada"
+  expect code(send("ada", "queries blue")) == "refused no_such_team"
+  expect send("new", "login team {token_of("new")}") == "ok red"
+  expect_answers_left("new", 2)
+  after = send("ada", "queries red")
+  expect after.lines()[0] == "ok 6" and after.lines()[1..4] == before.lines()[1..]
+
+  // Blue has been left out for a while.
+  teams = ["red", "blue", "green"].map(team => "{team}:{token_of(team)}")
+  start_with("TEAM_TOKENS={teams.join(",")}")
+}
+
+fn check_kills() {
+  expect send("ada", "load t 10 d=15 c=15 b=15 a=15") == "ok"
+  restart(:kill, "")
+  expect send("red", even_batch) == "ok shifting b d a"
+  expect send("ada", "minimum t 1") == "ok"
+  restart(:kill, "")
+  expect send("red", even_batch) == "ok stable a b c"
+  for _ in 0..3 {
+    expect code(send("red", "check t a=15")) == "refused wrong_bins"
+    restart(:kill, "")
+  }
+
+  expect code(send("red", even_batch)) == "refused over_allowance"
+}
+
+fn check_removal() {
+  expect send("ada", "load Z 0 a=5 b=5") == "ok"
+  expect send("ada", "baselines") == "ok 3\nZ 0 2\nages 10 4\nt 1 4"
+  for line in ["baselines", "remove t"] { expect code(send("red", line)) == "refused admins_only" }
+  expect send("ada", "remove ages") == "ok"
+  expect code(send("ada", "remove ages")) == "refused no_such_baseline"
+
+  restart(:sigterm, "")
+  expect send("ada", "baselines") == "ok 2\nZ 0 2\nt 1 4"
+  expect code(send("red", check_ages)) == "refused no_such_baseline"
+  listed = send("ada", "queries blue")
+  expect listed.starts_with("ok 1\n") and listed.ends_with(" ages shifting young unknown middle")
+  expect send("ada", load_ages) == "ok"
+  expect_answers_left("red", 0)
+}
+
+fn check_new_allowances() {
+  restart(:sigterm, "--allowance 7")
+  expect_answers_left("red", 2)
+
+  restart(:sigterm, "--allowance 1")
+  close("blue")
+  for team in ["blue", "green"] { log_in_team(team, team) }
+  expect_answers_left("blue", 0)
+  expect_answers_left("green", 1)
+}
+
+test "time spent stopped counts towards a period" {
+  options = "--allowance 1 --period 5s"
+  with_options(options.words().list(), () => {
+    expect send("ada", load_ages) == "ok"
+    log_in_team("red", "red")
+    expect send("red", check_ages) == ages_answer
+    restart(:sigterm, options)
+    reply = send("red", check_ages)
+    expect any seconds in 1..=5 { reply == "refused over_allowance: try again in {seconds} s" }
+
+    send_sigterm()
+    wait(6s)
+    start_with(options)
+    expect send("red", check_ages) == ages_answer
+  })
+}
+
+test "a new period applies to the queries already used" {
+  with_baseline(() => {
+    use_up_allowance()
+    restart(:sigterm, "--period 5m")
+    wait(2m)
+    expect_answers_left("red", 0)
+    restart(:sigterm, "--period 2m")
+    expect_answers_left("red", 5)
+  })
+}
+
+test "tokens and batches' counts are never saved" {
+  with_baseline(() => {
+    expect send("red", "check ages young=250 middle=330 old=220 unknown=987654321")
+      .starts_with("ok")
+    expect code(send("red", "check ages stray=987654321")) == "refused wrong_bins"
+    restart(:kill)
+
+    // The last two lines show that the searches would find them.
+    count = u32(987_654_321).le_bytes()
+    expect not journal_contains(count)
+    for text in ["secret-test-token", "987654321", "stray"] {
+      expect count_writes_containing(text) == 0
+    }
+
+    expect send("ada", "load x 1 stray=987654321") == "ok"
+    expect journal_contains(count) and count_writes_containing("stray") > 0
+  })
+}
+
+const journal_files: List<Text> = ["data/desk.0", "data/desk.1"]
+
+fn journal_contains(part: [u8]) -> Bool {
+  journal_files.any(file => read_file_bytes(file) is some(saved) and saved.contains(part))
+}
+
+// ## A disk that fails
+
+test "a command that can't be saved gets not_saved, and shows nothing of an answer" {
+  fault = each(DiskFault.full, DiskFault.error)
+  (connection, line) = each(
+    ("red", check_ages),
+    ("red", "check ages young=1"),
+    ("ada", "load ages 5 a=5 b=5"),
+    ("ada", "minimum ages 5"),
+    ("ada", "remove ages"),
+  )
+  with_baseline(() => {
+    since = checkpoint()
+    set_disk_fault(fault)
+    expect send_slowly(connection, line)
+      == "error not_saved: the desk couldn't save that, though it may still have taken effect"
+    expect since.was_logged("request not saved caller=\"{connection}\" baseline=\"ages\"")
+    expect not since.was_logged("shifting")
+
+    set_disk_fault(:ok)
+    wait(10s)
+    expect send("ada", "load pets 1 cat=5 dog=5") == "ok"
+    expect send("red", "check pets cat=1 dog=1") == "ok stable cat dog"
+
+    // Whatever took effect has been saved by now.
+    seen = [send("ada", "baselines"), send("ada", "queries red")]
+    restart(:power_cut)
+    expect [send("ada", "baselines"), send("ada", "queries red")] == seen
+  })
+}
+
+// Like `send`, but waits for as long as the desk may wait for its disk.
+fn send_slowly(connection: Str, line: Str) -> Text {
+  write_bytes(connection, "{line}\n", 40s).bytes().utf8_lossy().trim_end()
+}
+
+test "a failing disk doesn't stop the listings, or a refusal that uses up no query" {
+  fault = each(DiskFault.full, DiskFault.error)
+  with_baseline(() => {
+    use_up_allowance()
+    set_disk_fault(fault)
+    expect code(send("red", check_ages)) == "refused over_allowance"
+    expect code(send("red", "check heights a=1")) == "refused no_such_baseline"
+    expect send_slowly("ada", "baselines") == "ok 1\nages 10 4"
+    expect send_slowly("ada", "queries red").starts_with("ok ")
+    set_disk_fault(:ok)
+  })
+}
+
+test "a removal that wasn't saved doesn't pass for done when it's sent again" {
+  with_baseline(() => {
+    set_disk_fault(:error)
+    for _ in 0..2 {
+      expect code(send_slowly("ada", "remove ages")) == "error not_saved"
+    }
+
+    set_disk_fault(:ok)
+  })
+}
+
+test "whatever fails, what got ok is kept, and no team gets more than its allowance" {
+  with_options(["--allowance", "2"], () => {
+    for line in [load_ages, "load t 10 a=15 b=15", "load x 1 a=1"] {
+      expect send("ada", line) == "ok"
+    }
+
+    for i in 0..3 { log_in_team("red-{i}", "red") }
+    (changes, checks) = simulate(
+      () => tasks.all(
+        () => ["load new 3 a=5", "minimum t 1", "remove x"].map(line => send("ada", line)),
+        () => tasks.map_index(3, i => send("red-{i}", check_ages)),
+      )
+    )
+
+    wait(10s)
+    log_in_team("red", "red")
+    expect send("red", "check t a=15 b=15").starts_with("ok")
+    restart(:power_cut, "--allowance 2")
+    listed = send("ada", "baselines").lines().map(line => Text(line))
+    expect listed.has("ages 10 4")
+    expect changes[0] != "ok" or listed.has("new 3 1")
+    expect listed.has("t 1 2") or (changes[1] != "ok" and listed.has("t 10 2"))
+    expect changes[2] != "ok" or not listed.has("x 1 1")
+
+    // A query is either both counted and recorded, or neither.
+    recorded = send("ada", "queries red").count(" ages shifting")
+    expect checks.count(reply => reply == ages_answer) <= recorded <= 2
+    expect_answers_left("red", 2 - recorded)
   })
 }
 
