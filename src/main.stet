@@ -67,6 +67,7 @@ fn main() {
   (writer, desk) = saving.open(folder, Limit { n: allowance, per: period })
   with wal.Wal = take writer, Shared = take desk {
     has_listened = saving.while_serving(
+      folder,
       () => listener.serve(
         address.host,
         address.port,
@@ -74,7 +75,7 @@ fn main() {
         port => Console.line("listening on {address.line_with_port(port)}"),
         connection => talk.handle_connection(edit connection, accounts, logins),
         talk.send_goodbye,
-      )
+      ),
     )
     if not has_listened { tasks.quit(1) }
   }

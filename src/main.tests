@@ -4,7 +4,7 @@ import tasks
 import time
 import server/scenarios {
   DiskFault, checkpoint, close, count_writes_containing, kill, move_clock, power_loss,
-  read_file_bytes, send_sigterm, set_disk_fault, start, wait, write_bytes,
+  read_file_bytes, remove_file, send_sigterm, set_disk_fault, start, wait, write_bytes, write_file,
 }
 import ./protocol { BadLine }
 
@@ -1057,6 +1057,67 @@ test "whatever fails, what got ok is kept, and no team gets more than its allowa
     recorded = send("ada", "queries red").count(" ages shifting")
     expect checks.count(reply => reply == ages_answer) <= recorded <= 2
     expect_answers_left("red", 2 - recorded)
+  })
+}
+
+// ## A folder that can't be used
+
+fn expect_no_start(folder: Str, problem: Str) {
+  // The first try mustn't leave a folder that the second takes for a new one.
+  for _ in 0..2 {
+    since = checkpoint()
+    start(["--listen", "127.0.0.1:8090", "--data", folder])
+    expect since.exit_codes() == [1] and since.output() == ""
+    expect since.was_logged("the data folder is {problem}")
+    for secret in ["young", "4000", "3000"] { expect not since.was_logged(secret) }
+  }
+}
+
+type Damage = scrambled | zeroed | emptied | deleted | one_count_changed
+
+test "a damaged folder stops the desk, which never starts empty instead" {
+  (how, damage) = (each(Stop.all), each(Damage.all))
+  with_baseline(() => {
+    expect send("red", check_ages) == ages_answer
+    stop(how)
+    for file in journal_files + ["data/desk.end"] {
+      saved = read_file_bytes(file) else continue
+      match damage {
+        :scrambled => write_file(file, Random.bytes(saved.size))
+        :zeroed => write_file(file, List.filled(saved.size, u8(0)))
+        :emptied => write_file(file, "")
+        :deleted => remove_file(file)
+        :one_count_changed => {
+          write_file(file, saved.replace(u16(4_000).le_bytes(), u16(4_001).le_bytes()))
+        }
+      }
+    }
+
+    expect_no_start("data", "damaged")
+  })
+}
+
+test "a write that a crash cut short isn't damage" {
+  with_baseline(() => {
+    expect send("ada", "load pets 1 cat=5 dog=5") == "ok"
+    kill()
+    for file in journal_files {
+      saved = read_file_bytes(file) else continue
+      if saved.find_bytes("cat") is some(at) { write_file(file, saved[..at]) }
+    }
+
+    start_with("")
+    expect send("ada", "baselines") == "ok 1\nages 10 4"
+  })
+}
+
+test "a folder that can't be made or written stops the desk" {
+  is_a_file = each(false, true)
+  with_server(() => {
+    send_sigterm()
+    if is_a_file { write_file("other", "text") } else { set_disk_fault(:full) }
+    expect_no_start("other", "unusable")
+    set_disk_fault(:ok)
   })
 }
 

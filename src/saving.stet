@@ -3,6 +3,7 @@
 // A change is written to the journal in the same step as it's committed, or else it's dropped, so
 // the two have the same changes in the same order. It's durable once its receipt says so.
 import clock { Rerunnable }
+import io
 import shared_state { Draft, SharedState }
 import system
 import tasks
@@ -29,18 +30,29 @@ fn Desk.commit(edit self, take draft: Draft<State>, entry: [u8]) -> Int? fails s
 fn Desk.dump(self, checkpoint: wal.Checkpoint) {
   current = shared_state.current(@state)
   at = current.clock.read()
+  checkpoint.put(journal.encode(Entry { at, edits: [] }))  // A journal is never left empty.
   current.each_row(row => checkpoint.put(journal.encode(Entry { at, edits: [row] })))
 }
 
-// Why the desk can't start. The words are fixed, so they can't give away what's in the folder.
-pub table BadFolder | explanation: Literal {
-  damaged           | "the data folder is damaged"
-  in_use            | "the data folder is in use by another desk"
-  unusable          | "the data folder is unusable"
-}
+// Why the desk can't start. It holds nothing of what's in the folder's files.
+pub type BadFolder = damaged | in_use | unusable(reason: LogLine)
 
 BadFolder is Shown {
-  fn text(self) -> LogLine { "{@explanation}" }
+  fn text(self) -> LogLine {
+    match self {
+      :damaged => "the data folder is damaged"
+      :in_use => "the data folder is in use by another desk"
+      :unusable(reason) => "the data folder is unusable: {reason}"
+    }
+  }
+}
+
+// A journal whose files are missing or empty opens as a new one. So this file is made once the
+// journal has an entry, and from then on a journal with none is damaged.
+fn marker_in(folder: Path) -> Path { "{folder}/started" }
+
+fn has_started(folder: Path) -> Bool fails BadFolder {
+  io.exists(marker_in(folder)) catch e { fail BadFolder.unusable("{e}") }
 }
 
 // Opens the folder, or creates it, and returns its journal and the state that it holds.
@@ -56,21 +68,24 @@ pub fn open(folder: Path, query_limit: Limit) -> (wal.Writer, Desk) fails BadFol
     fail match e.cause {
       :damaged => BadFolder.damaged
       :busy => BadFolder.in_use
-      else => BadFolder.unusable
+      else => BadFolder.unusable("{e}")
     }
   }
 
-  if latest is some(reading) { restored.resume(reading) }
+  if latest is some(reading) {
+    restored.resume(reading)
+  } else if has_started(folder) {
+    fail BadFolder.damaged
+  }
+
   (writer, Desk { state: shared_state.new(restored, State.visit_tables) })
 }
 
 // Runs `serve`, and meanwhile syncs the journal and rewrites it from time to time.
-pub fn while_serving(serve: fn() -> Bool) -> Bool {
+pub fn while_serving(folder: Path, serve: fn() -> Bool) -> Bool fails BadFolder {
   tasks.cancel_when(
     () => {
-      // Otherwise, a desk that's often restarted would keep its removed baselines on the disk. If
-      // there's no room for this, the old journal stays in use.
-      _ = wal.checkpoint_now()
+      prepare(folder)
       serve()
     },
     () => wal.run_writer(
@@ -81,6 +96,18 @@ pub fn while_serving(serve: fn() -> Bool) -> Bool {
       saved => journal.decode(saved) is not none,
     ),
   )
+}
+
+fn prepare(folder: Path) {
+  // Each start rewrites the journal, or a desk that's often restarted would keep its removed
+  // baselines on the disk. If there's no room for that, the old journal stays in use.
+  is_rewritten = wal.checkpoint_now()
+  if has_started(folder) { return }
+
+  if not is_rewritten { fail BadFolder.unusable("the journal can't be written") }
+  io.save(marker_in(folder), "This folder holds a drift desk's state.\n") catch e {
+    fail BadFolder.unusable("{e}")
+  }
 }
 
 pub type Receipt { number: Int? }

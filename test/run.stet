@@ -1,6 +1,8 @@
 // Tries the built server for what a simulation can't show: real sockets, the largest lines, a full
 // desk and many clients. Tests of behavior and races are in src/main.tests.
 import exec
+import file_details
+import io
 import net
 import settings
 import system { Setting }
@@ -241,13 +243,56 @@ fn check_flooded_log(port: net.Port) {
   stop_server(server)
 }
 
+fn check_folder(port: net.Port) {
+  server = start_server(port, "own/desk", [])
+  admin = log_in(port, "admin", admin_token)
+  expect_reply(admin, "load ages 10 young=4000 old=2000", "ok")
+  if file_details.metadata("own/desk", follow: false) is not some(found) or found.mode != 0o700 {
+    panic("others can read the folder")
+  }
+
+  expect_no_start(port + 1, "own/desk", "error: the data folder is in use by another desk\n")
+  expect_reply(log_in(port, "team", team_token), "check ages young=40 old=20", "ok stable")
+  stop_server(server)
+
+  for file in io.list("own/desk") {
+    io.save("own/desk/{file.name}", Random.bytes(file.stat.size))
+  }
+
+  expect_no_start(port, "own/desk", "error: the data folder is damaged\n")
+}
+
+fn expect_no_start(port: net.Port, folder: Str, message: Str) {
+  server = launch(port, folder, [], :pipe, usual_teams)
+  if Exec.stream(server, :output)?.next() is not none { panic("the server listened") }
+  said = Exec.stream(server, :error)?.next() else panic("the server didn't say why it stopped")
+
+  // A development build follows the message with a call stack.
+  if not said.starts_with(message) { panic("expected {message}, but got {said.utf8_lossy()}") }
+  if Exec.wait(server) is not :exited(1) { panic("the server didn't exit with 1") }
+}
+
+const usual_teams = "red:{team_token},red:{spare_token},blue:{blue_token}"
+
 // Each desk has a folder of its own, inside the empty one that this script starts in.
 fn start_server(
   port: net.Port,
   folder: Str,
   more_settings: [exec.EnvVar],
   log: exec.Stdio = :discard,
-  teams: Str = "red:{team_token},red:{spare_token},blue:{blue_token}",
+  teams: Str = usual_teams,
+) -> exec.Child {
+  server = launch(port, folder, more_settings, log, teams)
+  if Exec.stream(server, :output)?.next() is none { panic("the server didn't start") }
+  server
+}
+
+fn launch(
+  port: net.Port,
+  folder: Str,
+  more_settings: [exec.EnvVar],
+  log: exec.Stdio,
+  teams: Str,
 ) -> exec.Child {
   program = Env.get("PROGRAM") else panic("PROGRAM isn't set")
   command = exec.any_program(program, [
@@ -265,7 +310,6 @@ fn start_server(
   start = exec.Start { output: :pipe, error: log, settings: tokens + more_settings }
 
   :started(server) = exec.start(command, start) else panic("the server didn't start")
-  if Exec.stream(server, :output)?.next() is none { panic("the server didn't start") }
   server
 }
 
@@ -282,6 +326,7 @@ fn main() {
   check_full_desk(admin)
   stop_server(server)
 
+  check_folder(port)
   check_crowded_desk(port + 1)
   check_flooded_log(port + 2)
   check_desk_short_of_memory(port + 3)
