@@ -26,6 +26,12 @@ fn Reading.time_at(self, wall: Moment) -> DeskTime {
   @time + max(wall.micros() - @wall.micros(), 0)
 }
 
+// Whether it's a minute old, or the wall clock has been set since.
+pub fn Reading.is_outdated_by(self, latest: Reading) -> Bool {
+  elapsed = 1us * (latest.time - @time)
+  elapsed >= 1m or (latest.wall - @wall - elapsed).abs() >= 1s
+}
+
 pub fn DeskClock.read(self) -> Reading { Reading { time: @now(), wall: Clock.now() } }
 
 pub fn DeskClock.now(self) -> DeskTime { @time_at_start + (Clock.monotonic() - @started).micros() }

@@ -16,6 +16,7 @@ import ./privacy
 import ./saving { Shared }
 import ./state { State }
 import ./talk
+import ./upkeep
 
 // There's one way from a team to a reference, and the claims along it cover every query.
 claim never uses Baseline.revealed except [
@@ -37,6 +38,7 @@ claim never uses Shared except [
   talk.list_baselines,
   talk.list_queries,
   saving.while_serving,
+  upkeep.run,
 ]
 
 // A baseline is changed only by the command that asks for that.
@@ -75,6 +77,7 @@ fn main() {
         port => Console.line("listening on {address.line_with_port(port)}"),
         connection => talk.handle_connection(edit connection, accounts, logins),
         talk.send_goodbye,
+        background: upkeep.run,
       ),
     )
     if not has_listened { tasks.quit(1) }

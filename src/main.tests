@@ -933,6 +933,49 @@ test "time spent stopped counts towards a period" {
   })
 }
 
+fn expect_wait(seconds: Int) {
+  reply = send("red", check_ages)
+  expect any near in seconds - 2..=seconds {
+    reply == "refused over_allowance: try again in {near} s"
+  }
+}
+
+test "a wall clock that's set while the desk runs makes no difference at the next start" {
+  (how, jump) = (each(Stop.all), each(48h, -48h))
+  with_baseline(() => {
+    use_up_allowance()
+    wait(10s)
+    move_clock(jump)
+    wait(10s)
+    stop(how)
+    wait(10s)
+    start_with("--period 1m")
+    expect_wait(30)
+  })
+}
+
+test "time spent stopped is never less than zero, and the time before the stop still counts" {
+  (how, seconds) = each((Stop.sigterm, 210), (Stop.kill, 240))
+  with_options(["--period", "5m"], () => {
+    expect send("ada", load_ages) == "ok"
+    log_in_team("red", "red")
+    use_up_allowance()
+    wait(90s)  // A kill loses the part of this that came after the last reading, a minute in.
+    stop(how)
+    move_clock(-48h)
+    start_with("--period 5m")
+    expect_wait(seconds)
+
+    // The clock's new setting is the one that the next stop is measured by.
+    restart(:sigterm, "--period 5m")
+    expect_wait(seconds)
+    stop(how)
+    wait(4m)
+    start_with("--period 5m")
+    expect_answers_left("red", 5)
+  })
+}
+
 test "a new period applies to the queries already used" {
   with_baseline(() => {
     use_up_allowance()
@@ -1091,6 +1134,19 @@ test "a damaged folder stops the desk, which never starts empty instead" {
           write_file(file, saved.replace(u16(4_000).le_bytes(), u16(4_001).le_bytes()))
         }
       }
+    }
+
+    expect_no_start("data", "damaged")
+  })
+}
+
+test "damage to the last command's entry is found, once the desk has outlived it by a second" {
+  with_server(() => {
+    expect send("ada", load_ages) == "ok"
+    wait(1s)
+    kill()
+    for file in journal_files {
+      if read_file_bytes(file) is some(saved) { write_file(file, saved.replace("young", "Young")) }
     }
 
     expect_no_start("data", "damaged")

@@ -86,7 +86,9 @@ pub fn while_serving(folder: Path, serve: fn() -> Bool) -> Bool fails BadFolder 
   tasks.cancel_when(
     () => {
       prepare(folder)
-      serve()
+      has_listened = serve()
+      _ = note_time()
+      has_listened
     },
     () => wal.run_writer(
       checkpoint => {
@@ -136,9 +138,20 @@ pub fn change<R: Copy + Owned, E>(
   )
 }
 
-// This waits for what it saw to be saved, unless the disk is failing.
-pub fn read<R: Owned>(f: pure fn(State) -> R) -> R {
-  seen = shared_state.read_with(request => Shared.handle(request), f)
+// Adds an entry that has only a reading of the clocks. If it's lost, an older one stands in for it.
+pub fn note_time() -> Reading {
+  at = peek(state => state.clock.read())
+  _ = wal.write(journal.encode(Entry { at, edits: [] })) catch _ {}
+  at
+}
+
+pub fn peek<R: Owned>(f: fn(State) -> R) -> R {
+  shared_state.read_with(request => Shared.handle(request), f)
+}
+
+// Like `peek`, but waits for what it saw to be saved, unless the disk is failing.
+pub fn read<R: Owned>(f: fn(State) -> R) -> R {
+  seen = peek(f)
   _ = Receipt.latest().is_saved()
   seen
 }

@@ -259,4 +259,9 @@ pub fn State.restore(edit self, saved: Edit) -> Bool uses nothing {
   true
 }
 
+// The time matters only while some query has yet to come back.
+pub fn State.needs_new_reading(self, last: Reading) -> Bool {
+  not @allowances.is_empty() and last.is_outdated_by(@clock.read())
+}
+
 pub fn State.resume(edit self, last: Reading) { @clock = DeskClock.resumed(last) }
