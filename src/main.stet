@@ -26,7 +26,7 @@ claim never uses Baseline.revealed except [
   journal.decode,
 ]
 
-claim never uses Baseline.bin_count except [talk.list_baselines]
+claim never uses Baseline.bin_count except [talk.send_listing]
 claim never uses Baseline.assess except [State.query]
 claim never uses State.query except [talk.query]
 

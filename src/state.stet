@@ -8,6 +8,7 @@ import ./clock { DeskClock, DeskTime, Reading }
 import ./histogram { Count, Histogram, Name }
 import ./history { History, Outcome, Query }
 import ./journal { Edit }
+import ./listing { Listing }
 import ./refusal { Refusal }
 import ./room { Room }
 
@@ -102,19 +103,7 @@ pub fn State.remove(edit self, _admin: Admin, name: Name) {
   @baselines.remove(name)
 }
 
-// What an administrator is shown of a baseline.
-pub data Summary { name: Name, minimum: Count, bin_count: Size }
-
-// They're in order of name.
-pub fn State.summaries(self, _admin: Admin) -> List<Summary> {
-  var found = List<Summary>()
-  @baselines.each((name, baseline) => {
-    found.push(Summary { name, minimum: baseline.minimum, bin_count: baseline.bin_count() })
-  })
-
-  found.sort_by(summary => summary.name[..])
-  found
-}
+pub fn State.listing(self, _admin: Admin) -> Listing { Listing(@baselines) }
 
 spec fn State.has_same_other_baselines(self, before: State, name: Name) -> Bool {
   every other: Name {

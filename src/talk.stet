@@ -10,6 +10,7 @@ import ./baseline { Baseline }
 import ./clock { DeskClock }
 import ./histogram { Count, Histogram, Name }
 import ./history { Outcome, Query }
+import ./listing { Listing }
 import ./protocol { BadLine }
 import ./psi { Drift }
 import ./refusal { Refusal }
@@ -67,16 +68,18 @@ fn run_session(edit connection: listener.Connection, caller: Caller, accounts: A
     who == caller and last listener.Connection.read_line returned read and line == read
   }
 
-  claim before listener.Connection.send(_, sent) {
+  claim before send_reply(_, sent) {
     not listener.Connection.read_line called
-      or (last respond returned none and sent == "ok\n")
-      or (last respond returned some(reply) and sent == reply + "\n")
+      or (last respond returned none and sent is :text(text) and text == "ok")
+      or (last respond returned some(reply) and identical(sent, reply))
   }
+
+  claim never uses listener.Connection.send except [send_reply]
 
   // No line is read until the one before it has been run and has had its reply.
   claim before listener.Connection.read_line(_, _) {
     respond.calls.size == listener.Connection.read_line.calls.size
-      and listener.Connection.send.calls.size == respond.calls.size + 1
+      and send_reply.calls.size == respond.calls.size + 1
   }
 
   // A line may have counts in it, and only functions that aren't given it can log.
@@ -92,15 +95,36 @@ fn run_session(edit connection: listener.Connection, caller: Caller, accounts: A
     listener.Connection.send,
   ]
 
-  connection.send("ok {caller.name()}\n")
+  send_reply(edit connection, :text("ok {caller.name()}"))
   loop {
     connection.mark_idle()  // A shutdown doesn't wait for a connection that is between requests.
     line = connection.read_line(protocol.max_line_size)
     if caller is :team(team) { wait_for_turn(edit connection, team) }
-    reply = respond(caller, line, accounts) else return connection.send("ok\n")
-    connection.send("{reply}\n")
-    connection.flush()  // The next line may have to wait for the disk.
+    reply = respond(caller, line, accounts) else return send_reply(edit connection, :text("ok"))
+    send_reply(edit connection, reply)
   }
+}
+
+type Reply = text(Text) | listing(Listing)
+
+fn send_reply(edit connection: listener.Connection, reply: Reply) {
+  // A text is sent once, as it is.
+  claim before listener.Connection.send(_, sent) { reply is not :text(text) or sent == text + "\n" }
+  claim if succeeds and reply is :text(_) { listener.Connection.send.calls.size == 1 }
+
+  match reply {
+    :text(text) => connection.send("{text}\n")
+    :listing(listing) => send_listing(edit connection, listing)
+  }
+
+  connection.flush()  // The next line may have to wait for the disk.
+}
+
+fn send_listing(edit connection: listener.Connection, listing: Listing) {
+  connection.send("ok {listing.size()}\n")
+  listing.each_page(page => {
+    connection.send(page.map(row => "{row.name} {row.minimum} {row.bin_count}\n").join(""))
+  })
 }
 
 fn wait_for_turn(edit connection: listener.Connection, team: Team) {
@@ -138,7 +162,7 @@ fn log_in(edit connection: listener.Connection, accounts: Accounts) -> Caller? {
 }
 
 // Returns the reply to a line, or none if the caller has quit.
-fn respond(caller: Caller, line: [u8], accounts: Accounts) -> Text? {
+fn respond(caller: Caller, line: [u8], accounts: Accounts) -> Reply? {
   // Each command is run as it was parsed, and for this caller.
   claim before query(team, name, batch) {
     caller == :team(team)
@@ -175,12 +199,11 @@ fn respond(caller: Caller, line: [u8], accounts: Accounts) -> Text? {
 
   // No command is skipped, unless the line is bad or the caller has the wrong role. A query is made
   // just once.
-  claim if succeeds and result is some(reply) {
+  claim if succeeds and result is some(:text(reply)) {
     query returned reply
       or load returned reply
       or set_minimum returned reply
       or remove returned reply
-      or list_baselines returned reply
       or list_queries returned reply
       or (protocol.parse_command failed _ and report_bad_line returned reply)
       or (wait_until_saved failed _ and report_not_saved returned reply)
@@ -189,17 +212,22 @@ fn respond(caller: Caller, line: [u8], accounts: Accounts) -> Text? {
 
   claim if succeeds and result is none { protocol.parse_command returned :quit }
   claim query.calls.size <= 1
-  claim every query returned reply { succeeds and result == reply }
-  claim every list_baselines returned reply { succeeds and result == reply }
-  claim every list_queries returned reply { succeeds and result == reply }
+  claim every query returned reply { succeeds and result is some(:text(text)) and text == reply }
+  claim every list_queries returned reply {
+    succeeds and result is some(:text(text)) and text == reply
+  }
 
-  {
+  claim if succeeds and result is some(:listing(listing)) {
+    any list_baselines returned made { identical(made, listing) }
+  }
+
+  reply = {
     match protocol.parse_command(line) {
       :query(name, batch) => query(caller.as_team(), name, batch)
       :load(name, baseline) => load(caller.as_admin(), name, baseline)
       :set_minimum(name, minimum) => set_minimum(caller.as_admin(), name, minimum)
       :remove(name) => remove(caller.as_admin(), name)
-      :list_baselines => list_baselines(caller.as_admin())
+      :list_baselines => return :listing(list_baselines(caller.as_admin()))
       :list_queries(team) => list_queries(caller.as_admin(), team, accounts)
       :quit => return none
     }
@@ -210,6 +238,8 @@ fn respond(caller: Caller, line: [u8], accounts: Accounts) -> Text? {
       NotSaved(unsaved) => report_not_saved(caller.name(), unsaved.baseline)
     }
   }
+
+  :text(reply)
 }
 
 spec fn was_refused() -> Bool {
@@ -422,17 +452,11 @@ fn remove(admin: Admin, name: Name) -> Text {
   "ok"
 }
 
-fn list_baselines(admin: Admin) -> Text {
+fn list_baselines(admin: Admin) -> Listing {
   claim never uses Log
   claim never uses saving.change
 
-  summaries = saving.read(state => state.summaries(admin))
-  var reply = "ok {summaries.size}"
-  for summary in summaries {
-    reply.add("\n{summary.name} {summary.minimum} {summary.bin_count}")
-  }
-
-  reply
+  saving.read(state => state.listing(admin))
 }
 
 // Logs why a line wasn't understood, and returns the reply.
