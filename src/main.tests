@@ -1029,7 +1029,10 @@ test "a command that can't be saved gets not_saved, and shows nothing of an answ
     expect send_slowly(connection, line)
       == "error not_saved: the desk couldn't save that, though it may still have taken effect"
     expect since.was_logged("request not saved caller=\"{connection}\" baseline=\"ages\"")
-    expect not since.was_logged("shifting")
+
+    // A change that the journal took is made, and logged, even if its sync then fails.
+    expect since.log_lines().count(logged => logged.contains(`baseline="ages"`))
+      == if fault is :full { 1 } else { 2 }
 
     set_disk_fault(:ok)
     wait(10s)

@@ -1,7 +1,7 @@
 // Keeps the state that all connections share, and saves each change to it in the desk's folder.
 //
 // A change is written to the journal in the same step as it's committed, or else it's dropped, so
-// the two have the same changes in the same order. It's durable once its receipt says so.
+// the two have the same changes in the same order. It's durable once `wait_for_disk` says so.
 import clock { Rerunnable }
 import io
 import shared_state { Draft, SharedState }
@@ -112,23 +112,21 @@ fn prepare(folder: Path) {
   }
 }
 
-pub type Receipt { number: Int? }
+// Returns whether every change so far will now outlast a crash.
+pub fn wait_for_disk() -> Bool { wal.wait_synced(wal.last_seq()) }
 
-// Waits for the disk, and returns whether the change will now outlast a crash.
-pub fn Receipt.is_saved(self) -> Bool { @number is some(number) and wal.wait_synced(number) }
-
-// Covers every change that has been committed so far.
-pub fn Receipt.latest() -> Receipt { Receipt { number: wal.last_seq() } }
+// A change that the journal refused was dropped, and `value` is what it would have returned.
+pub data Change<R> { value: R, was_made: Bool }
 
 // Calls `f` with a draft of the state, and a list for the edits that replay what it does.
 pub fn change<R: Copy + Owned, E>(
   f: pure fn(edit State, edit List<Edit>) -> R fails E allowing Rerunnable,
-) -> (R, Receipt) fails E {
+) -> Change<R> fails E {
   shared_state.change_with(
     request => Shared.handle(request),
     (draft, (value, entry)) => {
-      number = Shared.commit(draft, entry) catch _ { return (value, Receipt { number: none }) }
-      (value, Receipt { number: try number })
+      _ = try (Shared.commit(draft, entry) catch _ { return Change { value, was_made: false } })
+      Change { value, was_made: true }
     },
     (draft, _) => {
       var edits = List<Edit>()
@@ -152,6 +150,6 @@ pub fn peek<R: Owned>(f: fn(State) -> R) -> R {
 // Like `peek`, but waits for what it saw to be saved, unless the disk is failing.
 pub fn read<R: Owned>(f: fn(State) -> R) -> R {
   seen = peek(f)
-  _ = Receipt.latest().is_saved()
+  _ = wait_for_disk()
   seen
 }

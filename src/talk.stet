@@ -15,11 +15,14 @@ import ./protocol { BadLine }
 import ./psi { Drift }
 import ./refusal { Refusal }
 import ./room
-import ./saving { Receipt }
+import ./saving
 import ./state { State }
 
 // The name of the one refusal that isn't a Refusal, since it comes with a time to wait.
 const over_allowance: Text = "over_allowance"
+
+const not_saved: Text =
+  "error not_saved: the desk couldn't save that, though it may still have taken effect"
 
 // A log that falls behind drops lines, so a flood could hide queries. Each line from a team is
 // logged, and so a team is slowed. Logins can't be slowed, so only some that fail are logged.
@@ -68,7 +71,7 @@ fn run_session(edit connection: listener.Connection, caller: Caller, accounts: A
     who == caller and last listener.Connection.read_line returned read and line == read
   }
 
-  claim before send_reply(_, sent) {
+  claim before send_reply(_, _, sent) {
     not listener.Connection.read_line called
       or (last respond returned none and sent is :text(text) and text == "ok")
       or (last respond returned some(reply) and identical(sent, reply))
@@ -95,25 +98,48 @@ fn run_session(edit connection: listener.Connection, caller: Caller, accounts: A
     listener.Connection.send,
   ]
 
-  send_reply(edit connection, :text("ok {caller.name()}"))
+  send_reply(edit connection, caller, :text("ok {caller.name()}"))
   loop {
     connection.mark_idle()  // A shutdown doesn't wait for a connection that is between requests.
-    line = connection.read_line(protocol.max_line_size)
-    if caller is :team(team) { wait_for_turn(edit connection, team) }
-    reply = respond(caller, line, accounts) else return send_reply(edit connection, :text("ok"))
-    send_reply(edit connection, reply)
+
+    // The line and its bins are freed before the wait for the disk, which many connections may be
+    // in.
+    reply = {
+      line = connection.read_line(protocol.max_line_size)
+      if caller is :team(team) { wait_for_turn(edit connection, team) }
+      respond(caller, line, accounts)
+    }
+
+    send_reply(edit connection, caller, reply else break)
   }
+
+  send_reply(edit connection, caller, :text("ok"))
 }
 
-type Reply = text(Text) | listing(Listing)
+type Reply =
+  | text(Text)
+  | once_saved(text: Text, baseline: Name)  // It's sent only when its command is on the disk.
+  | listing(Listing)
 
-fn send_reply(edit connection: listener.Connection, reply: Reply) {
-  // A text is sent once, as it is.
-  claim before listener.Connection.send(_, sent) { reply is not :text(text) or sent == text + "\n" }
-  claim if succeeds and reply is :text(_) { listener.Connection.send.calls.size == 1 }
+fn send_reply(edit connection: listener.Connection, caller: Caller, reply: Reply) {
+  // A text is sent once and as it is, unless it had to be saved first and wasn't.
+  claim before listener.Connection.send(_, sent) {
+    match reply {
+      :text(text) => sent == text + "\n"
+      :once_saved(text, _) => (last saving.wait_for_disk returned true and sent == text + "\n")
+        or (last saving.wait_for_disk returned false and sent == not_saved + "\n")
+      :listing(_) => true
+    }
+  }
+
+  claim if succeeds and reply is not :listing(_) { listener.Connection.send.calls.size == 1 }
 
   match reply {
     :text(text) => connection.send("{text}\n")
+    :once_saved(text, baseline) => {
+      line = if saving.wait_for_disk() { text } else { report_not_saved(caller.name(), baseline) }
+      connection.send("{line}\n")
+    }
     :listing(listing) => send_listing(edit connection, listing)
   }
 
@@ -199,69 +225,62 @@ fn respond(caller: Caller, line: [u8], accounts: Accounts) -> Reply? {
 
   // No command is skipped, unless the line is bad or the caller has the wrong role. A query is made
   // just once.
-  claim if succeeds and result is some(:text(reply)) {
-    query returned reply
-      or load returned reply
-      or set_minimum returned reply
-      or remove returned reply
-      or list_queries returned reply
-      or (protocol.parse_command failed _ and report_bad_line returned reply)
-      or (wait_until_saved failed _ and report_not_saved returned reply)
-      or (was_refused() and report_refusal returned reply)
+  claim if succeeds and result is some(reply) {
+    any query returned made { identical(made, reply) }
+      or any load returned made { identical(made, reply) }
+      or any set_minimum returned made { identical(made, reply) }
+      or any remove returned made { identical(made, reply) }
+      or any list_baselines returned made { identical(made, reply) }
+      or any list_queries returned made { identical(made, reply) }
+      or (reply is :text(text) and was_reported(text))
   }
 
   claim if succeeds and result is none { protocol.parse_command returned :quit }
   claim query.calls.size <= 1
-  claim every query returned reply { succeeds and result is some(:text(text)) and text == reply }
-  claim every list_queries returned reply {
-    succeeds and result is some(:text(text)) and text == reply
-  }
+  claim every query returned made { succeeds and identical(result, some(made)) }
+  claim every list_queries returned made { succeeds and identical(result, some(made)) }
 
-  claim if succeeds and result is some(:listing(listing)) {
-    any list_baselines returned made { identical(made, listing) }
-  }
-
-  reply = {
+  {
     match protocol.parse_command(line) {
       :query(name, batch) => query(caller.as_team(), name, batch)
       :load(name, baseline) => load(caller.as_admin(), name, baseline)
       :set_minimum(name, minimum) => set_minimum(caller.as_admin(), name, minimum)
       :remove(name) => remove(caller.as_admin(), name)
-      :list_baselines => return :listing(list_baselines(caller.as_admin()))
+      :list_baselines => list_baselines(caller.as_admin())
       :list_queries(team) => list_queries(caller.as_admin(), team, accounts)
       :quit => return none
     }
   } catch e {
-    match e {
+    :text(match e {
       BadLine(reason) => report_bad_line("{caller.name()}", reason)
       Refusal(reason) => report_refusal("{caller.name()}", reason)
       NotSaved(unsaved) => report_not_saved(caller.name(), unsaved.baseline)
-    }
+    })
   }
+}
 
-  :text(reply)
+spec fn was_reported(text: Text) -> Bool {
+  (protocol.parse_command failed _ and report_bad_line returned text)
+    or (was_refused() and (report_refusal returned text or report_not_saved returned text))
 }
 
 spec fn was_refused() -> Bool {
   Caller.as_team failed _
     or Caller.as_admin failed _
+    or query failed _
     or load failed _
     or set_minimum failed _
     or remove failed _
     or list_queries failed _
 }
 
-// A command about this baseline may or may not have taken effect.
+// The journal refused a command about this baseline.
 type NotSaved { baseline: Name }
-
-fn wait_until_saved(receipt: Receipt, baseline: Name) {
-  if not receipt.is_saved() { fail NotSaved { baseline } }
-}
 
 // Drops a change that there's no room to commit, and keeps its query's refusal for the reply.
 type Unrecorded { outcome: Outcome }
 
-fn query(team: Team, name: Name, batch: Histogram) -> Text fails NotSaved {
+fn query(team: Team, name: Name, batch: Histogram) -> Reply fails NotSaved {
   // The state is asked just what the team asked, at the time on the desk's clock.
   claim before State.query(_, asker, asked, sent, now, given_room) {
     (asker, asked, sent) == (team, name, batch)
@@ -271,7 +290,11 @@ fn query(team: Team, name: Name, batch: Histogram) -> Text fails NotSaved {
 
   // The reply, the log and the team's history each get the outcome, and no more of the state.
   claim if succeeds {
-    last State.query returned decided and result == outcome_text(decided)
+    last State.query returned decided and match result {
+      :once_saved(text, _) => text == outcome_text(decided)
+      :text(text) => text == outcome_text(decided) and not decided.is_counted()
+      :listing(_) => false
+    }
   }
 
   claim before log_query(asker, asked, logged) {
@@ -292,7 +315,7 @@ fn query(team: Team, name: Name, batch: Histogram) -> Text fails NotSaved {
   claim saving.read never called and saving.change.calls.size <= 1
 
   room_left = room.for_queries()
-  (outcome, receipt) = saving.change((state, edits) => {
+  change = saving.change((state, edits) => {
     // What's committed has the answer counted against the allowance.
     claim if succeeds and result is :answered(_) {
       last DeskClock.now returned now
@@ -328,12 +351,15 @@ fn query(team: Team, name: Name, batch: Histogram) -> Text fails NotSaved {
     decided
   }) catch dropped {
     log_query(team, name, dropped.outcome)
-    return outcome_text(dropped.outcome)
+    return :text(outcome_text(dropped.outcome))
   }
 
-  if outcome.is_counted() { wait_until_saved(receipt, name) }
+  outcome = change.value
+  if outcome.is_counted() and not change.was_made { fail NotSaved { baseline: name } }
+
   log_query(team, name, outcome)
-  outcome_text(outcome)
+  text = outcome_text(outcome)
+  if outcome.is_counted() { :once_saved(text, name) } else { :text(text) }
 }
 
 fn outcome_text(outcome: Outcome) -> Text {
@@ -355,16 +381,18 @@ fn log_query(team: Team, name: Name, outcome: Outcome) uses Log {
   }
 }
 
-fn list_queries(admin: Admin, team: Name, accounts: Accounts) -> Text {
+fn list_queries(admin: Admin, team: Name, accounts: Accounts) -> Reply {
   claim if succeeds {
-    last State.recent_queries(_, _, team) returned kept and result == list_text(kept)
+    last State.recent_queries(_, _, team) returned kept
+      and result is :text(text)
+      and text == list_text(kept)
   }
 
   claim never uses Log
   claim never uses saving.change
 
   if not accounts.has_team(team) { fail Refusal.no_such_team }
-  list_text(saving.read(state => state.recent_queries(admin, team)))
+  :text(list_text(saving.read(state => state.recent_queries(admin, team))))
 }
 
 fn list_text(queries: [Query]) -> Text {
@@ -382,13 +410,13 @@ fn list_text(queries: [Query]) -> Text {
   reply
 }
 
-fn load(admin: Admin, name: Name, baseline: Baseline) -> Text {
+fn load(admin: Admin, name: Name, baseline: Baseline) -> Reply {
   claim before State.load(_, _, loaded, given) { loaded == name and identical(given, baseline) }
-  claim if succeeds { State.load returned _ and result == "ok" }
+  claim if succeeds { State.load returned _ and result is :once_saved("ok", _) }
   claim saving.change.calls.size <= 1
 
   if not room.can_load() { fail Refusal.full }
-  (_, receipt) = saving.change((state, edits) => {
+  change = saving.change((state, edits) => {
     // What's committed is what `load` made of the state, and nothing else.
     claim before State.load(given, _, _, _) { identical(given, old state) }
     claim if succeeds {
@@ -399,19 +427,22 @@ fn load(admin: Admin, name: Name, baseline: Baseline) -> Text {
     edits.push(:baseline(name, baseline))
   })
 
-  wait_until_saved(receipt, name)
+  if not change.was_made { fail NotSaved { baseline: name } }
   logging.info("baseline loaded", [("admin", "{admin.name}"), ("baseline", "{name}")])
-  "ok"
+  :once_saved("ok", name)
 }
 
 // The minimum isn't logged, since it may have been chosen to match a reference count.
-fn set_minimum(admin: Admin, name: Name, minimum: Count) -> Text {
+fn set_minimum(admin: Admin, name: Name, minimum: Count) -> Reply {
   claim before State.set_minimum(_, _, changed, given) { changed == name and given == minimum }
-  claim if succeeds { State.set_minimum returned _ and result == "ok" }
+  claim if succeeds {
+    State.set_minimum returned _ and result is :once_saved("ok", _)
+  }
+
   claim saving.change.calls.size <= 1
 
   if not room.can_set_minimum() { fail Refusal.full_for_minimum }
-  (_, receipt) = saving.change((state, edits) => {
+  change = saving.change((state, edits) => {
     // What's committed is what `set_minimum` made of the state, and nothing else.
     claim before State.set_minimum(given, _, _, _) { identical(given, old state) }
     claim if succeeds {
@@ -422,17 +453,22 @@ fn set_minimum(admin: Admin, name: Name, minimum: Count) -> Text {
     edits.push(:minimum(name, minimum))
   })
 
-  wait_until_saved(receipt, name)
+  if not change.was_made { fail NotSaved { baseline: name } }
   logging.info("minimum set", [("admin", "{admin.name}"), ("baseline", "{name}")])
-  "ok"
+  :once_saved("ok", name)
 }
 
-fn remove(admin: Admin, name: Name) -> Text {
+fn remove(admin: Admin, name: Name) -> Reply {
   claim before State.remove(_, _, removed) { removed == name }
-  claim if succeeds { State.remove returned _ and result == "ok" }
+  claim if succeeds {
+    result is :once_saved(text, _)
+      and ((State.remove returned _ and text == "ok")
+        or (State.remove failed _ and report_refusal returned text))
+  }
+
   claim saving.change.calls.size <= 1
 
-  (_, receipt) = saving.change((state, edits) => {
+  change = saving.change((state, edits) => {
     // What's committed is what `remove` made of the state, and nothing else.
     claim before State.remove(given, _, _) { identical(given, old state) }
     claim if succeeds {
@@ -443,20 +479,19 @@ fn remove(admin: Admin, name: Name) -> Text {
     edits.push(:removal(name))
   }) catch reason {
     // It may be missing only through an earlier removal that a crash could still undo.
-    wait_until_saved(Receipt.latest(), name)
-    fail reason
+    return :once_saved(report_refusal("{admin.name}", reason), name)
   }
 
-  wait_until_saved(receipt, name)
+  if not change.was_made { fail NotSaved { baseline: name } }
   logging.info("baseline removed", [("admin", "{admin.name}"), ("baseline", "{name}")])
-  "ok"
+  :once_saved("ok", name)
 }
 
-fn list_baselines(admin: Admin) -> Listing {
+fn list_baselines(admin: Admin) -> Reply {
   claim never uses Log
   claim never uses saving.change
 
-  saving.read(state => state.listing(admin))
+  :listing(saving.read(state => state.listing(admin)))
 }
 
 // Logs why a line wasn't understood, and returns the reply.
@@ -479,7 +514,7 @@ fn report_refusal(caller: LogLine, reason: Refusal, is_logged: Bool = true) -> T
 
 fn report_not_saved(caller: Name, baseline: Name) -> Text {
   logging.error("request not saved", [("caller", "{caller}"), ("baseline", "{baseline}")])
-  "error not_saved: the desk couldn't save that, though it may still have taken effect"
+  not_saved
 }
 
 fn refusal_text(reason: Refusal) -> Text { "refused {reason.code()}: {reason.explanation}" }
