@@ -88,4 +88,14 @@ pub fn Allowance.spend(edit self, limit: Limit, now: DeskTime) {
 }
 
 // Drops the queries that were made until the cutoff.
-fn Allowance.forget(edit self, cutoff: Int) { @groups.retain(group => group.last > cutoff) }
+pub fn Allowance.forget(edit self, cutoff: Int) {
+  @groups = @groups.filter(group => group.last > cutoff)
+}
+
+pub fn Allowance.has_any_until(self, cutoff: Int) -> Bool {
+  @groups.first() is some(oldest) and oldest.last <= cutoff
+}
+
+pub fn Allowance.has_any_after(self, cutoff: Int) -> Bool {
+  @groups.any(group => group.last > cutoff)
+}

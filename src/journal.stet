@@ -12,6 +12,7 @@ pub type Edit =
   | minimum(name: Name, minimum: Count)
   | removal(name: Name)
   | allowance(team: Name, baseline: Name, allowance: Allowance)
+  | forgetting(keys: List<(Name, Name)>, cutoff: Int)
   | query(team: Name, query: Query)
 
 // An entry is saved whole or not at all, so each command has just one.

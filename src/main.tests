@@ -3,8 +3,9 @@ import runtime
 import tasks
 import time
 import server/scenarios {
-  DiskFault, checkpoint, close, count_writes_containing, kill, move_clock, power_loss,
-  read_file_bytes, remove_file, send_sigterm, set_disk_fault, start, wait, write_bytes, write_file,
+  DiskFault, checkpoint, close, count_files_containing, count_writes_containing, kill, move_clock,
+  power_loss, read_file_bytes, remove_file, send_sigterm, set_disk_fault, start, wait, write_bytes,
+  write_file,
 }
 import ./protocol { BadLine }
 
@@ -1010,6 +1011,31 @@ const journal_files: List<Text> = ["data/desk.0", "data/desk.1"]
 
 fn journal_contains(part: [u8]) -> Bool {
   journal_files.any(file => read_file_bytes(file) is some(saved) and saved.contains(part))
+}
+
+test "queries that have come back are dropped, and later ones still count after a restart" {
+  how = each(Stop.all)
+  with_baseline(() => {
+    for _ in 0..3 { expect send("red", check_ages) == ages_answer }
+    wait(30s)
+    for _ in 0..2 { expect send("red", check_ages) == ages_answer }
+    wait(32s)
+
+    // The longer period would count the first three again, had they been kept.
+    restart(how, "--period 1h")
+    expect_answers_left("red", 3)
+  })
+}
+
+test "a removed or replaced baseline leaves the folder within the hour, or at the next start" {
+  (line, is_restarted) = (each("remove ages", "load ages 1 a=1"), each(false, true))
+  with_baseline(() => {
+    restart(:sigterm)
+    expect send("ada", line) == "ok"
+    expect count_files_containing("young") == 1
+    if is_restarted { restart(each(Stop.all)) } else { wait(61m) }
+    expect count_files_containing("young") == 0
+  })
 }
 
 // ## A disk that fails

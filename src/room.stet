@@ -1,9 +1,9 @@
 // How much memory the desk has left for changes to the shared state.
 //
 // shared_state panics, and so hangs up, on a change that adds a row once 75% of the memory limit is
-// in lasting use, and on any change at 80%. So each command stops short of those. `load` stops at
-// 70%, which leaves teams some room. Queries stop early enough to leave room for reading the
-// longest line.
+// in lasting use, and at 80% on any that doesn't remove one. So each command stops short of those.
+// `load` stops at 70%, which leaves teams some room. Queries stop early enough to leave room for
+// reading the longest line.
 import runtime
 import serving
 import server/config
@@ -17,8 +17,9 @@ pub fn for_queries() -> Room {
   if is_past(percent: 77) { :used_up } else { :for_existing_rows }
 }
 
-// This goes further than queries do, so that they can't keep an administrator from raising one.
-pub fn can_set_minimum() -> Bool { not is_past(percent: 79) }
+// This goes further than queries do, so that they can't keep an administrator from raising a
+// minimum.
+pub fn can_edit_row() -> Bool { not is_past(percent: 79) }
 
 fn is_past(percent: Int) -> Bool { serving.lasts_past(percent, pages: kept_back() / 4_096) }
 

@@ -14,9 +14,12 @@ import ./room { Room }
 
 const max_baselines = 10_000
 
+// This bounds the memory that forgetting takes on a full desk.
+const max_forgotten_at_once = 200
+
 pub type State {
   baselines: Table<Name, Baseline>,
-  query_limit: Limit,
+  pub readonly query_limit: Limit,
   pub readonly clock: DeskClock,
 
   // The key is the team and the baseline. These are apart from the baselines, so that loading one
@@ -29,8 +32,8 @@ pub type State {
   claim every method { @query_limit == old @query_limit }
   claim every method except [resume] { @clock == old @clock }
 
-  // Only a query changes an allowance.
-  claim every method except [query, restore] {
+  // Only a query, or its coming back, changes an allowance.
+  claim every method except [query, forget, restore] {
     every key: (Name, Name) { identical(@allowances.get(key), (old @allowances).get(key)) }
   }
 
@@ -203,6 +206,30 @@ pub spec fn State.queries_left(self, team: Name, baseline: Name, now: DeskTime) 
   @allowance(team, baseline).left(@query_limit, now)
 }
 
+// Returns the keys of some allowances that hold queries made until the cutoff. Unless it
+// `may_keep_rows`, they're only those that hold no others.
+pub fn State.keys_to_forget(self, cutoff: Int, may_keep_rows: Bool) -> List<(Name, Name)> {
+  var keys = List<(Name, Name)>()
+  _ = @allowances.any((key, allowance) => {
+    if allowance.has_any_until(cutoff) and (may_keep_rows or not allowance.has_any_after(cutoff)) {
+      keys.push(key)
+    }
+
+    keys.size == max_forgotten_at_once
+  })
+
+  keys
+}
+
+// Drops the queries made until the cutoff from these allowances, and any that's left empty.
+pub fn State.forget(edit self, keys: [(Name, Name)], cutoff: Int) {
+  for key in keys {
+    var allowance = @allowance(key.0, key.1)
+    allowance.forget(cutoff)
+    if allowance.is_empty() { @allowances.remove(key) } else { @allowances.put(key, allowance) }
+  }
+}
+
 pub fn State.record(edit self, team: Team, take query: Query) {
   // A query is listed under the team that made it, and no other.
   claim @histories.get(team.name) is some(history) and history.queries.last() == some(old query)
@@ -242,6 +269,7 @@ pub fn State.restore(edit self, saved: Edit) -> Bool uses nothing {
       @baselines.remove(name)
     }
     :allowance(team, name, allowance) => @allowances.put((team, name), allowance)
+    :forgetting(keys, cutoff) => @forget(keys, cutoff)
     :query(team, query) => @histories.get_or_insert(team, History()).record(query)
   }
 

@@ -441,7 +441,7 @@ fn set_minimum(admin: Admin, name: Name, minimum: Count) -> Reply {
 
   claim saving.change.calls.size <= 1
 
-  if not room.can_set_minimum() { fail Refusal.full_for_minimum }
+  if not room.can_edit_row() { fail Refusal.full_for_minimum }
   change = saving.change((state, edits) => {
     // What's committed is what `set_minimum` made of the state, and nothing else.
     claim before State.set_minimum(given, _, _, _) { identical(given, old state) }
