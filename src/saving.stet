@@ -63,6 +63,7 @@ pub fn open(folder: Path, query_limit: Limit) -> (wal.Writer, Desk) fails BadFol
   writer = wal.open(folder, "desk", saved => {
     Entry { at, edits } = journal.decode(saved) else return false
     latest = at
+    restored = settled(replace(edit restored, State(query_limit)))
     edits.all(row => restored.restore(row))
   }) catch e {
     fail match e.cause {
@@ -79,6 +80,12 @@ pub fn open(folder: Path, query_limit: Limit) -> (wal.Writer, Desk) fails BadFol
   }
 
   (writer, Desk { state: shared_state.new(restored, State.visit_tables) })
+}
+
+// A table keeps its edits apart from its rows until it's shared. If a whole journal's were left
+// until then, there'd be no memory to merge them in.
+fn settled(take unsettled: State) -> State {
+  copy shared_state.current(shared_state.new(unsettled, State.visit_tables))
 }
 
 // Runs `serve`, and meanwhile syncs the journal and rewrites it from time to time.
@@ -122,7 +129,7 @@ pub data Change<R> { value: R, was_made: Bool }
 pub fn change<R: Copy + Owned, E>(
   f: pure fn(edit State, edit List<Edit>) -> R fails E allowing Rerunnable,
 ) -> Change<R> fails E {
-  shared_state.change_with(
+  made = shared_state.change_with(
     request => Shared.handle(request),
     (draft, (value, entry)) => {
       _ = try (Shared.commit(draft, entry) catch _ { return Change { value, was_made: false } })
@@ -134,6 +141,20 @@ pub fn change<R: Copy + Owned, E>(
       (value, journal.encode(Entry { at: draft.clock.read(), edits }))
     },
   )
+  free_old_rows()
+  made
+}
+
+type Dropped {}
+
+// The rows that a change removed or replaced are freed only by the next, and a desk that they made
+// full would refuse to make one. So this begins a change, and drops it.
+fn free_old_rows() {
+  shared_state.change_with(
+    request => Shared.handle(request),
+    (_, _) => (),
+    (_, _) => fail Dropped {},
+  ) catch _ {}
 }
 
 // Adds an entry that has only a reading of the clocks. If it's lost, an older one stands in for it.

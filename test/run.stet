@@ -136,12 +136,13 @@ fn check_crowded_desk(port: net.Port) {
 
 const no_room = "refused full: the desk has no room to count this query"
 
-fn load_until_full(admin: net.Conn) {
+// Returns how many got in.
+fn load_until_full(admin: net.Conn) -> Int {
   bins = largest_bins(List.filled(3, 1_000_000_000_000))
   for i in 0..9_000 {
     [reply] =
       ask_all(admin, ["load {long_name(i)} 1 {bins}"]) else panic("one line got two replies")
-    if reply.starts_with("refused full") { return }
+    if reply.starts_with("refused full") { return i }
     if reply != "ok" { panic("expected ok, but got {reply}") }
   }
 
@@ -153,15 +154,21 @@ fn longest_check() -> Text {
   "check {long_name(0)} {largest_bins(List.filled(3, 1_000_000_000_000))}".pad_end(128 << 10)
 }
 
+fn numbered_token(number: Int) -> Text { "team-{number}-secret-test-token" }
+
+fn numbered_teams(count: Size) -> Text {
+  List.filled_by(count, i => "team-{i}:{numbered_token(i)}").join(",")
+}
+
 // Baselines take all the memory that `load` allows, and then 60 teams ask about 1,000 of them.
 fn check_desk_short_of_memory(port: net.Port) {
-  tokens = List.filled_by(61, i => "team-{i}-secret-test-token")
-  accounts = List.filled_by(61, i => "team-{i}:{tokens[i]}").join(",")
+  tokens = List.filled_by(61, numbered_token)
+  accounts = numbered_teams(61)
   server = start_server(port, "short", [memory("64M")], teams: accounts)
   admin = log_in(port, "admin", admin_token)
   for i in 0..1_000 { expect_reply(admin, "load small-{i} 1 a=5 b=5", "ok") }
   expect_reply(admin, "load {long_name(9_999)} 1 {long_bins()}", "ok")
-  load_until_full(admin)
+  _ = load_until_full(admin)
 
   var teams = List<net.Conn>()
   for token in tokens[..60] { teams.push(log_in(port, "team", token)) }
@@ -186,6 +193,16 @@ fn check_desk_short_of_memory(port: net.Port) {
   expect_reply(teams[0], "check small-0 a=5 b=5", "ok stable a b")
   check_memory_used_up(teams, admin)
   stop_server(server)
+
+  // It starts again, and new connections can still send the longest line.
+  restarted = start_server(port, "short", [memory("64M")], teams: accounts)
+  teams = tokens[..60].map(token => log_in(port, "team", token))
+  for team in teams {
+    [reply] = ask_all(team, [longest_check()]) else panic("one line got two replies")
+    if reply != no_room and not reply.starts_with("ok stable") { panic("got {reply}") }
+  }
+
+  stop_server(restarted)
 }
 
 // Returns three bins with names of the greatest length, whose answer takes the most room to record.
@@ -212,10 +229,89 @@ fn check_memory_used_up(teams: [net.Conn], admin: net.Conn) {
   expect_reply(admin, "minimum small-0 2", "ok")
 }
 
+fn list_baselines(admin: net.Conn) -> List<Text> {
+  admin.add("baselines\n".bytes)
+  var reply = read_reply(admin)
+  size = reply.lines()[0].strip_prefix("ok ")?.to_int() else panic("got {reply}")
+  while reply.lines().size <= size { reply.add("\n{read_reply(admin)}") }
+  reply.lines()[1..].map(line => Text(line))
+}
+
+// Each team asks once about each small baseline. Returns the first that's refused, and its line.
+fn ask_until_full(port: net.Port, team_count: Size) -> (Int, Text) {
+  lines = List.filled_by(1_000, i => "check small-{i} a=5 b=5")
+  for team in 0..team_count {
+    for at, reply in ask_all(log_in(port, "team", numbered_token(team)), lines) {
+      if reply == no_room { return (team, lines[at]) }
+      if reply != "ok stable a b" { panic("got {reply}") }
+    }
+  }
+
+  panic("the queries never filled the memory")
+}
+
+// Loads 1,000 small baselines and then as many large ones as fit, and returns how many that is.
+fn fill_with_baselines(admin: net.Conn) -> Int {
+  for i in 0..1_000 { expect_reply(admin, "load small-{i} 1 a=5 b=5", "ok") }
+  load_until_full(admin)
+}
+
+fn check_full_desk_restarts(port: net.Port) {
+  server = start_server(port, "full", [memory("64M")], teams: numbered_teams(30))
+  large_count = fill_with_baselines(log_in(port, "admin", admin_token))
+  (team, refused_query) = ask_until_full(port, 30)
+  stop_server(server)
+
+  restarted = start_server(port, "full", [memory("64M")], teams: numbered_teams(30))
+  admin = log_in(port, "admin", admin_token)
+  loaded = List.filled_by(1_000, i => "small-{i} 1 2")
+    + List.filled_by(large_count, i => "{long_name(i)} 1 1000")
+  if list_baselines(admin) != loaded.sorted() { panic("the baselines weren't listed as loaded") }
+
+  for i in 0..large_count { expect_reply(admin, "remove {long_name(i)}", "ok") }
+  expect_reply(log_in(port, "team", numbered_token(team)), refused_query, "ok stable a b")
+  bins = largest_bins(List.filled(3, 1_000_000_000_000))
+  expect_reply(admin, "load {long_name(large_count)} 1 {bins}", "ok")
+  stop_server(restarted)
+}
+
+// The short period begins once the desk is full, so a slow disk can't keep it from filling.
+fn check_queries_come_back(port: net.Port) {
+  teams = numbered_teams(30)
+  server = start_server(port, "back", [memory("32M")], teams: teams)
+  _ = fill_with_baselines(log_in(port, "admin", admin_token))
+  (team, _) = ask_until_full(port, 30)
+  stop_server(server)
+
+  restarted = start_server(port, "back", [memory("32M")], teams: teams, period: "4s")
+  _ = tasks.sleep(7s)
+  lines = List.filled_by(500, i => "check small-{i} a=5 b=5")
+  replies = ask_all(log_in(port, "team", numbered_token(team + 1)), lines)
+  if replies.any(reply => reply != "ok stable a b") { panic("the old queries still took room") }
+  stop_server(restarted)
+}
+
+// The list is several times what one connection may hold on this desk.
+fn check_longest_list(port: net.Port) {
+  server = start_server(port, "list", [memory("16M")])
+  admin = log_in(port, "admin", admin_token)
+  names = List.filled_by(9_900, i => long_name(10_000 + i))
+  _ = names.chunks(100).map(some_names => {
+    ask_all(admin, some_names.map(name => "load {name} 1000000000000 a=1"))
+  })
+
+  size = names.size + load_until_full(admin)
+  if list_baselines(admin).size != size { panic("some baselines weren't listed") }
+
+  for i in 0..3 { expect_reply(admin, "remove {long_name(i)}", "ok") }
+  expect_reply(admin, "load again 1 a=1", "ok")
+  stop_server(server)
+}
+
 // The less memory a desk has, the larger the part of it that one line takes.
 fn check_small_desk(port: net.Port, limit: Setting) {
   server = start_server(port, "small-{limit}", [memory(limit)])
-  load_until_full(log_in(port, "admin", admin_token))
+  _ = load_until_full(log_in(port, "admin", admin_token))
   expect_reply(log_in(port, "team", team_token), longest_check(), "ok stable")
   stop_server(server)
 }
@@ -263,7 +359,7 @@ fn check_folder(port: net.Port) {
 }
 
 fn expect_no_start(port: net.Port, folder: Str, message: Str) {
-  server = launch(port, folder, [], :pipe, usual_teams)
+  server = launch(port, folder, [], :pipe, usual_teams, "24h")
   if Exec.stream(server, :output)?.next() is not none { panic("the server listened") }
   said = Exec.stream(server, :error)?.next() else panic("the server didn't say why it stopped")
 
@@ -281,8 +377,9 @@ fn start_server(
   more_settings: [exec.EnvVar],
   log: exec.Stdio = :discard,
   teams: Str = usual_teams,
+  period: Str = "24h",
 ) -> exec.Child {
-  server = launch(port, folder, more_settings, log, teams)
+  server = launch(port, folder, more_settings, log, teams, period)
   if Exec.stream(server, :output)?.next() is none { panic("the server didn't start") }
   server
 }
@@ -293,6 +390,7 @@ fn launch(
   more_settings: [exec.EnvVar],
   log: exec.Stdio,
   teams: Str,
+  period: Str,
 ) -> exec.Child {
   program = Env.get("PROGRAM") else panic("PROGRAM isn't set")
   command = exec.any_program(program, [
@@ -302,6 +400,8 @@ fn launch(
     folder,
     "--allowance",
     "60",
+    "--period",
+    period,
   ])
   tokens: List<exec.EnvVar> = [
     exec.any_env("TEAM_TOKENS", teams),
@@ -330,6 +430,9 @@ fn main() {
   check_crowded_desk(port + 1)
   check_flooded_log(port + 2)
   check_desk_short_of_memory(port + 3)
+  check_full_desk_restarts(port)
+  check_queries_come_back(port)
+  check_longest_list(port)
   limits: List<Setting> = ["16M", "20M", "32M", "48M"]
   for limit in limits { check_small_desk(port + 4, limit) }
 }
