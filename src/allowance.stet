@@ -1,5 +1,5 @@
 // The queries that one team has used for one baseline. The limit is kept apart from them, since a
-// restart may change it. Times are in microseconds.
+// restart may change it. Times are in microseconds, and probing.stet has what the claims add up to.
 import bytes { Bytes }
 import ./clock { DeskTime }
 
@@ -50,6 +50,11 @@ pub spec fn Allowance.has_short_groups(self, limit: Limit) -> Bool {
   every group in @groups { group.last - group.first <= limit.grace() }
 }
 
+pub proof fn Allowance.bounds_are_close(self, limit: Limit, t: Int) {
+  require @has_short_groups(limit)
+  claim @most_after(t) <= @least_after(t - limit.grace())
+}
+
 pub spec fn Allowance.left(self, limit: Limit, now: DeskTime) -> Int {
   max(limit.n - @most_after(now - limit.per.micros()), 0)
 }
@@ -69,15 +74,43 @@ pub fn Allowance.wait(self, limit: Limit, now: DeskTime) -> Duration? {
   none
 }
 
+// Whether this is `before` with one more query, made now, and without some that have come back.
+pub spec fn Allowance.follows(self, before: Allowance, limit: Limit, now: Int) -> Bool {
+  (not before.has_short_groups(limit) or @has_short_groups(limit))
+    and every t: Int {
+      t < now - limit.per.micros() or t >= now or @most_after(t) > before.most_after(t)
+    }
+    and every t: Int {
+      @least_after(t) <= before.least_after(t) + if t < now { 1 } else { 0 }
+    }
+}
+
 pub fn Allowance.spend(edit self, limit: Limit, now: DeskTime) {
   proved require @left(limit, now) > 0
 
   claim @left(limit, now) == (old self).left(limit, now) - 1
+  claim @follows(old self, limit, now)
 
   @forget(limit.cutoff(now))
+  @add(limit, now)
+}
+
+fn Allowance.add(edit self, limit: Limit, now: DeskTime) {
+  claim if (old self).has_short_groups(limit) { @has_short_groups(limit) }
+  claim every t: Int { t >= now or @most_after(t) > (old self).most_after(t) }
+  claim every t: Int {
+    @least_after(t) <= (old self).least_after(t) + if t < now { 1 } else { 0 }
+  }
+
+  claim every t: Int {
+    t >= now
+      or (old @groups).any(group => group.last <= t)
+      or @most_after(t) == (old self).most_after(t) + 1
+  }
+
   if @groups.size >= max_exact {
     edit newest = @groups[@groups.size - 1]
-    if newest.last <= now <= newest.first + limit.grace() {
+    if newest.first <= now <= newest.first + limit.grace() and newest.last <= now {
       newest.last = now
       newest.count += 1
       return
@@ -87,8 +120,19 @@ pub fn Allowance.spend(edit self, limit: Limit, now: DeskTime) {
   @groups.push(Group { first: now, last: now, count: 1 })
 }
 
+// Whether this is `before`, without at most the queries that were made until the cutoff.
+pub spec fn Allowance.is_left_of(self, before: Allowance, cutoff: Int) -> Bool {
+  every limit: Limit {
+    not before.has_short_groups(limit) or @has_short_groups(limit)
+  }
+    and every t: Int { t < cutoff or @most_after(t) == before.most_after(t) }
+    and every t: Int { @least_after(t) <= before.least_after(t) }
+}
+
 // Drops the queries that were made until the cutoff.
 pub fn Allowance.forget(edit self, cutoff: Int) {
+  claim @is_left_of(old self, cutoff)
+
   @groups = @groups.filter(group => group.last > cutoff)
 }
 

@@ -13,6 +13,7 @@ import ./allowance { Limit, Period, QueryCount }
 import ./baseline { Baseline }
 import ./journal
 import ./privacy
+import ./probing
 import ./saving { Shared }
 import ./state { State }
 import ./talk
@@ -46,6 +47,14 @@ claim never uses State.load except [talk.load]
 claim never uses State.set_minimum except [talk.set_minimum]
 claim never uses State.remove except [talk.remove]
 
+// Queries are forgotten only when they've come back, and the journal is replayed only at startup.
+claim never uses State.forget except [upkeep.forget_some, State.restore]
+claim never uses State.restore except [saving.open]
+claim never uses State.resume except [saving.open]
+
+// The counts leave the seal as bytes only on their way to the journal.
+claim never uses journal.encode except [saving.change, saving.note_time, saving.Desk.dump]
+
 data Options is cli.Cli {
   listen: net.Address,  // where clients connect
   data: cli.File?,  // the folder where the desk keeps its state, which is `data` by default
@@ -56,8 +65,9 @@ data Options is cli.Cli {
 // The exit code is 2 for a bad option or setting, and 1 for any other failure.
 fn main() {
   // There's one state for the whole run, and its limit is the one in the options.
+  claim saving.open.calls.size <= 1
   claim before State.new(limit) {
-    not State.new called and any cli.read<Options>(_, _, _, _, _) returned options {
+    any cli.read<Options>(_, _, _, _, _) returned options {
       limit == Limit { n: options.allowance, per: options.period }
     }
   }

@@ -23,11 +23,16 @@ fn Desk.handle(edit self, request: shared_state.Request) -> shared_state.Respons
 
 // Returns the entry's number, or none if the draft is out of date.
 fn Desk.commit(edit self, take draft: Draft<State>, entry: [u8]) -> Int? fails system.FsError {
+  claim if succeeds and result is some(number) { wal.write(entry) returned number }
+
   shared_state.commit_with(edit @state, draft, () => wal.write(entry))
 }
 
 // This is one step, so no change falls inside it. It holds a copy of just one row at a time.
 fn Desk.dump(self, checkpoint: wal.Checkpoint) {
+  claim never uses Log except [wal.Checkpoint.put]
+  claim never uses network
+
   current = shared_state.current(@state)
   at = current.clock.read()
   checkpoint.put(journal.encode(Entry { at, edits: [] }))  // A journal is never left empty.
@@ -57,6 +62,10 @@ fn has_started(folder: Path) -> Bool fails BadFolder {
 
 // Opens the folder, or creates it, and returns its journal and the state that it holds.
 pub fn open(folder: Path, query_limit: Limit) -> (wal.Writer, Desk) fails BadFolder {
+  claim if succeeds {
+    shared_state.current(result.1.state).query_limit == query_limit
+  }
+
   system.private_file_modes()
 
   var restored = State(query_limit), latest: Reading? = none
@@ -120,7 +129,13 @@ fn prepare(folder: Path) {
 }
 
 // Returns whether every change so far will now outlast a crash.
-pub fn wait_for_disk() -> Bool { wal.wait_synced(wal.last_seq()) }
+pub fn wait_for_disk() -> Bool {
+  claim if result {
+    last wal.last_seq returned latest and wal.wait_synced(latest) returned true
+  }
+
+  wal.wait_synced(wal.last_seq())
+}
 
 // A change that the journal refused was dropped, and `value` is what it would have returned.
 pub data Change<R> { value: R, was_made: Bool }
@@ -129,6 +144,9 @@ pub data Change<R> { value: R, was_made: Bool }
 pub fn change<R: Copy + Owned, E>(
   f: pure fn(edit State, edit List<Edit>) -> R fails E allowing Rerunnable,
 ) -> Change<R> fails E {
+  claim never uses Log except [f, shared_state.change_with, wal.write]
+  claim never uses network
+
   made = shared_state.change_with(
     request => Shared.handle(request),
     (draft, (value, entry)) => {

@@ -54,6 +54,7 @@ pub fn State.visit_tables(edit self, edit visitor: Visitor) {
 
 pub fn State.new(query_limit: Limit) -> State {
   claim result.query_limit == query_limit
+  claim every key: (Name, Name) { not result.allowances.has(key) }
 
   State { baselines: Table(), query_limit, clock: DeskClock() }
 }
@@ -144,7 +145,14 @@ pub fn State.query(
     @queries_left(team.name, name, now) == max((old self).queries_left(team.name, name, now) - 1, 0)
   }
 
-  claim if not @baselines.has(name) or result is :refused(:full_for_query) {
+  // Each answer, and each refusal of a batch, is added to the allowance. Nothing else is.
+  claim result.is_counted()
+    == (@baselines.has(name) and result is not :over_allowance(_) | :refused(:full_for_query))
+  claim if result.is_counted() {
+    (old self).queries_left(team.name, name, now) > 0
+      and @allowance(team.name, name)
+        .follows((old self).allowance(team.name, name), @query_limit, now)
+  } else {
     identical(@allowances, old @allowances)
   }
 
@@ -223,6 +231,10 @@ pub fn State.keys_to_forget(self, cutoff: Int, may_keep_rows: Bool) -> List<(Nam
 
 // Drops the queries made until the cutoff from these allowances, and any that's left empty.
 pub fn State.forget(edit self, keys: [(Name, Name)], cutoff: Int) {
+  claim every key: (Name, Name) {
+    @allowance(key.0, key.1).is_left_of((old self).allowance(key.0, key.1), cutoff)
+  }
+
   for key in keys {
     var allowance = @allowance(key.0, key.1)
     allowance.forget(cutoff)

@@ -10,6 +10,7 @@ import ./baseline { Baseline }
 import ./clock { DeskClock }
 import ./histogram { Count, Histogram, Name }
 import ./history { Outcome, Query }
+import ./journal { Edit }
 import ./listing { Listing }
 import ./protocol { BadLine }
 import ./psi { Drift }
@@ -338,6 +339,20 @@ fn query(team: Team, name: Name, batch: Histogram) -> Reply fails NotSaved {
       any State.record(after, _, _) returned _ { identical(state, after) }
     }
 
+    // What's saved is that record, with the allowance as the query left it if it was counted.
+    claim if succeeds {
+      added = edits[(old edits).size..]
+      added.first() is some(:query(asker, saved))
+        and asker == team.name
+        and State.record(_, _, saved) called
+        and if result.is_counted() {
+          added is [_, :allowance(user, used, left)]
+            and (user, used, left) == (team.name, name, state.allowance(team.name, name))
+        } else {
+          added.size == 1
+        }
+    }
+
     decided = state.query(team, name, batch, state.clock.now(), room_left)
     if not state.can_record(team.name, room_left) { fail Unrecorded { outcome: decided } }
 
@@ -423,6 +438,10 @@ fn load(admin: Admin, name: Name, baseline: Baseline) -> Reply {
       any State.load(after, _, _, _) returned _ { identical(state, after) }
     }
 
+    claim if succeeds {
+      identical(edits, old edits + [Edit.baseline(name, baseline)])
+    }
+
     state.load(admin, name, baseline)
     edits.push(:baseline(name, baseline))
   })
@@ -449,6 +468,8 @@ fn set_minimum(admin: Admin, name: Name, minimum: Count) -> Reply {
       any State.set_minimum(after, _, _, _) returned _ { identical(state, after) }
     }
 
+    claim if succeeds { identical(edits, old edits + [Edit.minimum(name, minimum)]) }
+
     state.set_minimum(admin, name, minimum)
     edits.push(:minimum(name, minimum))
   })
@@ -474,6 +495,8 @@ fn remove(admin: Admin, name: Name) -> Reply {
     claim if succeeds {
       any State.remove(after, _, _) returned _ { identical(state, after) }
     }
+
+    claim if succeeds { identical(edits, old edits + [Edit.removal(name)]) }
 
     state.remove(admin, name)
     edits.push(:removal(name))

@@ -1,8 +1,10 @@
 // Work that the desk does in the background.
 import tasks
 import server/wal
+import ./clock { DeskClock }
 import ./room
 import ./saving
+import ./state { State }
 
 pub fn run() { _ = tasks.all(keep_forgetting, keep_noting_time) }
 
@@ -20,6 +22,17 @@ type NothingToForget {}
 fn forget_some() -> Bool {
   may_keep_rows = room.can_edit_row()
   change = saving.change((state, edits) => {
+    // Only queries that have come back are forgotten, now or when this is replayed.
+    claim before State.forget(_, _, until) {
+      last DeskClock.now returned now and until == now - (old state).query_limit.per.micros()
+    }
+
+    claim if succeeds {
+      edits.last() is some(:forgetting(keys, until))
+        and State.forget(_, keys, until) called
+        and edits.size == (old edits).size + 1
+    }
+
     cutoff = state.query_limit.cutoff(state.clock.now())
     keys = state.keys_to_forget(cutoff, may_keep_rows)
     if keys.is_empty() { fail NothingToForget {} }
