@@ -4,7 +4,7 @@ import shared_state { Table }
 import ./baseline { Baseline }
 import ./histogram { Count, Name }
 
-const page_size = 200
+const page_size = 100
 
 pub data Summary { name: Name, minimum: Count, bin_count: Size }
 

@@ -2,7 +2,7 @@ import ./histogram { Bin, Histogram }
 
 // The baselines are added out of order, and the sizes are on each side of a page's.
 test "the pages have every baseline once, in order of name" {
-  size = each(0, 1, 199, 200, 201, 400, 650)
+  size = each(0, 1, 99, 100, 101, 400, 650)
   var baselines = Table<Name, Baseline>(), expected = List<Summary>()
   for i in 0..size {
     name = Name.of("{i * 337 % 1_009}") else panic("a number is a name")
