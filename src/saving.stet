@@ -150,6 +150,10 @@ pub fn change<R: Copy + Owned, E>(
   made = shared_state.change_with(
     request => Shared.handle(request),
     (draft, (value, entry)) => {
+      claim if succeeds and result is some(change) and change.was_made {
+        Shared.commit returned some(_)
+      }
+
       _ = try (Shared.commit(draft, entry) catch _ { return Change { value, was_made: false } })
       Change { value, was_made: true }
     },

@@ -315,6 +315,11 @@ fn query(team: Team, name: Name, batch: Histogram) -> Reply fails NotSaved {
   claim never uses Log except [log_query, saving.change]
   claim saving.read never called and saving.change.calls.size <= 1
 
+  // A query that uses one up isn't replied to as made unless the journal took it.
+  claim every saving.change<Outcome> returned change {
+    change.was_made or not change.value.is_counted() or fails NotSaved(_)
+  }
+
   room_left = room.for_queries()
   change = saving.change((state, edits) => {
     // What's committed has the answer counted against the allowance.
@@ -429,6 +434,7 @@ fn load(admin: Admin, name: Name, baseline: Baseline) -> Reply {
   claim before State.load(_, _, loaded, given) { loaded == name and identical(given, baseline) }
   claim if succeeds { State.load returned _ and result is :once_saved("ok", _) }
   claim saving.change.calls.size <= 1
+  claim every saving.change<()> returned change { change.was_made or fails NotSaved(_) }
 
   if not room.can_load() { fail Refusal.full }
   change = saving.change((state, edits) => {
@@ -459,6 +465,7 @@ fn set_minimum(admin: Admin, name: Name, minimum: Count) -> Reply {
   }
 
   claim saving.change.calls.size <= 1
+  claim every saving.change<()> returned change { change.was_made or fails NotSaved(_) }
 
   if not room.can_edit_row() { fail Refusal.full_for_minimum }
   change = saving.change((state, edits) => {
@@ -488,6 +495,7 @@ fn remove(admin: Admin, name: Name) -> Reply {
   }
 
   claim saving.change.calls.size <= 1
+  claim every saving.change<()> returned change { change.was_made or fails NotSaved(_) }
 
   change = saving.change((state, edits) => {
     // What's committed is what `remove` made of the state, and nothing else.
