@@ -313,7 +313,7 @@ fn query(team: Team, name: Name, batch: Histogram) -> Reply fails NotSaved {
   }
 
   claim never uses Log except [log_query, saving.change]
-  claim saving.read never called and saving.change.calls.size <= 1
+  claim saving.peek never called and saving.change.calls.size <= 1
 
   // A query that uses one up isn't replied to as made unless the journal took it.
   claim every saving.change<Outcome> returned change {
