@@ -1,7 +1,7 @@
 # Notes
 
 ## Open questions about the spec
-None.
+1. **Is it enough to find damage to the last writes only after a clean stop?** After a kill or a power cut, a journal that has lost its end looks like one whose last write was cut short, so the desk starts without those entries. So does one whose last write is damaged, if the crash came within a second of the command. A folder with no files left in it is taken for a new one. Telling these apart would take a record kept outside the folder, or a second sync for each command.
 
 ## Rules that must always hold
 1. Nobody is shown a reference count, a reference share or a raw index, in a reply, the log or a startup message, even from a damaged folder. That includes administrators. Two references with the same bins, minimum and rounded shares, of which both or neither are thin, give the same replies and log lines, whatever is asked and however often.
@@ -22,9 +22,12 @@ None.
 - A baseline that's thin by its own minimum can be loaded, and refuses every batch until its minimum is lowered.
 - `load` is refused with `full` once 70% of the server's memory is in use. So is a team's first query about a baseline at 73%, any query at 77%, and `minimum` at 79%. With under 64 MB, each comes up to 3 MB sooner, to leave room for the longest line. Removing a baseline frees its room at once, and a query stops taking room about a second after it comes back. The largest baseline takes about 100 KB, and each team takes about 300 bytes for each baseline that it has asked about in the last period.
 - A refusal that uses up no query is replied to and logged even if it can't be saved. It may be missing from the recent queries after a crash, or if the memory or the disk had no room for it.
-- While a team has over 64 queries out for one baseline, a new one may take up to a 64th of the period longer to come back. That's the period in force when it was made.
+- With an allowance over 64, a query may take up to a 64th of the period longer to come back. That goes by the options in force when it was made, and a team's first 63 queries about a baseline are always exact.
 - The recent queries are a team's last 100 answers and its last 100 refusals, so refusals can't push answers out. They leave out the batch's counts, and lines that were errors.
 - Several tokens may have the same team's name, and then share its allowance. A token can't be both a team's and an administrator's. Changing the tokens takes a restart. `queries` refuses a team that has no token now, though its queries are kept.
+- After a crash, up to the last minute of the run counts as time spent stopped, so it goes by the wall clock.
+- A command is logged when it's made. If it then can't be saved, `request not saved` is logged too, and `baselines` and `queries` may show it though a crash would undo it. While the disk is failing, `remove` may give `not_saved` in place of `no_such_baseline`.
+- A desk whose disk fills up keeps running, and starts if its journal can be opened.
 - Each team and each administrator may hold an equal part of the connections that the desk has room for, so none can shut out another. A login past that is refused with `too_many_logins`. The room depends on the server's memory and `ulimit -Hn`.
 - A team's lines are run 1,000 at once and then 100 a second, over all of its connections, so that it can't flood the log. The rest wait their turn, unless the server is stopping. Only 100 failed logins a minute are logged.
 - A connection is closed after a failed login, a line that's too long (1 KiB for the login, and then 128 KiB), a line that takes over 30 seconds to arrive, or 10 minutes of silence.

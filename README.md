@@ -4,11 +4,23 @@ A line-based TCP server that tells teams how far a batch has drifted from a base
 ## Running it
     stet build
     export TEAM_TOKENS=red:red-example-token-1 ADMIN_TOKENS=ada:ada-example-token-1
-    tmp/main --listen 127.0.0.1:7000 --allowance 5 --period 24h
+    tmp/main --listen 127.0.0.1:7000 --data data --allowance 5 --period 24h
 
-Each variable holds `name:token` pairs, with commas between. Make real tokens from at least 16 random bytes. A team may make `--allowance` queries about each baseline in any `--period`, and the values above are the defaults. The log goes to standard error.
+Each variable holds `name:token` pairs, with commas between. Make real tokens from at least 16 random bytes. A team may make `--allowance` queries about each baseline in any `--period`, and apart from `--listen` the values above are the defaults. The log goes to standard error.
 
-Connections aren't encrypted, so use a tunnel on a network that you don't trust. `--data FOLDER` says where the desk keeps its state, and the default is `data`.
+Connections aren't encrypted, so use a tunnel on a network that you don't trust.
+
+## The data folder
+Baselines, minimums, used queries and recent queries are kept in the `--data` folder, and survive a stop, a kill or a power cut. They go by a team's name, so tokens can change. Tokens and batches' counts are never saved. A missing folder is created, and only the server's user can read it.
+
+- **The folder holds the exact counts,** unencrypted. Guard it, and any backup, as you would the counts. Stop the desk before you copy or restore it.
+- **A removed or replaced baseline's counts stay there** until the desk next rewrites its journal. That's within about an hour while it runs, and at every start, so on a stopped desk they stay until it's started. If the disk has no room for the rewrite, they stay until it has. Backups and the disk's freed blocks aren't erased.
+- **Plan for five times the saved state, plus 20 MB,** since the journal grows to twice the state, and is copied to rewrite it or after a crash. The largest baseline saves as 75 KB, so 10,000 of them call for about 4 GB. A team adds up to 70 KB of recent queries, and for each baseline that it has asked about in the last period, under 300 bytes at the default allowance and 3 KB at any.
+- **A wall clock that's set forward can bring queries back early at the next start.** While the desk runs, periods go by the steady clock. Time spent stopped goes by the wall clock, and is never less than zero.
+- A new `--allowance` or `--period` applies to the queries already used, though those that had already come back may have been forgotten.
+- If the folder is damaged, unusable or in use by another desk, the desk says which and exits with 1, without listening. To start afresh, remove the whole folder.
+
+With 10,000 of the largest baselines, a start takes about 5 seconds, and a rewrite holds up replies for under a second on a fast disk.
 
 ## Using it
 Connect with any line client, such as `nc 127.0.0.1 7000`. An administrator loads a baseline:
@@ -38,7 +50,9 @@ A team checks its batches, on a connection of its own:
 | `queries TEAM` | an administrator | Replies `ok N`, and then N lines, oldest first, each with a time, a baseline and how the query ended |
 | `quit` | either | Closes the connection |
 
-A reply begins with `ok`, with `refused REASON:`, or with `error REASON:` if the line wasn't understood. A refusal for `over_allowance` says how many seconds to wait. A query that the desk has no memory left to count is refused with `full`, and uses up nothing. `STET_MEMORY=2G` sets the memory limit, and NOTES.md has the sizes to plan by.
+A reply begins with `ok`, with `refused REASON:`, or with `error REASON:` if the line wasn't understood. A command that changes a baseline or uses up a query is saved before its reply. If it can't be, the reply is `error not_saved:`, and it may still have taken effect, but never in part. A refusal for `over_allowance` says how many seconds to wait. A query that the desk has no memory left to count is refused with `full`, and uses up nothing. `STET_MEMORY=2G` sets the memory limit, and NOTES.md has the sizes to plan by. A full desk starts again with the same limit, and gets room back as baselines are removed and queries come back.
+
+A reply is promised only once a line has arrived. If many long lines pause before their ends on a full desk, their connections may get `error busy`, or be closed with no reply.
 
 A name is one word of up to 64 bytes with no `=`, and its case matters. A count is a whole number up to 10^12. A baseline has up to 1,000 bins, which may come in any order, and the desk holds 10,000 baselines.
 
@@ -58,7 +72,7 @@ Take the reference's bins in order of name, and round each running total of thei
 
 ## How sure it is
 **Proved about a query:**
-- A batch is answered exactly when it has the baseline's bins, every bin on both sides meets the minimum, the team has a query left for that baseline, and the desk has room to count it. Otherwise it gets the first refusal that applies, in the order that NOTES.md gives. All of that goes by the counts as loaded. Measuring the room is only tested.
+- A batch is answered exactly when it has the baseline's bins, every bin on both sides meets the minimum, the team has a query left for that baseline, and the desk has room to count it, unless it then can't be saved. Otherwise it gets the first refusal that applies, in the order that NOTES.md gives. All of that goes by the counts as loaded. Measuring the room is only tested.
 - The answer is the named baseline's for that batch, with its reference rounded by its current minimum. The rounding, the band and the bins follow the definitions above, with the largest first and ties in order of name. That's in floating point, with `ln(b / r)` worked out as `ln b - ln r`. How close it comes to the exact index is only tested.
 - An answer names only bins that meet the minimum, and rounding takes no such bin below it. Every share that goes into the index is above 0 and at most 1. An empty bin always counts as smaller than the same bin on the other side, unless that's empty too.
 
@@ -66,28 +80,33 @@ Take the reference's bins in order of name, and round each running total of thei
 - Two references with the same bins and minimum, of which both or neither are thin, give a query the same refusal, or both answer it. If their rounded shares are the same too, so is the answer. They leave the same allowances behind, so that holds however many queries are made. A baseline makes no difference to a query about another, given the same room.
 - The shares there are floating-point numbers. That equal fractions give equal shares is only tested.
 - A query's reply, its log line and its entry in the recent queries get no more of a baseline than that answer or refusal.
-- This says nothing of how long a reply takes, or of the limits under "Rounding, and what it hides". It begins once the counts are sealed. What keeps them out of the log before that is under "Enforced by the compiler".
+- This says nothing of how long a reply takes, or of the limits under "Rounding, and what it hides". It begins once the counts are sealed, and doesn't cover the data folder. What keeps them out of the log before that is under "Enforced by the compiler".
 
 **Proved about allowances:**
-- In no period does a team get more answers about a baseline than the allowance that the server was started with. Periods are measured on the steady clock, within one run of the server.
-- A query about a baseline uses up one of that team's queries for it, if it has any and isn't refused with `full`, and leaves every other allowance alone. No answer is given without being counted. Nothing else changes an allowance, whether it's loading a baseline, setting a minimum or recording a query.
-- A team is over its allowance only if it has used that many queries in the last period, or in the slightly longer time that NOTES.md gives for an allowance over 64. The wait that it's told is only tested.
+- In no period does a team get more answers about a baseline than the allowance that the server was started with, whatever is asked, loaded, removed or forgotten meanwhile. Periods are measured on the desk's own clock. That this holds across restarts, and that the clock keeps the right time, are only tested.
+- A query about a baseline uses up one of that team's queries for it, if it has any and isn't refused with `full`, and leaves every other allowance alone. No answer is given without being counted. Loading or removing a baseline, setting a minimum and recording a query change no allowance, and only queries that have come back are forgotten.
+- A team is over its allowance only if it has used that many queries in the last period, or with an allowance over 64, in a 64th longer. That's for a desk that starts empty, and whose options don't change. The wait that it's told is only tested.
 
 **Proved about commands:**
 - A line that's accepted is run with the names and numbers that are written in it, for whoever logged in, unless it's for the other role. Its reply is handed to the connection before the next line is read. That every valid line is accepted is only tested.
-- `load` stores the baseline that was given, and `minimum` changes just the minimum, to the one that was given. Both leave the other baselines alone, and nothing else changes a baseline.
+- `load` stores the baseline that was given, and `minimum` changes just the minimum, to the one that was given. `remove` takes the baseline away and frees its place. Each leaves the other baselines alone, and once the desk has started, nothing else changes a baseline. What `baselines` lists is only tested.
 - A login's token is checked against the tokens of the role that it asks for, and the caller gets that token's name.
-- A query is recorded last in its own team's list, unless it used up nothing and there's no room to record it. The list holds up to 100 answers and 100 refusals, and neither kind pushes out the other. That it's the oldest that makes way is only tested.
+- A query is recorded last in its own team's list, unless it can't be saved, or it used up nothing and there's no room to record it. The list holds up to 100 answers and 100 refusals, and neither kind pushes out the other. That it's the oldest that makes way is only tested.
+
+**Proved about saving:**
+- The `ok` for a change to a baseline, and the reply to a query that uses one up, are sent only after the journal has taken the command and said that it's on the disk.
+- Each command gives the journal just what it did: the baseline, the minimum or the removal, or else the query's record, along with the allowance that it left if it used one up.
+- That a restart rebuilds the same state from those is only tested, and so is rewriting the journal. The tests kill the desk, cut the power and fail the disk as it writes.
 
 **Proved about connections:** the parts that teams and administrators are given add up to no more than the desk's room, if it has room for one each. That they're held to those parts is only tested.
 
-The proofs are about calls that return. They take Stet's libraries on trust, such as those that check a token and commit a change.
+The proofs are about calls that return. They take Stet's libraries on trust, such as those that check a token, commit a change and keep the journal.
 
-**Enforced by the compiler:** once a baseline is made, its counts are sealed, and only src/baseline.stet can open them. The function there that does so can be reached only by a team's query, and the code that it shows them to can't log or send anything. That it's the only place where the seal is opened is tested, by reading that file. The code that parses a command can't log or send anything either, and after a login, only the functions that `run_session` lists can log. An administrator's commands and a team's each take a value that only src/access.stet can make.
+**Enforced by the compiler:** once a baseline is made, its counts are sealed, and only src/baseline.stet can open them. The function there that does so can be reached only by a team's query, by `baselines` for the number of bins, and by the journal's encoder and decoder. None of the code that it shows them to can log or send anything, and only src/saving.stet is given the encoded bytes. That it's the only place where the seal is opened is tested, by reading that file. The code that parses a command can't log or send anything either, and after a login, only the functions that `run_session` lists can log. An administrator's commands and a team's each take a value that only src/access.stet can make.
 
 **Checked on every query:** that the index is finite. That it never fails this check is tested.
 
-**Only tested,** besides what's named above: the default allowance; the wording of replies and log lines, and that errors and an administrator's commands put no count in them; which names are allowed; reading the tokens and the login line; the limits on a connection; that a desk that's short of memory still replies to a query, and that loading leaves teams room; how fast a team or a stranger can add to the log; that smoothing doesn't exaggerate a rare bin or misplace one that emptied; and clients that act at the same time. One test compares the whole desk with a plain model. Two others guess at the counts of two references with the same rounded shares, and expect the same replies and log lines from both.
+**Only tested,** besides what's named above: the default allowance; the wording of replies and log lines, and that errors and an administrator's commands put no count in them; which names are allowed; reading the tokens and the login line; the limits on a connection; that a desk that's short of memory still replies to a query, lists and removes baselines and starts again, that room is freed, and that loading leaves teams room; the folder's permissions, what's erased from it, and refusing one that's damaged or in use, with no count in the message; how fast a team or a stranger can add to the log; that smoothing doesn't exaggerate a rare bin or misplace one that emptied; and clients that act at the same time. One test compares the whole desk with a plain model. Two others guess at the counts of two references with the same rounded shares, and expect the same replies and log lines from both.
 
 ## The source
-In src/, main.stet starts the server, talk.stet handles a connection, protocol.stet parses its lines and access.stet checks its token. state.stet has what the connections share, which is the baselines, the allowances and the histories. Each of those has a module of its own. rounding.stet rounds a reference, and psi.stet works out the index. room.stet measures the memory that's left, and privacy.stet holds only a proof.
+In src/, main.stet starts the server, talk.stet handles a connection, protocol.stet parses its lines and access.stet checks its token. state.stet has what the connections share, which is the baselines, the allowances and the histories. Each of those has a module of its own. saving.stet saves each change to them, in the entries that journal.stet defines. clock.stet keeps the desk's time, upkeep.stet does the background work, and listing.stet reads the baselines in order. rounding.stet rounds a reference, and psi.stet works out the index. room.stet measures the memory that's left, and privacy.stet and probing.stet hold only proofs.
