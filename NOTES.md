@@ -1,32 +1,34 @@
 # Notes
 
 ## Open questions about the spec
-1. **Is it enough to find damage to the last writes only after a clean stop?** After a kill or a power cut, a journal that has lost its end looks like one whose last write was cut short, so the desk starts without those entries. So does one whose last write is damaged, if the crash came within a second of the command. A folder with no files left in it is taken for a new one. Telling these apart would take a record kept outside the folder, or a second sync for each command.
+1. **Should a baseline's old name keep its used queries after a rename?** The ticket doesn't mention allowances. Rule 4 makes the used queries follow the baseline. They also stay with the old name, as they do after `remove`, or else renaming a baseline and loading it again would refill them. The cost is that a different baseline which takes that name starts with them too, for at most a period. So after two baselines swap names, a team has the smaller of its two allowances for both.
 
 ## Rules that must always hold
 1. Nobody is shown a reference count, a reference share or a raw index, in a reply, the log or a startup message, even from a damaged folder. That includes administrators. Two references with the same bins, minimum and rounded shares, of which both or neither are thin, give the same replies and log lines, whatever is asked and however often.
 2. My batch is answered only if it has exactly the baseline's bins, and every bin on both sides meets the baseline's minimum. If it does, I have allowance left, and the desk has room to count it and can save it, it's answered. Rounding never changes whether it's answered, or which refusal it gets.
-3. An answer has the right band and the bins that moved most against the rounded reference, from an index that's finite even if some bins are empty.
-4. No team gets more answers about a baseline in any one period than its allowance, however many connections or tokens it uses, and no team can use up another's. With the same options and an honest clock, no restart, kill, removal or reload changes that.
-5. Only an administrator can load, list or remove baselines, set a minimum or see a team's queries, and only a team that has logged in can ask about a batch.
+3. An answer has the right band and the bins that moved most against the rounded reference, from an index that's finite even if some bins are empty. A renamed baseline gives every batch the band and bins that it gave under its old name.
+4. No team gets more answers about a baseline in any one period than its allowance, however many connections or tokens it uses, and no team can use up another's. With the same options and an honest clock, no restart, kill, removal, reload or rename changes that.
+5. Only an administrator can load, list, rename or remove baselines, set a minimum or see a team's queries, and only a team that has logged in can ask about a batch.
 6. However full the desk is, a well-formed `check` gets a reply once its line has arrived, and no answer goes uncounted against the allowance. `baselines` and `remove` work too, and the desk starts again with the same memory limit.
-7. However the desk stopped, every baseline change that got `ok` is still in force, and every answer that was sent is still counted and recorded. No command takes effect in part.
+7. However the desk stopped, every baseline change that got `ok` is still in force, and every answer that was sent is still counted and recorded. No command takes effect in part, so a rename leaves the baseline under just one of its two names.
 8. The desk never starts empty in place of a folder that's damaged, unusable or in use. Tokens and batches' counts are never saved.
 
 ## Other rules
 - Every well-formed `check` of a baseline that exists uses up a query, even if it's refused for its bins. One that's refused with `over_allowance` or `full` doesn't.
 - If several refusals apply, the first of these is given: `no_such_baseline`, `over_allowance`, `full`, `wrong_bins`, `thin_batch`, `thin_reference`.
+- `rename` gives the first of these that applies, and changes nothing: `admins_only`, `no_such_baseline`, `name_taken`, `full`. It needs no free place among the 10,000.
+- A rename brings each team's used queries to the new name, and leaves them with the old name too. If the new name has some already, a team has at every moment the smaller of what the two names would have left it. They aren't added up, so renaming a baseline and back costs a team nothing.
 - A refusal never names a bin or gives the minimum, and a bad line is never quoted back or logged.
 - Bins that tie are listed in order of name. Three are listed even if none moved.
 - A batch or a reference whose counts are all 0 has no shares, and is an error.
 - A baseline that's thin by its own minimum can be loaded, and refuses every batch until its minimum is lowered.
-- `load` is refused with `full` once 70% of the server's memory is in use. So is a team's first query about a baseline at 73%, any query at 77%, and `minimum` at 79%. With under 64 MB, each comes up to 3 MB sooner, to leave room for the longest line. Removing a baseline frees its room at once, and a query stops taking room about a second after it comes back. The largest baseline takes about 100 KB, and each team takes about 300 bytes for each baseline that it has asked about in the last period.
+- `load` and `rename` are refused with `full` once 70% of the server's memory is in use. So is a team's first query about a baseline at 73%, any query at 77%, and `minimum` at 79%. With under 64 MB, each comes up to 3 MB sooner, to leave room for the longest line. Removing a baseline frees its room at once, and a query stops taking room about a second after it comes back. The largest baseline takes about 100 KB, and each team takes about 300 bytes for each baseline that it has asked about in the last period, and as much again for each new name that the baseline is given.
 - A refusal that uses up no query is replied to and logged even if it can't be saved. It may be missing from the recent queries after a crash, or if the memory or the disk had no room for it.
 - With an allowance over 64, a query may take up to a 64th of the period longer to come back. That goes by the options in force when it was made, and a team's first 63 queries about a baseline are always exact.
-- The recent queries are a team's last 100 answers and its last 100 refusals, so refusals can't push answers out. They leave out the batch's counts, and lines that were errors.
+- The recent queries are a team's last 100 answers and its last 100 refusals, so refusals can't push answers out. They leave out the batch's counts, and lines that were errors. Each keeps the name that it was asked under.
 - Several tokens may have the same team's name, and then share its allowance. A token can't be both a team's and an administrator's. Changing the tokens takes a restart. `queries` refuses a team that has no token now, though its queries are kept.
 - After a crash, up to the last minute of the run counts as time spent stopped, so it goes by the wall clock.
-- A command is logged when it's made. If it then can't be saved, `request not saved` is logged too, and `baselines` and `queries` may show it though a crash would undo it. While the disk is failing, `remove` may give `not_saved` in place of `no_such_baseline`.
+- A command is logged when it's made. If it then can't be saved, `request not saved` is logged too, and `baselines` and `queries` may show it though a crash would undo it. While the disk is failing, `remove` and `rename` may give `not_saved` in place of any refusal but `admins_only`.
 - A desk whose disk fills up keeps running, and starts if its journal can be opened.
 - Each team and each administrator may hold an equal part of the connections that the desk has room for, so none can shut out another. A login past that is refused with `too_many_logins`. The room depends on the server's memory and `ulimit -Hn`.
 - A team's lines are run 1,000 at once and then 100 a second, over all of its connections, so that it can't flood the log. The rest wait their turn, unless the server is stopping. Only 100 failed logins a minute are logged.

@@ -19,6 +19,8 @@ Baselines, minimums, used queries and recent queries are kept in the `--data` fo
 - **A wall clock that's set forward can bring queries back early at the next start.** While the desk runs, periods go by the steady clock. Time spent stopped goes by the wall clock, and is never less than zero.
 - A new `--allowance` or `--period` applies to the queries already used, though those that had already come back may have been forgotten.
 - If the folder is damaged, unusable or in use by another desk, the desk says which and exits with 1, without listening. To start afresh, remove the whole folder.
+- **Damage to the last writes is sure to be found only after a clean stop.** After a kill or a power cut, a journal that has lost its end looks like one whose last write was cut short, so the desk starts without those entries. So does one whose last write is damaged, if the crash came within a second of the command.
+- **A folder with no files in it is taken for a new one,** even if it once held a desk.
 
 With 10,000 of the largest baselines, a start takes about 5 seconds, and a rewrite holds up replies for under a second on a fast disk.
 
