@@ -120,6 +120,55 @@ fn Allowance.add(edit self, limit: Limit, now: DeskTime) {
   @groups.push(Group { first: now, last: now, count: 1 })
 }
 
+// Returns an allowance that at every moment leaves the smaller of what these two would. They aren't
+// added up, since both may hold the same queries, as when a baseline gets its old name back.
+pub fn Allowance.stricter(self, other: Allowance) -> Allowance {
+  claim every t: Int {
+    result.most_after(t) == max(@most_after(t), other.most_after(t))
+  }
+
+  claim if other.is_empty() { result == self }
+
+  if other.is_empty() { return self }
+
+  var both = @groups.map(group => (group, true)) + other.groups.map(group => (group, false))
+  prove every t: Int { side_after(both, true, t) == @most_after(t) }
+  prove every t: Int { side_after(both, false, t) == other.most_after(t) }
+  both.sort_by(((group, _)) => -group.last)
+  prove every t: Int { side_after(both, true, t) == @most_after(t) }
+  prove every t: Int { side_after(both, false, t) == other.most_after(t) }
+
+  // Going back in time, a query is kept only if it raises the larger of the two counts.
+  var kept = List<Group>(), ours = 0, theirs = 0
+  for at, (group, is_ours) in both {
+    invariant every t: Int {
+      count_after(kept, t) == max(side_after(both[..at], true, t), side_after(both[..at], false, t))
+    }
+
+    invariant every t: Int {
+      at == both.size
+        or t >= both[at].0.last
+        or (ours == side_after(both[..at], true, t) and theirs == side_after(both[..at], false, t))
+    }
+
+    before = max(ours, theirs)
+    if is_ours { ours += group.count } else { theirs += group.count }
+    added = max(ours, theirs) - before
+    if added > 0 { kept.push(Group { ..group, count: added }) }
+  }
+
+  prove every t: Int { count_after(kept.reversed(), t) == count_after(kept, t) }
+  Allowance { groups: kept.reversed() }
+}
+
+spec fn count_after(groups: [Group], t: Int) -> Int {
+  groups.sum(group => if group.last > t { group.count } else { 0 })
+}
+
+spec fn side_after(both: [(Group, Bool)], side: Bool, t: Int) -> Int {
+  both.sum(((group, is_ours)) => if is_ours == side and group.last > t { group.count } else { 0 })
+}
+
 // Whether this is `before`, without at most the queries that were made until the cutoff.
 pub spec fn Allowance.is_left_of(self, before: Allowance, cutoff: Int) -> Bool {
   every limit: Limit {

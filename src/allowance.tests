@@ -67,3 +67,50 @@ test "a new limit applies to the queries that were used under the old one" {
   expect allowance.wait(Limit { n: 2, per: 1m }, now) == 58s
   expect allowance.wait(Limit { n: 2, per: 2s }, now) is none
 }
+
+// Asks after each pause, and returns what that has used.
+fn used_after(pauses: [Duration], limit: Limit) -> Allowance {
+  var allowance = Allowance(), now = 0s
+  for pause in pauses {
+    now += pause
+    _ = allowance.ask(limit, now)
+  }
+
+  allowance
+}
+
+fn expect_longer_wait(one: Allowance, other: Allowance, limit: Limit, now: Duration) {
+  waits = [one, other].filter_map(allowance => allowance.wait(limit, now.micros()))
+  expect one.stricter(other).wait(limit, now.micros()) == waits.max()
+}
+
+// A restart may bring any limit, so each is tried.
+test "the stricter of two allowances gives the longer wait" (
+  first: List<Pause>,
+  second: List<Pause>,
+) {
+  limit = Limit { n: 4, per: 30s }
+  one = used_after(first.map(pause => Duration.from_seconds(pause)), limit)
+  other = used_after(second.map(pause => Duration.from_seconds(pause)), limit)
+  latest = Duration.from_seconds(max(first.sum(), second.sum()))
+  for n in 1..=5 {
+    for seconds in 0..=30 by 5 {
+      expect_longer_wait(one, other, Limit { n, per: 30s }, latest + Duration.from_seconds(seconds))
+    }
+  }
+
+  expect one.stricter(one) == one
+}
+
+test "it does so too when queries share groups" {
+  limit = Limit { n: 300, per: 64s }
+  one = used_after(List.filled(300, 130ms), limit)
+  other = used_after([10s] + List.filled(250, 100ms), limit)
+  for n in [1, 64, 100, 251, 300] {
+    for seconds in 39..110 {
+      expect_longer_wait(one, other, Limit { n, per: 64s }, Duration.from_seconds(seconds))
+    }
+  }
+
+  expect one.stricter(one) == one
+}
