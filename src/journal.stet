@@ -14,6 +14,7 @@ pub type Edit =
   | allowance(team: Name, baseline: Name, allowance: Allowance)
   | forgetting(keys: List<(Name, Name)>, cutoff: Int)
   | query(team: Name, query: Query)
+  | renaming(old_name: Name, new_name: Name, teams: List<Name>)  // Those with used queries.
 
 // An entry is saved whole or not at all, so each command has just one.
 pub data Entry { at: Reading, edits: List<Edit> }

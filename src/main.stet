@@ -35,6 +35,7 @@ claim never uses Shared except [
   talk.query,
   talk.load,
   talk.set_minimum,
+  talk.rename,
   talk.remove,
   talk.list_baselines,
   talk.list_queries,
@@ -45,6 +46,8 @@ claim never uses Shared except [
 // A baseline is changed only by the command that asks for that.
 claim never uses State.load except [talk.load]
 claim never uses State.set_minimum except [talk.set_minimum]
+claim never uses State.rename except [talk.rename]
+claim never uses State.move_baseline except [State.rename, State.restore]
 claim never uses State.remove except [talk.remove]
 
 // Queries are forgotten only when they've come back, and the journal is replayed only at startup.

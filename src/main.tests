@@ -199,6 +199,152 @@ test "of several removals at once, just one gets ok" {
   })
 }
 
+// ## Renaming a baseline
+
+// Returns the line that checks the usual batch of ages against this baseline.
+fn check_of(name: Str) -> Text { check_ages.replace("ages", name) }
+
+// These go on from each other, with the default options.
+test "a desk goes on through renames, refused renames and restarts" {
+  with_options([], () => {
+    log_in_team("red", "red")
+    check_mistyped_name()
+    check_rename_and_kill()
+    check_refused_renames()
+    check_names_in_recent_queries()
+    check_old_name_loaded_again()
+  })
+}
+
+fn check_mistyped_name() {
+  expect send("ada", load_ages.replace("ages", "agse")) == "ok"
+  since = checkpoint()
+  expect send("ada", "rename agse ages") == "ok"
+  expect since.log_lines() == [`info: baseline renamed admin="ada" baseline="agse" new_name="ages"`]
+
+  expect send("red", check_ages) == ages_answer
+  expect code(send("red", check_of("agse"))) == "refused no_such_baseline"
+  for line in ["minimum agse 5", "remove agse"] {
+    expect code(send("ada", line)) == "refused no_such_baseline"
+  }
+
+  expect send("ada", "baselines") == "ok 1\nages 10 4"
+}
+
+fn check_rename_and_kill() {
+  expect send("ada", "load t 10 d=15 c=15 b=15 a=15") == "ok"
+  expect send("ada", "rename t Z") == "ok"
+  restart(:kill, "")
+  expect send("ada", "baselines") == "ok 2\nZ 10 4\nages 10 4"
+  expect send("red", "check Z a=15 b=15 c=15 d=15") == "ok shifting b d a"
+  expect send("ada", "minimum Z 1") == "ok"
+  expect send("red", "check Z a=15 b=15 c=15 d=15") == "ok stable a b c"
+}
+
+fn check_refused_renames() {
+  for (connection, line, reply) in [
+    ("ada", "rename Z ages", "refused name_taken"),
+    ("ada", "rename Z Z", "refused name_taken"),
+    ("ada", "rename t ages", "refused no_such_baseline"),
+    ("ada", "rename t t", "refused no_such_baseline"),
+    ("red", "rename Z y", "refused admins_only"),
+    ("red", "rename t y", "refused admins_only"),
+    ("ada", "rename Z", "error bad_command"),
+    ("ada", "rename Z y x", "error bad_command"),
+    ("ada", "rename Z a=b", "error bad_name"),
+    ("ada", "rename a=b y", "error bad_name"),
+  ] {
+    expect code(send(connection, line)) == reply
+  }
+
+  expect code(send("ada", "rename Z {"x".repeat(65)}")) == "error bad_name"
+  expect send("ada", "rename").contains("`rename OLD NEW`")
+  expect send("ada", "baselines") == "ok 2\nZ 1 4\nages 10 4"
+}
+
+fn check_names_in_recent_queries() {
+  expect send("ada", "rename Z z") == "ok"
+  listed = send("ada", "queries red")
+  expect listed.lines()[0] == "ok 4"
+  expect listed.lines()[1..].map(line => line.cut(' ').1 else "") == [
+    "ages shifting young unknown middle",
+    "agse refused no_such_baseline",
+    "Z shifting b d a",
+    "Z stable a b c",
+  ]
+}
+
+fn check_old_name_loaded_again() {
+  expect send("ada", "load agse 1 a=5 b=5") == "ok"
+  restart(:sigterm, "")
+  log_in_team("blue", "blue")
+  expect send("blue", "check agse a=5 b=5") == "ok stable a b"
+  expect send("blue", check_ages) == ages_answer
+  expect send("ada", "baselines") == "ok 3\nages 10 4\nagse 1 2\nz 1 4"
+}
+
+test "a rename brings each team's used queries with it, and any stop keeps them" {
+  (how, restarts) = (each(Stop.all), each(0..3))
+  with_baseline(() => {
+    for _ in 0..3 { expect send("red", check_ages) == ages_answer }
+    log_in_team("blue", "blue")
+    expect send("blue", check_ages) == ages_answer
+    close("blue")
+    for line in ["rename ages x", "rename x years"] { expect send("ada", line) == "ok" }
+
+    // The first start replays the renames, and the second reads the journal that it rewrote.
+    for _ in 0..restarts { restart(how) }
+    log_in_team("blue", "blue")
+    expect_answers_left("red", 2, "years")
+    expect_answers_left("blue", 4, "years")
+  })
+}
+
+test "renaming a baseline and back neither refills a query nor counts one twice" {
+  with_baseline(() => {
+    for _ in 0..2 { expect send("red", check_ages) == ages_answer }
+    wait(30s)
+    expect send("ada", "rename ages years") == "ok"
+    expect send("red", check_of("years")) == ages_answer
+    expect send("ada", "rename years ages") == "ok"
+    expect_answers_left("red", 2)
+
+    // The first two come back when they would have.
+    wait(29s)
+    expect_answers_left("red", 0)
+    wait(1s)
+    expect_answers_left("red", 2)
+  })
+}
+
+test "a rename doesn't refill a name that's loaded again, or that another baseline is given" {
+  (leaving, is_renamed_in) = (each("remove ages", "rename ages years"), each(false, true))
+  with_baseline(() => {
+    for _ in 0..3 { expect send("red", check_ages) == ages_answer }
+    expect send("ada", leaving) == "ok"
+    if is_renamed_in {
+      expect send("ada", load_ages.replace("ages", "fresh")) == "ok"
+      expect send("red", check_of("fresh")) == ages_answer
+      expect send("ada", "rename fresh ages") == "ok"
+    } else {
+      expect send("ada", load_ages) == "ok"
+    }
+
+    expect_answers_left("red", 2)
+  })
+}
+
+test "with no room to load, a rename is refused as full, unless another refusal applies" {
+  with_baseline(() => {
+    runtime.simulate_memory_shortage(true)
+    expect code(send("red", "rename ages years")) == "refused admins_only"
+    expect code(send("ada", "rename heights ages")) == "refused no_such_baseline"
+    expect code(send("ada", "rename ages ages")) == "refused name_taken"
+    expect code(send("ada", "rename ages years")) == "refused full"
+    expect send("ada", "baselines") == "ok 1\nages 10 4"
+  })
+}
+
 // ## Rounding the reference
 
 const even_batch = "check t a=15 b=15 c=15 d=15"
@@ -839,9 +985,9 @@ test "the state is kept in the folder that --data names, which is data by defaul
   })
 }
 
-fn expect_answers_left(team: Str, left: Int) {
-  for _ in 0..left { expect send(team, check_ages) == ages_answer }
-  expect code(send(team, check_ages)) == "refused over_allowance"
+fn expect_answers_left(team: Str, left: Int, baseline: Str = "ages") {
+  for _ in 0..left { expect send(team, check_of(baseline)) == ages_answer }
+  expect code(send(team, check_of(baseline))) == "refused over_allowance"
 }
 
 // These go on from each other, with the default options.
@@ -1231,6 +1377,7 @@ test "a team can't do an administrator's work" {
     log_in_team("red", "red")
     expect code(send("red", "load ages 0 young=1 old=1")) == "refused admins_only"
     expect code(send("red", "minimum ages 0")) == "refused admins_only"
+    expect code(send("red", "rename ages years")) == "refused admins_only"
     expect code(send("red", "remove ages")) == "refused admins_only"
     expect code(send("red", "baselines")) == "refused admins_only"
     expect code(send("red", "queries blue")) == "refused admins_only"

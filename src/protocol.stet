@@ -9,7 +9,8 @@ pub const max_line_size = 128 << 10
 pub const max_login_size = 1 << 10
 
 const usage = "`check BASELINE BIN=COUNT ...`, `load BASELINE MINIMUM BIN=COUNT ...`, "
-  + "`minimum BASELINE MINIMUM`, `remove BASELINE`, `baselines`, `queries TEAM` and `quit`"
+  + "`minimum BASELINE MINIMUM`, `rename OLD NEW`, `remove BASELINE`, `baselines`, "
+  + "`queries TEAM` and `quit`"
 
 // The first line of a connection.
 pub data Login { role: Role, token: Text }
@@ -18,6 +19,7 @@ pub type Command =
   | query(name: Name, batch: Histogram)
   | load(name: Name, baseline: Baseline)
   | set_minimum(name: Name, minimum: Count)
+  | rename(old_name: Name, new_name: Name)
   | remove(name: Name)
   | list_baselines
   | list_queries(team: Name)
@@ -55,6 +57,7 @@ pub fn parse_command(line: [u8]) -> Command uses nothing {
       :load(parse_name(name), Baseline(parse_histogram(words[3..]), parse_count(minimum)))
     }
     ["minimum", name, minimum] => :set_minimum(parse_name(name), parse_count(minimum))
+    ["rename", old_name, new_name] => :rename(parse_name(old_name), parse_name(new_name))
     ["remove", name] => :remove(parse_name(name))
     ["baselines"] => :list_baselines
     ["queries", team] => :list_queries(parse_name(team))
@@ -111,6 +114,8 @@ spec fn spells(words: [Str], command: Command) -> Bool {
       and words[0] == "minimum"
       and words[1] == name
       and spells_count(words[2], minimum)
+    :rename(old_name, new_name) =>
+      words.size == 3 and words[0] == "rename" and words[1] == old_name and words[2] == new_name
     :remove(name) => words.size == 2 and words[0] == "remove" and words[1] == name
     :list_baselines => words.size == 1 and words[0] == "baselines"
     :list_queries(team) => words.size == 2 and words[0] == "queries" and words[1] == team

@@ -41,6 +41,7 @@ test "there can be 1,000 bins and no more" {
 // The claims say what a command holds, but would let every line be turned away.
 test "any names and counts can be sent" (name: Name, minimum: Count, bins: List<Bin>) {
   expect parse_command("minimum {name} {minimum}") is :set_minimum(_, _)
+  expect parse_command("rename {name} {name}") is :rename(_, _)
   expect parse_command("remove {name}") is :remove(_)
   expect parse_command("queries {name}") is :list_queries(_)
 

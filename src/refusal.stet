@@ -14,9 +14,11 @@ pub table Refusal  | explanation: Str {
   full             | "the desk has no room for another baseline"
   full_for_query   | "the desk has no room to count this query"
   full_for_minimum | "the desk has no room to change a minimum"
+  full_for_rename  | "the desk has no room to rename a baseline"
+  name_taken       | "a baseline already has that name"
 }
 
 // The word for it in a reply and in the log.
 pub fn Refusal.code(self) -> Str {
-  if self is :full_for_query | :full_for_minimum { "full" } else { @name }
+  if self is :full_for_query | :full_for_minimum | :full_for_rename { "full" } else { @name }
 }

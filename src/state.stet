@@ -32,13 +32,13 @@ pub type State {
   claim every method { @query_limit == old @query_limit }
   claim every method except [resume] { @clock == old @clock }
 
-  // Only a query, or its coming back, changes an allowance.
-  claim every method except [query, forget, restore] {
+  // Only a query, its coming back, or a rename changes an allowance.
+  claim every method except [query, forget, rename, move_baseline, restore] {
     every key: (Name, Name) { identical(@allowances.get(key), (old @allowances).get(key)) }
   }
 
   // Only an administrator's commands change a baseline.
-  claim every method except [load, set_minimum, remove, restore] {
+  claim every method except [load, set_minimum, rename, move_baseline, remove, restore] {
     every name: Name { identical(@baselines.get(name), (old @baselines).get(name)) }
   }
 
@@ -90,6 +90,75 @@ pub fn State.set_minimum(edit self, _admin: Admin, name: Name, minimum: Count) {
 
   edit baseline = @baselines.get_to_edit(name) else fail Refusal.no_such_baseline
   baseline.minimum = minimum
+}
+
+// Returns the teams whose used queries went with the baseline, so that a replay needn't find them.
+pub fn State.rename(
+  edit self,
+  _admin: Admin,
+  old_name: Name,
+  new_name: Name,
+  has_room: Bool,
+) -> List<Name> {
+  // A refusal is the first that applies, and changes nothing.
+  claim if not (old @baselines).has(old_name) {
+    fails Refusal.no_such_baseline
+  } else if (old @baselines).has(new_name) {
+    fails Refusal.name_taken
+  } else if not has_room {
+    fails Refusal.full_for_rename
+  } else {
+    succeeds
+  }
+
+  claim if fails { identical(self, old self) }
+
+  // It's the same baseline, under just the new name, and it takes no other's place.
+  claim if succeeds {
+    identical(@baselines.get(new_name), (old @baselines).get(old_name))
+      and not @baselines.has(old_name)
+      and @baselines.size() == (old @baselines).size()
+  }
+
+  claim every other: Name {
+    other == old_name
+      or other == new_name
+      or identical(@baselines.get(other), (old @baselines).get(other))
+  }
+
+  // Each team has the smaller of what the two names had left it, now and later.
+  claim if succeeds {
+    every team: Name, now: DeskTime {
+      @queries_left(team, new_name, now) == min(
+        (old self).queries_left(team, old_name, now),
+        (old self).queries_left(team, new_name, now),
+      )
+    }
+  }
+
+  // The old name keeps its used queries too, or loading the baseline again would refill them.
+  claim every key: (Name, Name) {
+    key.1 == new_name or identical(@allowances.get(key), (old @allowances).get(key))
+  }
+
+  if not @baselines.has(old_name) { fail Refusal.no_such_baseline }
+  if @baselines.has(new_name) { fail Refusal.name_taken }
+  if not has_room { fail Refusal.full_for_rename }
+
+  teams = @allowances.keys_where((key, _) => key.1 == old_name).map(key => key.0)
+  @move_baseline(old_name, new_name, teams)
+  teams
+}
+
+fn State.move_baseline(edit self, old_name: Name, new_name: Name, teams: [Name]) {
+  require @baselines.has(old_name) and not @baselines.has(new_name)
+
+  @baselines.put(new_name, @baselines.at(old_name))
+  @baselines.remove(old_name)
+  for team in teams {
+    used = @allowance(team, old_name).stricter(@allowance(team, new_name))
+    @allowances.put((team, new_name), used)
+  }
 }
 
 pub fn State.remove(edit self, _admin: Admin, name: Name) {
@@ -275,6 +344,10 @@ pub fn State.restore(edit self, saved: Edit) -> Bool uses nothing {
     :minimum(name, minimum) => {
       edit baseline = @baselines.get_to_edit(name) else return false
       baseline.minimum = minimum
+    }
+    :renaming(old_name, new_name, teams) => {
+      if not @baselines.has(old_name) or @baselines.has(new_name) { return false }
+      @move_baseline(old_name, new_name, teams)
     }
     :removal(name) => {
       if not @baselines.has(name) { return false }

@@ -91,6 +91,7 @@ fn run_session(edit connection: listener.Connection, caller: Caller, accounts: A
     query,
     load,
     set_minimum,
+    rename,
     remove,
     report_bad_line,
     report_refusal,
@@ -210,6 +211,12 @@ fn respond(caller: Caller, line: [u8], accounts: Accounts) -> Reply? {
       and (n, m) == (name, minimum)
   }
 
+  claim before rename(admin, old_name, new_name) {
+    caller == :admin(admin)
+      and last protocol.parse_command(line) returned :rename(o, n)
+      and (o, n) == (old_name, new_name)
+  }
+
   claim before remove(admin, name) {
     caller == :admin(admin) and last protocol.parse_command(line) returned :remove(n) and n == name
   }
@@ -230,6 +237,7 @@ fn respond(caller: Caller, line: [u8], accounts: Accounts) -> Reply? {
     any query returned made { identical(made, reply) }
       or any load returned made { identical(made, reply) }
       or any set_minimum returned made { identical(made, reply) }
+      or any rename returned made { identical(made, reply) }
       or any remove returned made { identical(made, reply) }
       or any list_baselines returned made { identical(made, reply) }
       or any list_queries returned made { identical(made, reply) }
@@ -246,6 +254,7 @@ fn respond(caller: Caller, line: [u8], accounts: Accounts) -> Reply? {
       :query(name, batch) => query(caller.as_team(), name, batch)
       :load(name, baseline) => load(caller.as_admin(), name, baseline)
       :set_minimum(name, minimum) => set_minimum(caller.as_admin(), name, minimum)
+      :rename(old_name, new_name) => rename(caller.as_admin(), old_name, new_name)
       :remove(name) => remove(caller.as_admin(), name)
       :list_baselines => list_baselines(caller.as_admin())
       :list_queries(team) => list_queries(caller.as_admin(), team, accounts)
@@ -271,6 +280,7 @@ spec fn was_refused() -> Bool {
     or query failed _
     or load failed _
     or set_minimum failed _
+    or rename failed _
     or remove failed _
     or list_queries failed _
 }
@@ -484,6 +494,47 @@ fn set_minimum(admin: Admin, name: Name, minimum: Count) -> Reply {
   if not change.was_made { fail NotSaved { baseline: name } }
   logging.info("minimum set", [("admin", "{admin.name}"), ("baseline", "{name}")])
   :once_saved("ok", name)
+}
+
+fn rename(admin: Admin, old_name: Name, new_name: Name) -> Reply {
+  claim before State.rename(_, _, from, to, given_room) {
+    (from, to) == (old_name, new_name) and last room.can_load returned given_room
+  }
+
+  claim if succeeds {
+    result is :once_saved(text, _)
+      and ((State.rename returned _ and text == "ok")
+        or (State.rename failed _ and report_refusal returned text))
+  }
+
+  claim saving.change.calls.size <= 1
+  claim every saving.change<()> returned change { change.was_made or fails NotSaved(_) }
+
+  has_room = room.can_load()
+  change = saving.change((state, edits) => {
+    // What's committed is what `rename` made of the state, and nothing else.
+    claim before State.rename(given, _, _, _, _) { identical(given, old state) }
+    claim if succeeds {
+      any State.rename(after, _, _, _, _) returned moved {
+        identical(state, after)
+          and identical(edits, old edits + [Edit.renaming(old_name, new_name, moved)])
+      }
+    }
+
+    teams = state.rename(admin, old_name, new_name, has_room)
+    edits.push(:renaming(old_name, new_name, teams))
+  }) catch reason {
+    // A name may be missing or taken only through an earlier change that a crash could still undo.
+    return :once_saved(report_refusal("{admin.name}", reason), old_name)
+  }
+
+  if not change.was_made { fail NotSaved { baseline: old_name } }
+  logging.info("baseline renamed", [
+    ("admin", "{admin.name}"),
+    ("baseline", "{old_name}"),
+    ("new_name", "{new_name}"),
+  ])
+  :once_saved("ok", old_name)
 }
 
 fn remove(admin: Admin, name: Name) -> Reply {
