@@ -334,6 +334,43 @@ test "a rename doesn't refill a name that's loaded again, or that another baseli
   })
 }
 
+test "of several renames at once, from one name or to one name, just one gets ok" {
+  (lines, refusal) = each(
+    (["rename ages x", "rename ages y"], "refused no_such_baseline"),
+    (["rename ages x", "rename pets x"], "refused name_taken"),
+  )
+  with_baseline(() => {
+    expect send("ada", "load pets 1 cat=5 dog=5") == "ok"
+    for i in 0..2 {
+      expect send("ada-{i}", "login admin {token_of("ada")}") == "ok ada"
+    }
+
+    replies = simulate(only: [], () => tasks.map_index(2, i => code(send("ada-{i}", lines[i]))))
+    expect replies.sorted() == ["ok", refusal]
+    expect send("ada", "baselines").starts_with("ok 2\n")
+  })
+}
+
+test "queries under both names during a rename share one allowance" {
+  with_baseline(() => {
+    for i in 0..8 { log_in_team("red-{i}", "red") }
+    (replies, renamed) = simulate(
+      only: [],
+      () => tasks.all(
+        () => tasks.map_index(
+          8,
+          i => send("red-{i}", if i < 4 { check_ages } else { check_of("x") }),
+        ),
+        () => send("ada", "rename ages x"),
+      ),
+    )
+    expect renamed == "ok"
+    answers = replies.count(reply => reply == ages_answer)
+    expect answers <= 5
+    expect_answers_left("red", 5 - answers, "x")
+  })
+}
+
 test "with no room to load, a rename is refused as full, unless another refusal applies" {
   with_baseline(() => {
     runtime.simulate_memory_shortage(true)
@@ -823,6 +860,7 @@ type Step =
   | check(TeamToken, BaselineName, Shape, repeats: Repeats)
   | load(BaselineName, Minimum, Shape)
   | set_minimum(BaselineName, Minimum)
+  | rename(from: BaselineName, to: BaselineName)
   | remove(BaselineName)
   | pause
   | restart(Stop)
@@ -867,6 +905,32 @@ fn Model.check(edit self, team: Str, baseline: BaselineName, batch: Shape) -> Te
   }
 }
 
+// Each team's latest query under the new name is the later of its latest under the two names, and
+// so on back.
+fn Model.rename(edit self, from: BaselineName, to: BaselineName) -> Text {
+  if not @baselines.has(from) { return "refused no_such_baseline" }
+  if @baselines.has(to) { return "refused name_taken" }
+  if @is_short_of_memory { return "refused full" }
+
+  @baselines[to] = @baselines.swap_remove(from) else panic("it was just found")
+  for team in ["red", "blue"] {
+    (brought, found) = (@minutes(team, from), @minutes(team, to))
+    @spent.retain(past => past.team != team or past.baseline != to)
+    for i in 0..max(brought.size, found.size) {
+      minute = max(brought.get(i) else 0, found.get(i) else 0)
+      @spent.push(ModelQuery { team, baseline: to, minute })
+    }
+  }
+
+  "ok"
+}
+
+// The latest is first.
+fn Model.minutes(self, team: Str, baseline: BaselineName) -> List<Int> {
+  asked = @spent.filter(past => past.team == team and past.baseline == baseline)
+  asked.map(past => past.minute).sorted().reversed()
+}
+
 fn Model.listing(self) -> Text {
   lines = @baselines.map((name, kept) => "\n{name.name} {kept.minimum} {kept.shape.bin_count}")
   "ok {lines.size}{lines.sorted().join("")}"
@@ -902,6 +966,9 @@ test "the desk agrees with a plain model" (first: Shape, minimum: Minimum, steps
           reply = code(send("ada", "minimum {name.name} {lowest}"))
           expect reply == if model.baselines.has(name) { "ok" } else { "refused no_such_baseline" }
           if edit model.baselines.get(name) is some(baseline) { baseline.minimum = lowest }
+        }
+        :rename(from, to) => {
+          expect code(send("ada", "rename {from.name} {to.name}")) == model.rename(from, to)
         }
         :remove(name) => {
           reply = code(send("ada", "remove {name.name}"))
@@ -1193,6 +1260,7 @@ test "a command that can't be saved gets not_saved, and shows nothing of an answ
     ("red", "check ages young=1"),
     ("ada", "load ages 5 a=5 b=5"),
     ("ada", "minimum ages 5"),
+    ("ada", "rename ages years"),
     ("ada", "remove ages"),
   )
   with_baseline(() => {
@@ -1236,12 +1304,11 @@ test "a failing disk doesn't stop the listings, or a refusal that uses up no que
   })
 }
 
-test "a removal that wasn't saved doesn't pass for done when it's sent again" {
+test "a removal or a rename that wasn't saved doesn't pass for done when it's sent again" {
+  line = each("remove ages", "rename ages years")
   with_baseline(() => {
     set_disk_fault(:error)
-    for _ in 0..2 {
-      expect code(send_slowly("ada", "remove ages")) == "error not_saved"
-    }
+    for _ in 0..2 { expect code(send_slowly("ada", line)) == "error not_saved" }
 
     set_disk_fault(:ok)
   })
@@ -1275,6 +1342,22 @@ test "whatever fails, what got ok is kept, and no team gets more than its allowa
     recorded = send("ada", "queries red").count(" ages shifting")
     expect checks.count(reply => reply == ages_answer) <= recorded <= 2
     expect_answers_left("red", 2 - recorded)
+  })
+}
+
+test "whatever fails, a renamed baseline has just one name, and the new one if it got ok" {
+  with_options([], () => {
+    expect send("ada", load_ages) == "ok"
+    log_in_team("red", "red")
+    for _ in 0..3 { expect send("red", check_ages) == ages_answer }
+    reply = simulate(() => send("ada", "rename ages years"))
+
+    restart(:power_cut, "")
+    listed = send("ada", "baselines")
+    name = if listed.contains("years") { "years" } else { "ages" }
+    expect listed == "ok 1\n{name} 10 4"
+    expect reply != "ok" or name == "years"
+    expect_answers_left("red", 2, name)
   })
 }
 
