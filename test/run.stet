@@ -82,6 +82,20 @@ fn check_full_desk(admin: net.Conn) {
   expect_reply(admin, "load two-more 1 a=1", "refused full")
 }
 
+fn check_rename_needs_no_place(port: net.Port) {
+  server = start_server(port, "renamed", [])
+  admin = log_in(port, "admin", admin_token)
+  for lines in List.filled_by(10_000, i => "load n{i} 1 a=5 b=5").chunks(100) {
+    _ = ask_all(admin, lines)
+  }
+
+  expect_reply(admin, "rename n0 first", "ok")
+  expect_reply(admin, "load n0 1 a=5 b=5", "refused full:")
+  listed = list_baselines(admin)
+  if listed.size != 10_000 or listed[0] != "first 1 2" { panic("the new name wasn't listed") }
+  stop_server(server)
+}
+
 // Returns the connections that were let in, out of 200.
 fn log_in_all(port: net.Port, role: Str, token: Str) -> List<net.Conn> {
   var clients = List<net.Conn>()
@@ -275,6 +289,42 @@ fn check_full_desk_restarts(port: net.Port) {
   stop_server(restarted)
 }
 
+// Each rename gives 60 teams' used queries another name, until they take what room is left.
+fn check_renames_fill_desk(port: net.Port) {
+  teams = numbered_teams(60)
+  server = start_server(port, "renames", [memory("32M")], teams: teams)
+  admin = log_in(port, "admin", admin_token)
+  large_count = load_until_full(admin)
+  for i in 1..=20 { expect_reply(admin, "remove {long_name(i)}", "ok") }
+  for team in 0..60 {
+    _ = ask_all(
+      log_in(port, "team", numbered_token(team)),
+      List.filled(60, "check {long_name(0)} a=1"),
+    )
+  }
+
+  var name = long_name(0)
+  for i in large_count..large_count + 1_000 {
+    [reply] =
+      ask_all(admin, ["rename {name} {long_name(i)}"]) else panic("one line got two replies")
+    if reply.starts_with("refused full:") { break }
+    if reply != "ok" { panic("expected ok, but got {reply}") }
+    name = long_name(i)
+  }
+
+  if name == long_name(0) { panic("there was no room for even one rename") }
+  expect_reply(admin, "load small 1 a=1", "refused full:")
+  stop_server(server)
+
+  restarted = start_server(port, "renames", [memory("32M")], teams: teams)
+  for team in 0..60 {
+    client = log_in(port, "team", numbered_token(team))
+    expect_reply(client, "check {name} a=1", "refused over_allowance")
+  }
+
+  stop_server(restarted)
+}
+
 // The short period begins once the desk is full, so a slow disk can't keep it from filling.
 fn check_queries_come_back(port: net.Port) {
   teams = numbered_teams(30)
@@ -427,10 +477,12 @@ fn main() {
   stop_server(server)
 
   check_folder(port)
+  check_rename_needs_no_place(port)
   check_crowded_desk(port + 1)
   check_flooded_log(port + 2)
   check_desk_short_of_memory(port + 3)
   check_full_desk_restarts(port)
+  check_renames_fill_desk(port)
   check_queries_come_back(port)
   check_longest_list(port)
   limits: List<Setting> = ["16M", "20M", "32M", "48M"]
