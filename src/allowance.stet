@@ -120,16 +120,21 @@ fn Allowance.add(edit self, limit: Limit, now: DeskTime) {
   @groups.push(Group { first: now, last: now, count: 1 })
 }
 
+pub spec fn Allowance.is_stricter_of(self, one: Allowance, other: Allowance) -> Bool {
+  every t: Int {
+    @most_after(t) == max(one.most_after(t), other.most_after(t))
+  }
+    and (not (other.is_empty() or other == one) or self == one)
+    and (not one.is_empty() or self == other)
+}
+
 // Returns an allowance that at every moment leaves the smaller of what these two would. They aren't
 // added up, since both may hold the same queries, as when a baseline gets its old name back.
 pub fn Allowance.stricter(self, other: Allowance) -> Allowance {
-  claim every t: Int {
-    result.most_after(t) == max(@most_after(t), other.most_after(t))
-  }
+  claim result.is_stricter_of(self, other)
 
-  claim if other.is_empty() { result == self }
-
-  if other.is_empty() { return self }
+  if other.is_empty() or other == self { return self }
+  if @is_empty() { return other }
 
   var both = @groups.map(group => (group, true)) + other.groups.map(group => (group, false))
   prove every t: Int { side_after(both, true, t) == @most_after(t) }

@@ -113,18 +113,7 @@ pub fn State.rename(
 
   claim if fails { identical(self, old self) }
 
-  // It's the same baseline, under just the new name, and it takes no other's place.
-  claim if succeeds {
-    identical(@baselines.get(new_name), (old @baselines).get(old_name))
-      and not @baselines.has(old_name)
-      and @baselines.size() == (old @baselines).size()
-  }
-
-  claim every other: Name {
-    other == old_name
-      or other == new_name
-      or identical(@baselines.get(other), (old @baselines).get(other))
-  }
+  claim if succeeds { @has_renamed(old self, old_name, new_name) }
 
   // Each team has the smaller of what the two names had left it, now and later.
   claim if succeeds {
@@ -133,6 +122,13 @@ pub fn State.rename(
         (old self).queries_left(team, old_name, now),
         (old self).queries_left(team, new_name, now),
       )
+    }
+  }
+
+  claim if succeeds {
+    every team: Name {
+      @allowance(team, new_name)
+        .is_stricter_of((old self).allowance(team, old_name), (old self).allowance(team, new_name))
     }
   }
 
@@ -145,20 +141,67 @@ pub fn State.rename(
   if @baselines.has(new_name) { fail Refusal.name_taken }
   if not has_room { fail Refusal.full_for_rename }
 
-  teams = @allowances.keys_where((key, _) => key.1 == old_name).map(key => key.0)
+  teams = @teams_that_used(old_name)
   @move_baseline(old_name, new_name, teams)
   teams
+}
+
+fn State.teams_that_used(self, name: Name) -> List<Name> {
+  claim every team: Name { result.has(team) or not @allowances.has((team, name)) }
+
+  keys = @allowances.keys_where((key, _) => key.1 == name)
+  prove every key: (Name, Name) { not @allowances.has(key) or key.1 != name or keys.has(key) }
+  keys.map(key => key.0)
 }
 
 fn State.move_baseline(edit self, old_name: Name, new_name: Name, teams: [Name]) {
   require @baselines.has(old_name) and not @baselines.has(new_name)
 
+  claim @has_renamed(old self, old_name, new_name)
+  claim every key: (Name, Name) {
+    key.1 == new_name or identical(@allowances.get(key), (old @allowances).get(key))
+  }
+
+  claim every team: Name {
+    @has_carried_over(old self, team, old_name, new_name, teams.has(team))
+  }
+
   @baselines.put(new_name, @baselines.at(old_name))
   @baselines.remove(old_name)
-  for team in teams {
+  for at, team in teams {
+    invariant every each: Name {
+      @has_carried_over(old self, each, old_name, new_name, teams[..at].has(each))
+    }
+
     used = @allowance(team, old_name).stricter(@allowance(team, new_name))
     @allowances.put((team, new_name), used)
   }
+}
+
+// It's the same baseline, under just the new name, and it takes no other's place.
+spec fn State.has_renamed(self, before: State, from: Name, to: Name) -> Bool {
+  identical(@baselines.get(to), before.baselines.get(from))
+    and not @baselines.has(from)
+    and @baselines.size() == before.baselines.size()
+    and every other: Name {
+      other == from or other == to or identical(@baselines.get(other), before.baselines.get(other))
+    }
+}
+
+spec fn State.has_carried_over(
+  self,
+  before: State,
+  team: Name,
+  from: Name,
+  to: Name,
+  is_due: Bool,
+) -> Bool {
+  @allowance(team, from) == before.allowance(team, from)
+    and if is_due {
+      @allowance(team, to).is_stricter_of(before.allowance(team, from), before.allowance(team, to))
+    } else {
+      @allowance(team, to) == before.allowance(team, to)
+    }
 }
 
 pub fn State.remove(edit self, _admin: Admin, name: Name) {
