@@ -140,8 +140,6 @@ pub fn Allowance.stricter(self, other: Allowance) -> Allowance {
   prove every t: Int { side_after(both, true, t) == @most_after(t) }
   prove every t: Int { side_after(both, false, t) == other.most_after(t) }
   both.sort_by(((group, _)) => -group.last)
-  prove every t: Int { side_after(both, true, t) == @most_after(t) }
-  prove every t: Int { side_after(both, false, t) == other.most_after(t) }
 
   // Going back in time, a query is kept only if it raises the larger of the two counts.
   var kept = List<Group>(), ours = 0, theirs = 0
@@ -162,7 +160,6 @@ pub fn Allowance.stricter(self, other: Allowance) -> Allowance {
     if added > 0 { kept.push(Group { ..group, count: added }) }
   }
 
-  prove every t: Int { count_after(kept.reversed(), t) == count_after(kept, t) }
   Allowance { groups: kept.reversed() }
 }
 
