@@ -15,7 +15,7 @@ Baselines, minimums, used queries and recent queries are kept in the `--data` fo
 
 - **The folder holds the exact counts,** unencrypted. Guard it, and any backup, as you would the counts. Stop the desk before you copy or restore it.
 - **A removed or replaced baseline's counts stay there** until the desk next rewrites its journal. That's within about an hour while it runs, and at every start, so on a stopped desk they stay until it's started. If the disk has no room for the rewrite, they stay until it has. Backups and the disk's freed blocks aren't erased.
-- **Plan for five times the saved state, plus 20 MB,** since the journal grows to twice the state, and is copied to rewrite it or after a crash. The largest baseline saves as 75 KB, so 10,000 of them call for about 4 GB. A team adds up to 70 KB of recent queries, and for each baseline that it has asked about in the last period, under 300 bytes at the default allowance and 3 KB at any.
+- **Plan for five times the saved state, plus 20 MB,** since the journal grows to twice the state, and is copied to rewrite it or after a crash. The largest baseline saves as 75 KB, so 10,000 of them call for about 4 GB. A team adds up to 70 KB of recent queries, and for each baseline that it has asked about in the last period, under 300 bytes at the default allowance and 3 KB at any. A rename adds that again under the new name, on top of at most what the name had.
 - **A wall clock that's set forward can bring queries back early at the next start.** While the desk runs, periods go by the steady clock. Time spent stopped goes by the wall clock, and is never less than zero.
 - A new `--allowance` or `--period` applies to the queries already used, though those that had already come back may have been forgotten.
 - If the folder is damaged, unusable or in use by another desk, the desk says which and exits with 1, without listening. To start afresh, remove the whole folder.
@@ -47,6 +47,7 @@ A team checks its batches, on a connection of its own:
 | `check BASELINE BIN=COUNT ...` | a team | Replies with the band, and the three bins that add most to the index, largest first |
 | `load BASELINE MINIMUM BIN=COUNT ...` | an administrator | Adds or replaces a baseline |
 | `minimum BASELINE MINIMUM` | an administrator | Sets the smallest bin count that's answered about |
+| `rename OLD NEW` | an administrator | Gives a baseline a name that no baseline has, and keeps its counts and its minimum. Queries already used count under both names until they come back, so it refills no allowance. Recent queries keep the name that they were asked under |
 | `remove BASELINE` | an administrator | Removes a baseline. Recent queries about it stay, and loading it again refills no allowance |
 | `baselines` | an administrator | Replies `ok N`, and then N lines of `NAME MINIMUM NUMBER_OF_BINS`, in order of name |
 | `queries TEAM` | an administrator | Replies `ok N`, and then N lines, oldest first, each with a time, a baseline and how the query ended |
@@ -54,7 +55,7 @@ A team checks its batches, on a connection of its own:
 
 A reply begins with `ok`, with `refused REASON:`, or with `error REASON:` if the line wasn't understood. A command that changes a baseline or uses up a query is saved before its reply. If it can't be, the reply is `error not_saved:`, and it may still have taken effect, but never in part. A refusal for `over_allowance` says how many seconds to wait. A query that the desk has no memory left to count is refused with `full`, and uses up nothing. `STET_MEMORY=2G` sets the memory limit, and NOTES.md has the sizes to plan by. A full desk starts again with the same limit, and gets room back as baselines are removed and queries come back.
 
-A reply is promised only once a line has arrived. If many long lines pause before their ends on a full desk, their connections may get `error busy`, or be closed with no reply.
+A reply is promised only once a line has arrived. If many long lines pause before their ends on a full desk, their connections may get `error busy`, or be closed with no reply. So may a `rename` that has megabytes of used queries to copy on a nearly full desk, such as 64 from each of 1,000 teams with a limit of 64 MB. It then changes nothing, and works once there's more room.
 
 A name is one word of up to 64 bytes with no `=`, and its case matters. A count is a whole number up to 10^12. A baseline has up to 1,000 bins, which may come in any order, and the desk holds 10,000 baselines.
 
@@ -85,20 +86,22 @@ Take the reference's bins in order of name, and round each running total of thei
 - This says nothing of how long a reply takes, or of the limits under "Rounding, and what it hides". It begins once the counts are sealed, and doesn't cover the data folder. What keeps them out of the log before that is under "Enforced by the compiler".
 
 **Proved about allowances:**
-- In no period does a team get more answers about a baseline than the allowance that the server was started with, whatever is asked, loaded, removed or forgotten meanwhile. Periods are measured on the desk's own clock. That this holds across restarts, and that the clock keeps the right time, are only tested.
+- In no period does a team get more answers about a baseline than the allowance that the server was started with, whatever is asked, loaded, renamed, removed or forgotten meanwhile. That's so both for a baseline through all of its names, and for a name through all of its baselines. Periods are measured on the desk's own clock. That this holds across restarts, and that the clock keeps the right time, are only tested.
 - A query about a baseline uses up one of that team's queries for it, if it has any and isn't refused with `full`, and leaves every other allowance alone. No answer is given without being counted. Loading or removing a baseline, setting a minimum and recording a query change no allowance, and only queries that have come back are forgotten.
-- A team is over its allowance only if it has used that many queries in the last period, or with an allowance over 64, in a 64th longer. That's for a desk that starts empty, and whose options don't change. The wait that it's told is only tested.
+- After a rename, each team has under the new name the smaller of what the two names would have left it, then and later. Every other allowance stays as it was, including the old name's.
+- A team is over its allowance only if it has used that many queries in the last period, or with an allowance over 64, in a 64th longer. That's for a desk that starts empty and whose options don't change, and leaves out a baseline or a name that a rename has given another's used queries. That those come back on time is only tested. The wait that it's told is only tested.
 
 **Proved about commands:**
 - A line that's accepted is run with the names and numbers that are written in it, for whoever logged in, unless it's for the other role. Its reply is handed to the connection before the next line is read. That every valid line is accepted is only tested.
-- `load` stores the baseline that was given, and `minimum` changes just the minimum, to the one that was given. `remove` takes the baseline away and frees its place. Each leaves the other baselines alone, and once the desk has started, nothing else changes a baseline. What `baselines` lists is only tested.
+- `load` stores the baseline that was given, and `minimum` changes just the minimum, to the one that was given. `remove` takes the baseline away and frees its place. Each leaves the other baselines alone, and once the desk has started, nothing else but `rename` changes a baseline. What `baselines` lists is only tested.
+- `rename` leaves the very same baseline under the new name and none under the old, so it gives each batch the same band and bins. It leaves the other baselines, their number and the recent queries alone. It's refused only for a missing baseline, a taken name or too little memory for `load`, in that order, and then changes nothing.
 - A login's token is checked against the tokens of the role that it asks for, and the caller gets that token's name.
 - A query is recorded last in its own team's list, unless it can't be saved, or it used up nothing and there's no room to record it. The list holds up to 100 answers and 100 refusals, and neither kind pushes out the other. That it's the oldest that makes way is only tested.
 
 **Proved about saving:**
 - The `ok` for a change to a baseline, and the reply to a query that uses one up, are sent only after the journal has taken the command and said that it's on the disk.
-- Each command gives the journal just what it did: the baseline, the minimum or the removal, or else the query's record, along with the allowance that it left if it used one up.
-- That a restart rebuilds the same state from those is only tested, and so is rewriting the journal. The tests kill the desk, cut the power and fail the disk as it writes.
+- Each command gives the journal just what it did: the baseline, the minimum, the rename or the removal, or else the query's record, along with the allowance that it left if it used one up.
+- That a restart rebuilds the same state from those is only tested, and so is rewriting the journal. So it's only tested that a crash leaves a renamed baseline under just one name. The tests kill the desk, cut the power and fail the disk as it writes.
 
 **Proved about connections:** the parts that teams and administrators are given add up to no more than the desk's room, if it has room for one each. That they're held to those parts is only tested.
 
