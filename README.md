@@ -76,7 +76,7 @@ Take the reference's bins in order of name, and round each running total of thei
 ## How sure it is
 **Proved about a query:**
 - A batch is answered exactly when it has the baseline's bins, every bin on both sides meets the minimum, the team has a query left for that baseline, and the desk has room to count it, unless it then can't be saved. Otherwise it gets the first refusal that applies, in the order that NOTES.md gives. All of that goes by the counts as loaded. Measuring the room is only tested.
-- The answer is the named baseline's for that batch, with its reference rounded by its current minimum. The rounding, the band and the bins follow the definitions above, with the largest first and ties in order of name. That's in floating point, with `ln(b / r)` worked out as `ln b - ln r`. How close it comes to the exact index is only tested.
+- The answer is the named baseline's for that batch, with its reference rounded by its current minimum. The rounding, the band and the bins follow the definitions above, with the largest first and ties in order of name. That's in floating point, with `ln(b / r)` worked out as `ln b - ln r`, so two bins that would tie in exact arithmetic may come in either order. How close it comes to the exact index is only tested.
 - An answer names only bins that meet the minimum, and rounding takes no such bin below it. Every share that goes into the index is above 0 and at most 1. An empty bin always counts as smaller than the same bin on the other side, unless that's empty too.
 
 **Proved about privacy:**
@@ -86,32 +86,34 @@ Take the reference's bins in order of name, and round each running total of thei
 - This says nothing of how long a reply takes, or of the limits under "Rounding, and what it hides". It begins once the counts are sealed, and doesn't cover the data folder. What keeps them out of the log before that is under "Enforced by the compiler".
 
 **Proved about allowances:**
-- In no period does a team get more answers about a baseline than the allowance that the server was started with, whatever is asked, loaded, renamed, removed or forgotten meanwhile. That's so both for a baseline through all of its names, and for a name through all of its baselines. Periods are measured on the desk's own clock. That this holds across restarts, and that the clock keeps the right time, are only tested.
+- In no period does a team get more answers about a baseline than the allowance that the server was started with, whatever is asked, loaded, renamed, removed or forgotten meanwhile. That holds for a baseline however it's renamed, and for a name whichever baselines have it. But the same counts loaded under another name are another baseline, with an allowance of its own. Periods are measured on the desk's own clock. That this holds across restarts, and that the clock keeps the right time, are only tested.
 - A query about a baseline uses up one of that team's queries for it, if it has any and isn't refused with `full`, and leaves every other allowance alone. No answer is given without being counted. Loading or removing a baseline, setting a minimum and recording a query change no allowance, and only queries that have come back are forgotten.
 - After a rename, each team has under the new name the smaller of what the two names would have left it, then and later. Every other allowance stays as it was, including the old name's.
-- A team is over its allowance only if it has used that many queries in the last period, or with an allowance over 64, in a 64th longer. That's for a desk that starts empty and whose options don't change, and leaves out a baseline or a name that a rename has given another's used queries. That those come back on time is only tested. The wait that it's told is only tested.
+- A team is over its allowance only if it has used that many queries in the last period. With an allowance over 64, that period may be a 64th longer. The proof leaves out restarts, and a rename to a name that already has some of the team's used queries, such as the baseline's own earlier name. Those cases are only tested, and so is the wait that the team is told.
 
 **Proved about commands:**
-- A line that's accepted is run with the names and numbers that are written in it, for whoever logged in, unless it's for the other role. Its reply is handed to the connection before the next line is read. That every valid line is accepted is only tested.
+- A line that's accepted is run with the names and numbers that are written in it, for whoever logged in, unless it's for the other role. Its reply is handed to the connection before the next line is read. It's only tested that a line is split into the right words, and that every valid line is accepted.
 - `load` stores the baseline that was given, and `minimum` changes just the minimum, to the one that was given. `remove` takes the baseline away and frees its place. Each leaves the other baselines alone, and once the desk has started, nothing else but `rename` changes a baseline. What `baselines` lists is only tested.
-- `rename` leaves the very same baseline under the new name and none under the old, so it gives each batch the same band and bins. It leaves the other baselines, their number and the recent queries alone. It's refused only for a missing baseline, a taken name or too little memory for `load`, in that order, and then changes nothing.
+- `rename` leaves the very same baseline under the new name and none under the old, so it gives each batch the same band and bins. It leaves the other baselines, their number and the recent queries alone. An administrator's rename is refused only for a missing baseline, a taken name or too little memory for `load`, in that order, and then changes nothing.
 - A login's token is checked against the tokens of the role that it asks for, and the caller gets that token's name.
-- A query is recorded last in its own team's list, unless it can't be saved, or it used up nothing and there's no room to record it. The list holds up to 100 answers and 100 refusals, and neither kind pushes out the other. That it's the oldest that makes way is only tested.
+- A query is recorded last in its own team's list, unless it can't be saved, or it used up nothing and there's no room to record it. The list never holds more than 100 answers and 100 refusals. It's only tested that a query stays listed until 100 later ones of its own kind push it out.
 
 **Proved about saving:**
 - The `ok` for a change to a baseline, and the reply to a query that uses one up, are sent only after the journal has taken the command and said that it's on the disk.
-- Each command gives the journal just what it did: the baseline, the minimum, the rename or the removal, or else the query's record, along with the allowance that it left if it used one up.
-- That a restart rebuilds the same state from those is only tested, and so is rewriting the journal. So it's only tested that a crash leaves a renamed baseline under just one name. The tests kill the desk, cut the power and fail the disk as it writes.
+- Each command asks to save just what it did: the baseline, the minimum, the rename, the removal, or the query's record and the allowance that it left.
+- The rest is only tested: that the journal's entry holds what the command asked to save, that a restart rebuilds the same state, and rewriting the journal. So it isn't proved that a change outlasts a crash, or that a crash leaves a renamed baseline under just one name. The tests kill the desk, cut the power and fail the disk as it writes.
 
-**Proved about connections:** the parts that teams and administrators are given add up to no more than the desk's room, if it has room for one each. That they're held to those parts is only tested.
+**Proved about connections:** the parts that teams and administrators are given add up to no more than the desk's room, if it has room for one each. If it hasn't, teams can take every connection between them. Counting the accounts and the room, and holding each account to its part, are only tested.
 
-The proofs are about calls that return. They take Stet's libraries on trust, such as those that check a token, commit a change and keep the journal.
+No proof says that a command finishes, so a desk that runs out of memory may still hang up without a reply. The proofs take Stet's libraries on trust, such as those that check a token, commit a change and keep the journal.
 
 **Enforced by the compiler:** once a baseline is made, its counts are sealed, and only src/baseline.stet can open them. The function there that does so can be reached only by a team's query, by `baselines` for the number of bins, and by the journal's encoder and decoder. None of the code that it shows them to can log or send anything, and only src/saving.stet is given the encoded bytes. That it's the only place where the seal is opened is tested, by reading that file. The code that parses a command can't log or send anything either, and after a login, only the functions that `run_session` lists can log. An administrator's commands and a team's each take a value that only src/access.stet can make.
 
 **Checked on every query:** that the index is finite. That it never fails this check is tested.
 
 **Only tested,** besides what's named above: the default allowance; the wording of replies and log lines, and that errors and an administrator's commands put no count in them; which names are allowed; reading the tokens and the login line; the limits on a connection; that a desk that's short of memory still replies to a query, lists and removes baselines and starts again, that room is freed, and that loading leaves teams room; the folder's permissions, what's erased from it, and refusing one that's damaged or in use, with no count in the message; how fast a team or a stranger can add to the log; that smoothing doesn't exaggerate a rare bin or misplace one that emptied; and clients that act at the same time. One test compares the whole desk with a plain model. Two others guess at the counts of two references with the same rounded shares, and expect the same replies and log lines from both.
+
+**Known not to hold:** a desk can need more memory after a restart than before it, and then refuse every query or serve nobody until its limit is raised. REVIEWS.md has the cases.
 
 ## The source
 In src/, main.stet starts the server, talk.stet handles a connection, protocol.stet parses its lines and access.stet checks its token. state.stet has what the connections share, which is the baselines, the allowances and the histories. Each of those has a module of its own. saving.stet saves each change to them, in the entries that journal.stet defines. clock.stet keeps the desk's time, upkeep.stet does the background work, and listing.stet reads the baselines in order. rounding.stet rounds a reference, and psi.stet works out the index. room.stet measures the memory that's left, and privacy.stet and probing.stet hold only proofs.
