@@ -7,48 +7,10 @@ import net
 import settings
 import system { Setting }
 import tasks
-
-const team_token: Literal = "red-secret-test-token"
-const admin_token: Literal = "ada-secret-test-token"
-const spare_token: Literal = "spare-secret-test-token"
-const blue_token: Literal = "blue-secret-test-token"
-
-// This administrator has the same name as a team.
-const red_admin_token: Literal = "red-admin-secret-test-token"
-
-fn read_reply(client: net.Conn) -> Text {
-  var reply = List<u8>()
-  while not reply.ends_with("\n") { reply.extend(client.next() else panic("the server hung up")) }
-  reply.utf8_lossy().trim_end()
-}
-
-// Sends the lines together, and returns their replies.
-fn ask_all(client: net.Conn, lines: [Text]) -> List<Text> {
-  client.add("{lines.join("\n")}\n".bytes)
-  var replies = read_reply(client)
-  while replies.lines().size < lines.size { replies.add("\n{read_reply(client)}") }
-  replies.lines().map(reply => Text(reply))
-}
-
-fn expect_reply(client: net.Conn, line: Str, start: Str) {
-  client.add("{line}\n".bytes)
-  reply = read_reply(client)
-  if not reply.starts_with(start) { panic("expected {start}, but got {reply}") }
-}
-
-fn log_in(port: net.Port, role: Str, token: Str) -> net.Conn {
-  client = net.connect("127.0.0.1", port)
-  expect_reply(client, "login {role} {token}", "ok")
-  client
-}
-
-// Returns a name of the greatest length.
-fn long_name(number: Int) -> Text { number.zero_pad(64) }
-
-// Returns 1,000 bins. All but the last three have the largest count.
-fn largest_bins(last_counts: [Int]) -> Text {
-  counts = List.filled(997, 1_000_000_000_000) + last_counts
-  List.filled_by(1_000, i => "{long_name(i)}={counts[i]}").join(" ")
+import ./desk {
+  admin_token, ask_all, blue_token, expect_reply, largest_bins, launch, list_baselines,
+  load_until_full, log_in, long_name, memory, no_room, numbered_teams, numbered_token, read_reply,
+  red_admin_token, spare_token, start_server, stop_server, team_token, usual_teams,
 }
 
 // 100 connections of one team each send the largest batch, and they share an allowance of 60.
@@ -109,8 +71,6 @@ fn log_in_all(port: net.Port, role: Str, token: Str) -> List<net.Conn> {
   clients
 }
 
-fn memory(limit: Setting) -> exec.EnvVar { exec.EnvVar { name: "STET_MEMORY", value: limit } }
-
 // With 64 MB, the desk has room for 128 connections. Each of its four accounts in turn takes all
 // that it can, and each has a go at being first. The spare token is the team red's too.
 fn check_crowded_desk(port: net.Port) {
@@ -148,30 +108,9 @@ fn check_crowded_desk(port: net.Port) {
   stop_server(server)
 }
 
-const no_room = "refused full: the desk has no room to count this query"
-
-// Returns how many got in.
-fn load_until_full(admin: net.Conn) -> Int {
-  bins = largest_bins(List.filled(3, 1_000_000_000_000))
-  for i in 0..9_000 {
-    [reply] =
-      ask_all(admin, ["load {long_name(i)} 1 {bins}"]) else panic("one line got two replies")
-    if reply.starts_with("refused full") { return i }
-    if reply != "ok" { panic("expected ok, but got {reply}") }
-  }
-
-  panic("the memory never filled")
-}
-
 // This asks about the first baseline that `load_until_full` loads.
 fn longest_check() -> Text {
   "check {long_name(0)} {largest_bins(List.filled(3, 1_000_000_000_000))}".pad_end(128 << 10)
-}
-
-fn numbered_token(number: Int) -> Text { "team-{number}-secret-test-token" }
-
-fn numbered_teams(count: Size) -> Text {
-  List.filled_by(count, i => "team-{i}:{numbered_token(i)}").join(",")
 }
 
 // Baselines take all the memory that `load` allows, and then 60 teams ask about 1,000 of them.
@@ -241,14 +180,6 @@ fn check_memory_used_up(teams: [net.Conn], admin: net.Conn) {
 
   if refused == 0 { panic("the memory wasn't used up") }
   expect_reply(admin, "minimum small-0 2", "ok")
-}
-
-fn list_baselines(admin: net.Conn) -> List<Text> {
-  admin.add("baselines\n".bytes)
-  var reply = read_reply(admin)
-  size = reply.lines()[0].strip_prefix("ok ")?.to_int() else panic("got {reply}")
-  while reply.lines().size <= size { reply.add("\n{read_reply(admin)}") }
-  reply.lines()[1..].map(line => Text(line))
 }
 
 // Each team asks once about each small baseline. Returns the first that's refused, and its line.
@@ -409,62 +340,13 @@ fn check_folder(port: net.Port) {
 }
 
 fn expect_no_start(port: net.Port, folder: Str, message: Str) {
-  server = launch(port, folder, [], :pipe, usual_teams, "24h")
+  server = launch(port, folder, [], :pipe, usual_teams, "24h", 60)
   if Exec.stream(server, :output)?.next() is not none { panic("the server listened") }
   said = Exec.stream(server, :error)?.next() else panic("the server didn't say why it stopped")
 
   // A development build follows the message with a call stack.
   if not said.starts_with(message) { panic("expected {message}, but got {said.utf8_lossy()}") }
   if Exec.wait(server) is not :exited(1) { panic("the server didn't exit with 1") }
-}
-
-const usual_teams = "red:{team_token},red:{spare_token},blue:{blue_token}"
-
-// Each desk has a folder of its own, inside the empty one that this script starts in.
-fn start_server(
-  port: net.Port,
-  folder: Str,
-  more_settings: [exec.EnvVar],
-  log: exec.Stdio = :discard,
-  teams: Str = usual_teams,
-  period: Str = "24h",
-) -> exec.Child {
-  server = launch(port, folder, more_settings, log, teams, period)
-  if Exec.stream(server, :output)?.next() is none { panic("the server didn't start") }
-  server
-}
-
-fn launch(
-  port: net.Port,
-  folder: Str,
-  more_settings: [exec.EnvVar],
-  log: exec.Stdio,
-  teams: Str,
-  period: Str,
-) -> exec.Child {
-  program = Env.get("PROGRAM") else panic("PROGRAM isn't set")
-  command = exec.any_program(program, [
-    "--listen",
-    "127.0.0.1:{port}",
-    "--data",
-    folder,
-    "--allowance",
-    "60",
-    "--period",
-    period,
-  ])
-  tokens: List<exec.EnvVar> = [
-    exec.any_env("TEAM_TOKENS", teams),
-    exec.EnvVar { name: "ADMIN_TOKENS", value: "ada:{admin_token},red:{red_admin_token}" },
-  ]
-  start = exec.Start { output: :pipe, error: log, settings: tokens + more_settings }
-
-  :started(server) = exec.start(command, start) else panic("the server didn't start")
-  server
-}
-
-fn stop_server(server: exec.Child) {
-  if exec.stop(server, :term, 10s) is not :exited(0) { panic("the server didn't stop cleanly") }
 }
 
 fn main() {

@@ -1,0 +1,129 @@
+// What the scripts share: starting the built server, and talking to it.
+import exec
+import net
+import system { Setting }
+
+pub const team_token: Literal = "red-secret-test-token"
+pub const admin_token: Literal = "ada-secret-test-token"
+pub const spare_token: Literal = "spare-secret-test-token"
+pub const blue_token: Literal = "blue-secret-test-token"
+
+// This administrator has the same name as a team.
+pub const red_admin_token: Literal = "red-admin-secret-test-token"
+
+pub fn read_reply(client: net.Conn) -> Text {
+  var reply = List<u8>()
+  while not reply.ends_with("\n") { reply.extend(client.next() else panic("the server hung up")) }
+  reply.utf8_lossy().trim_end()
+}
+
+// Sends the lines together, and returns their replies.
+pub fn ask_all(client: net.Conn, lines: [Text]) -> List<Text> {
+  client.add("{lines.join("\n")}\n".bytes)
+  var replies = read_reply(client)
+  while replies.lines().size < lines.size { replies.add("\n{read_reply(client)}") }
+  replies.lines().map(reply => Text(reply))
+}
+
+pub fn expect_reply(client: net.Conn, line: Str, start: Str) {
+  client.add("{line}\n".bytes)
+  reply = read_reply(client)
+  if not reply.starts_with(start) { panic("expected {start}, but got {reply}") }
+}
+
+pub fn log_in(port: net.Port, role: Str, token: Str) -> net.Conn {
+  client = net.connect("127.0.0.1", port)
+  expect_reply(client, "login {role} {token}", "ok")
+  client
+}
+
+// Returns a name of the greatest length.
+pub fn long_name(number: Int) -> Text { number.zero_pad(64) }
+
+// Returns 1,000 bins. All but the last three have the largest count.
+pub fn largest_bins(last_counts: [Int]) -> Text {
+  counts = List.filled(997, 1_000_000_000_000) + last_counts
+  List.filled_by(1_000, i => "{long_name(i)}={counts[i]}").join(" ")
+}
+
+pub fn memory(limit: Setting) -> exec.EnvVar { exec.EnvVar { name: "STET_MEMORY", value: limit } }
+
+pub const no_room = "refused full: the desk has no room to count this query"
+
+// Returns how many got in.
+pub fn load_until_full(admin: net.Conn) -> Int {
+  bins = largest_bins(List.filled(3, 1_000_000_000_000))
+  for i in 0..9_000 {
+    [reply] =
+      ask_all(admin, ["load {long_name(i)} 1 {bins}"]) else panic("one line got two replies")
+    if reply.starts_with("refused full") { return i }
+    if reply != "ok" { panic("expected ok, but got {reply}") }
+  }
+
+  panic("the memory never filled")
+}
+
+pub fn numbered_token(number: Int) -> Text { "team-{number}-secret-test-token" }
+
+pub fn numbered_teams(count: Size) -> Text {
+  List.filled_by(count, i => "team-{i}:{numbered_token(i)}").join(",")
+}
+
+pub fn list_baselines(admin: net.Conn) -> List<Text> {
+  admin.add("baselines\n".bytes)
+  var reply = read_reply(admin)
+  size = reply.lines()[0].strip_prefix("ok ")?.to_int() else panic("got {reply}")
+  while reply.lines().size <= size { reply.add("\n{read_reply(admin)}") }
+  reply.lines()[1..].map(line => Text(line))
+}
+
+pub const usual_teams = "red:{team_token},red:{spare_token},blue:{blue_token}"
+
+// Each desk has a folder of its own, inside the empty one that this script starts in.
+pub fn start_server(
+  port: net.Port,
+  folder: Str,
+  more_settings: [exec.EnvVar],
+  log: exec.Stdio = :discard,
+  teams: Str = usual_teams,
+  period: Str = "24h",
+  allowance: Int = 60,
+) -> exec.Child {
+  server = launch(port, folder, more_settings, log, teams, period, allowance)
+  if Exec.stream(server, :output)?.next() is none { panic("the server didn't start") }
+  server
+}
+
+pub fn launch(
+  port: net.Port,
+  folder: Str,
+  more_settings: [exec.EnvVar],
+  log: exec.Stdio,
+  teams: Str,
+  period: Str,
+  allowance: Int,
+) -> exec.Child {
+  program = Env.get("PROGRAM") else panic("PROGRAM isn't set")
+  command = exec.any_program(program, [
+    "--listen",
+    "127.0.0.1:{port}",
+    "--data",
+    folder,
+    "--allowance",
+    "{allowance}",
+    "--period",
+    period,
+  ])
+  tokens: List<exec.EnvVar> = [
+    exec.any_env("TEAM_TOKENS", teams),
+    exec.EnvVar { name: "ADMIN_TOKENS", value: "ada:{admin_token},red:{red_admin_token}" },
+  ]
+  start = exec.Start { output: :pipe, error: log, settings: tokens + more_settings }
+
+  :started(server) = exec.start(command, start) else panic("the server didn't start")
+  server
+}
+
+pub fn stop_server(server: exec.Child) {
+  if exec.stop(server, :term, 10s) is not :exited(0) { panic("the server didn't stop cleanly") }
+}
