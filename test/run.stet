@@ -113,10 +113,10 @@ fn longest_check() -> Text {
   "check {long_name(0)} {largest_bins(List.filled(3, 1_000_000_000_000))}".pad_end(128 << 10)
 }
 
-// Baselines take all the memory that `load` allows, and then 60 teams ask about 1,000 of them.
+// Baselines take all the memory that `load` allows, and then 100 teams ask about 1,000 of them.
 fn check_desk_short_of_memory(port: net.Port) {
-  tokens = List.filled_by(61, numbered_token)
-  accounts = numbered_teams(61)
+  tokens = List.filled_by(101, numbered_token)
+  accounts = numbered_teams(101)
   server = start_server(port, "short", [memory("64M")], teams: accounts)
   admin = log_in(port, "admin", admin_token)
   for i in 0..1_000 { expect_reply(admin, "load small-{i} 1 a=5 b=5", "ok") }
@@ -124,7 +124,7 @@ fn check_desk_short_of_memory(port: net.Port) {
   _ = load_until_full(admin)
 
   var teams = List<net.Conn>()
-  for token in tokens[..60] { teams.push(log_in(port, "team", token)) }
+  for token in tokens[..100] { teams.push(log_in(port, "team", token)) }
   for team in teams {
     expect_reply(team, "check small-0 a=5 b=5", "ok stable a b")
     expect_reply(team, "check {long_name(9_999)} {long_bins()}", "ok stable")
@@ -138,7 +138,7 @@ fn check_desk_short_of_memory(port: net.Port) {
     }
   }
 
-  latecomer = log_in(port, "team", tokens[60])
+  latecomer = log_in(port, "team", tokens[100])
   expect_reply(latecomer, "check small-0 a=5 b=5", no_room)
   expect_reply(latecomer, "quit", "ok")
 
@@ -149,7 +149,7 @@ fn check_desk_short_of_memory(port: net.Port) {
 
   // It starts again, and new connections can still send the longest line.
   restarted = start_server(port, "short", [memory("64M")], teams: accounts)
-  teams = tokens[..60].map(token => log_in(port, "team", token))
+  teams = tokens[..100].map(token => log_in(port, "team", token))
   for team in teams {
     [reply] = ask_all(team, [longest_check()]) else panic("one line got two replies")
     if reply != no_room and not reply.starts_with("ok stable") { panic("got {reply}") }
