@@ -2,6 +2,7 @@
 import exec
 import net
 import system { Setting }
+import tasks
 
 pub const team_token: Literal = "red-secret-test-token"
 pub const admin_token: Literal = "ada-secret-test-token"
@@ -13,7 +14,11 @@ pub const red_admin_token: Literal = "red-admin-secret-test-token"
 
 pub fn read_reply(client: net.Conn) -> Text {
   var reply = List<u8>()
-  while not reply.ends_with("\n") { reply.extend(client.next() else panic("the server hung up")) }
+  while not reply.ends_with("\n") { 
+    more = tasks.limit_waits(40s, () => client.next())
+    reply.extend(more else panic("the server hung up"))
+  }
+
   reply.utf8_lossy().trim_end()
 }
 
@@ -126,4 +131,30 @@ pub fn launch(
 
 pub fn stop_server(server: exec.Child) {
   if exec.stop(server, :term, 10s) is not :exited(0) { panic("the server didn't stop cleanly") }
+}
+
+pub fn kill_server(server: exec.Child) { _ = exec.stop(server, :kill, 10s) }
+
+pub fn ask(client: net.Conn, line: Str) -> Text {
+  client.add("{line}\n".bytes)
+  read_reply(client)
+}
+
+// Sends a `load` for each number in turn until one is refused as full, and returns how many got in.
+pub fn load_each(admin: net.Conn, most: Size, line: fn(Int) -> Text) -> Size {
+  for i in 0..most {
+    reply = ask(admin, line(i))
+    if reply.starts_with("refused full:") { return i }
+    if reply != "ok" { panic("expected ok, but got {reply}") }
+  }
+
+  most
+}
+
+// Sends a numbered team's lines on a connection of their own, and returns their replies.
+pub fn visit(port: net.Port, team: Int, lines: [Text]) -> List<Text> {
+  client = log_in(port, "team", numbered_token(team))
+  replies = ask_all(client, lines)
+  expect_reply(client, "quit", "ok")
+  replies
 }
