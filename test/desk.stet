@@ -14,7 +14,7 @@ pub const red_admin_token: Literal = "red-admin-secret-test-token"
 
 pub fn read_reply(client: net.Conn) -> Text {
   var reply = List<u8>()
-  while not reply.ends_with("\n") { 
+  while not reply.ends_with("\n") {
     more = tasks.limit_waits(40s, () => client.next())
     reply.extend(more else panic("the server hung up"))
   }
@@ -44,6 +44,8 @@ pub fn log_in(port: net.Port, role: Str, token: Str) -> net.Conn {
 
 // Returns a name of the greatest length.
 pub fn long_name(number: Int) -> Text { number.zero_pad(64) }
+
+pub fn even_bins(count: Size) -> Text { List.filled_by(count, i => "b{i}=500").join(" ") }
 
 // Returns 1,000 bins. All but the last three have the largest count.
 pub fn largest_bins(last_counts: [Int]) -> Text {
@@ -140,8 +142,8 @@ pub fn ask(client: net.Conn, line: Str) -> Text {
   read_reply(client)
 }
 
-// Sends a `load` for each number in turn until one is refused as full, and returns how many got in.
-pub fn load_each(admin: net.Conn, most: Size, line: fn(Int) -> Text) -> Size {
+// Sends a line for each number in turn until one is refused as full, and returns how many got ok.
+pub fn send_until_full(admin: net.Conn, most: Size, line: fn(Int) -> Text) -> Size {
   for i in 0..most {
     reply = ask(admin, line(i))
     if reply.starts_with("refused full:") { return i }

@@ -3,18 +3,17 @@ import net
 import settings
 import tasks
 import ./desk {
-  admin_token, ask, blue_token, expect_reply, kill_server, list_baselines, load_each, log_in,
-  memory, numbered_teams, numbered_token, start_server, stop_server, team_token, visit,
+  admin_token, ask, blue_token, even_bins, expect_reply, kill_server, list_baselines,
+  send_until_full, log_in, memory, numbered_teams, numbered_token, start_server, stop_server,
+  team_token, visit,
 }
-
-fn even_bins(count: Size) -> Text { List.filled_by(count, i => "b{i}=500").join(" ") }
 
 // It loads at most `most` baselines, and at least `least` have to fit.
 fn check_baselines(port: net.Port, bin_count: Size, most: Size, least: Size, is_killed: Bool) {
   folder = "baselines-{bin_count}-{most}-{is_killed}"
   server = start_server(port, folder, [memory("64M")])
   bins = even_bins(bin_count)
-  loaded = load_each(log_in(port, "admin", admin_token), most, i => "load n{i} 10 {bins}")
+  loaded = send_until_full(log_in(port, "admin", admin_token), most, i => "load n{i} 10 {bins}")
   if loaded < least { panic("only {loaded} baselines of {bin_count} bins fit") }
   expect_reply(log_in(port, "team", team_token), "check n0 {bins}", "ok stable b0 b1 b10")
   if is_killed { kill_server(server) } else { stop_server(server) }
@@ -34,7 +33,7 @@ fn check_baselines(port: net.Port, bin_count: Size, most: Size, least: Size, is_
 fn check_many_teams(port: net.Port) {
   teams = numbered_teams(2_000)
   server = start_server(port, "teams", [memory("64M")], teams: teams, allowance: 5)
-  _ = load_each(log_in(port, "admin", admin_token), 13, i => "load n{i} 1 a=5 b=5 c=5")
+  _ = send_until_full(log_in(port, "admin", admin_token), 13, i => "load n{i} 1 a=5 b=5 c=5")
   lines = List.filled_by(130, i => "check n{i / 10} a=5 b=5 c=5")
   _ = tasks.map_index(2_000, max_tasks: 16, team => visit(port, team, lines))
   stop_server(server)
