@@ -26,7 +26,10 @@ pub data Unsealed { reference: Histogram, minimum: Count }
 pub Baseline is StandIn {
   fn stand_in(self) -> Unsealed { Unsealed { reference: @revealed(), minimum: @minimum } }
 
-  fn from_stand_in(take saved: Unsealed) -> Baseline? { Baseline(saved.reference, saved.minimum) }
+  // A list that has just been read has spare places, and a copy of it has none.
+  fn from_stand_in(take saved: Unsealed) -> Baseline? {
+    Baseline(copy saved.reference, saved.minimum)
+  }
 }
 
 // The one place where the seal is opened.

@@ -43,5 +43,6 @@ pub fn History.record(edit self, take query: Query) {
     _ = @queries.remove(oldest)
   }
 
+  @queries.reserve_exact(1)  // At a restart, nothing else would trim the list's spare places.
   @queries.push(query)
 }

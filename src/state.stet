@@ -8,6 +8,7 @@ import ./clock { DeskClock, DeskTime, Reading }
 import ./histogram { Count, Histogram, Name }
 import ./history { History, Outcome, Query }
 import ./journal { Edit }
+import ./ledger { Ledger }
 import ./listing { Listing }
 import ./refusal { Refusal }
 import ./room { Room }
@@ -22,9 +23,8 @@ pub type State {
   pub readonly query_limit: Limit,
   pub readonly clock: DeskClock,
 
-  // The key is the team and the baseline. These are apart from the baselines, so that loading one
-  // again doesn't refill them.
-  allowances: Table<(Name, Name), Allowance> = Table(),
+  // These are apart from the baselines, so that loading one again doesn't refill them.
+  allowances: Ledger,
   histories: Table<Name, History> = Table(),  // The key is the team.
 }
   // These bind every method, including one that's added later. `restore` and `resume` are for
@@ -56,7 +56,7 @@ pub fn State.new(query_limit: Limit) -> State {
   claim result.query_limit == query_limit
   claim every key: (Name, Name) { not result.allowances.has(key) }
 
-  State { baselines: Table(), query_limit, clock: DeskClock() }
+  State { baselines: Table(), query_limit, clock: DeskClock(), allowances: Ledger() }
 }
 
 // Adds a baseline, or replaces the one that has this name.
@@ -141,17 +141,9 @@ pub fn State.rename(
   if @baselines.has(new_name) { fail Refusal.name_taken }
   if not has_room { fail Refusal.full_for_rename }
 
-  teams = @teams_that_used(old_name)
+  teams = @allowances.teams_that_used(old_name)
   @move_baseline(old_name, new_name, teams)
   teams
-}
-
-fn State.teams_that_used(self, name: Name) -> List<Name> {
-  claim every team: Name { result.has(team) or not @allowances.has((team, name)) }
-
-  keys = @allowances.keys_where((key, _) => key.1 == name)
-  prove every key: (Name, Name) { not @allowances.has(key) or key.1 != name or keys.has(key) }
-  keys.map(key => key.0)
 }
 
 fn State.move_baseline(edit self, old_name: Name, new_name: Name, teams: [Name]) {

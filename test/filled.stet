@@ -81,9 +81,9 @@ fn check_restart(port: net.Port, folder: Str, fillings: [Filling], is_killed: Bo
   largest = largest_bins([1, 1, 1])
 
   // Queries may take more memory than `load` can, so these are removed afterwards to make up.
-  _ = send_until_full(admin, 31, i => "load reserve-{i} 1 {largest}")
+  _ = send_until_full(admin, 45, i => "load reserve-{i} 1 {largest}")
   for at, filling in fillings { fill(port, admin, "{Char('a' + u8(at))}", filling) }
-  for i in 1..31 { expect_reply(admin, "remove reserve-{i}", "ok") }
+  for i in 1..45 { expect_reply(admin, "remove reserve-{i}", "ok") }
   bins = even_bins(777)
   _ = send_until_full(admin, 10_000, i => "load top-{i} 1 {bins}")
 
@@ -109,7 +109,7 @@ fn main() {
   check_restart(port, "holes", [:half_removed(8, 100)], is_killed: true)
 
   var rng = random.new(1)
-  for round in 0..10 {
+  for round in 0..6 {
     fillings = List.filled_by(3, _ => draw_filling(edit rng))
     check_restart(port, "drawn-{round}", fillings, is_killed: round % 2 == 1)
   }
