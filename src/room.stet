@@ -38,3 +38,6 @@ pub fn Room.allows_change(self, adds_row: Bool) -> Bool {
     :used_up => false
   }
 }
+
+// Whether it's worth some work to get memory back.
+pub fn is_short() -> Bool { is_past(percent: 50) }

@@ -11,6 +11,7 @@ import server/wal
 import ./allowance { Limit }
 import ./clock as desk_clock { Reading }
 import ./journal { Edit, Entry }
+import ./room
 import ./state { State }
 
 pub shared port Shared = Desk { handle, commit, dump }
@@ -67,7 +68,16 @@ pub fn open(folder: Path, query_limit: Limit) -> (wal.Writer, Desk) fails BadFol
   }
 
   system.private_file_modes()
+  (writer, desk) = replay(folder, query_limit)
+  if not room.is_short() { return (writer, desk) }
 
+  // Rows that were removed or grew during the replay have left gaps in memory that the last run may
+  // not have had. Starting rewrites the journal with each row once, and replaying that leaves none.
+  with wal.Wal = take writer, Shared = take desk { _ = while_serving(folder, () => true) }
+  replay(folder, query_limit)
+}
+
+fn replay(folder: Path, query_limit: Limit) -> (wal.Writer, Desk) fails BadFolder {
   var restored = State(query_limit), latest: Reading? = none
   writer = wal.open(folder, "desk", saved => {
     Entry { at, edits } = journal.decode(saved) else return false
