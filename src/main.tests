@@ -1398,6 +1398,62 @@ test "a damaged folder stops the desk, which never starts empty instead" {
   })
 }
 
+fn load_twenty_and_use_up_one() {
+  for i in 0..20 { expect send("ada", "load n{i} 1 a=5 b=5") == "ok" }
+  log_in_team("red", "red")
+  for _ in 0..6 { _ = send("red", "check n0 a=5 b=5") }
+}
+
+fn expect_twenty_with_one_used_up() {
+  expect send("ada", "baselines").starts_with("ok 20\n")
+  expect code(send("red", "check n0 a=5 b=5")) == "refused over_allowance"
+}
+
+test "after a clean stop, a journal that's cut short is found even if the note of its end is lost" {
+  note = each<List<u8>?>(none, some([]), some(List.filled_by(40, i => u8.wrap(i * 151))))
+  with_options([], () => {
+    load_twenty_and_use_up_one()
+    send_sigterm()
+    write_file(
+      "data/desk.1",
+      (read_file_bytes("data/desk.1") else panic("it's the journal"))[..500],
+    )
+    if note is some(bytes) {
+      write_file("data/desk.end", bytes)
+    } else {
+      remove_file("data/desk.end")
+    }
+
+    expect_no_start("data", "damaged")
+  })
+}
+
+// These are all the files that a desk keeps there, at one time or another.
+const folder_files: List<Text> = journal_files
+  + ["data/desk.end", "data/desk.torn", "data/creating", "data/started", "data/stopped"]
+
+test "a folder that has lost all but one of its files isn't taken for a new one" {
+  kept = each("data/desk.end", "data/desk.0")
+  with_options([], () => {
+    load_twenty_and_use_up_one()
+    send_sigterm()
+    for file in folder_files {
+      if file != kept and read_file_bytes(file) is not none { remove_file(file) }
+    }
+
+    expect_no_start("data", "damaged")
+  })
+}
+
+test "a folder that's left alone starts with everything, however the desk stopped" {
+  how = each(Stop.all)
+  with_options([], () => {
+    load_twenty_and_use_up_one()
+    restart(how, "")
+    expect_twenty_with_one_used_up()
+  })
+}
+
 test "damage to the last command's entry is found, once the desk has outlived it by a second" {
   with_server(() => {
     expect send("ada", load_ages) == "ok"
