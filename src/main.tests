@@ -1445,6 +1445,50 @@ test "a folder that has lost all but one of its files isn't taken for a new one"
   })
 }
 
+type Loss = nothing_lost | removed | emptied | halved | nearly_whole
+
+// Each file has each loss, with each loss of the others. A restart changes which file is which.
+test "after a clean stop, whatever files are lost or cut, the desk has everything or won't start" {
+  set_time_limit(240s)
+  is_restarted = each(false, true)
+  with_options([], () => {
+    if is_restarted { restart(:sigterm, "") }
+    for i in 0..3 {
+      expect send("ada", load_ages.replace("ages", "n{i}")) == "ok"
+    }
+
+    if not is_restarted { log_in_team("red", "red") }
+    expect_answers_left("red", 5, "n0")
+    seen = [send("ada", "baselines"), send("ada", "queries red")]
+    send_sigterm()
+
+    for file in folder_files {
+      saved = read_file_bytes(file) else continue
+      match each(Loss.all) {
+        :nothing_lost => {}
+        :removed => remove_file(file)
+        :emptied => write_file(file, "")
+        :halved => write_file(file, saved[..saved.size / 2])
+        :nearly_whole => write_file(file, saved[..saved.size * 4 / 5])
+      }
+    }
+
+    // README.md gives this limit.
+    if folder_files.all(file => read_file_bytes(file) is none) { return }
+
+    since = checkpoint()
+    start([])
+    if since.output() == "" {
+      expect since.exit_codes() == [1] and since.was_logged("the data folder is damaged")
+      return
+    }
+
+    start_with("")
+    expect [send("ada", "baselines"), send("ada", "queries red")] == seen
+    expect_answers_left("red", 0, "n0")
+  })
+}
+
 test "a folder that's left alone starts with everything, however the desk stopped" {
   how = each(Stop.all)
   with_options([], () => {
