@@ -11,6 +11,7 @@ import server/wal
 import ./access { Accounts }
 import ./allowance { Limit, Period, QueryCount }
 import ./baseline { Baseline }
+import ./folder as data_folder
 import ./journal
 import ./privacy
 import ./probing
@@ -79,6 +80,7 @@ fn main() {
   accounts = Accounts.from_env()
   logins = talk.login_limit(talk.options.effective_max_connections(), accounts.count())
   folder: Path = if data is some(given) { given.path() } else { "data" }
+  _lock = data_folder.lock(folder)
   (writer, desk) = saving.open(folder, Limit { n: allowance, per: period })
   with wal.Wal = take writer, Shared = take desk {
     has_listened = saving.while_serving(

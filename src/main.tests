@@ -1452,12 +1452,12 @@ test "after a clean stop, whatever files are lost or cut, the desk has everythin
   set_time_limit(240s)
   is_restarted = each(false, true)
   with_options([], () => {
+    log_in_team("red", "red")
     if is_restarted { restart(:sigterm, "") }
     for i in 0..3 {
       expect send("ada", load_ages.replace("ages", "n{i}")) == "ok"
     }
 
-    if not is_restarted { log_in_team("red", "red") }
     expect_answers_left("red", 5, "n0")
     seen = [send("ada", "baselines"), send("ada", "queries red")]
     send_sigterm()
@@ -1486,6 +1486,49 @@ test "after a clean stop, whatever files are lost or cut, the desk has everythin
     start_with("")
     expect [send("ada", "baselines"), send("ada", "queries red")] == seen
     expect_answers_left("red", 0, "n0")
+  })
+}
+
+// Earlier builds left just this marker, however they stopped.
+test "a folder from before clean stops were recorded still opens" {
+  with_options([], () => {
+    load_twenty_and_use_up_one()
+    send_sigterm()
+    remove_file("data/stopped")
+    write_file("data/started", "This folder holds a drift desk's state.\n")
+    start_with("")
+    expect_twenty_with_one_used_up()
+  })
+}
+
+test "whatever fails as a desk is created, stopped or started, its folder isn't taken for damaged" {
+  step = each("create", "stop", "start")
+  with_baseline(() => {
+    if step != "stop" { send_sigterm() }
+    options = if step == "create" { "--data other" } else { "" }
+    since = checkpoint()
+    simulate(() => if step == "stop" {
+      send_sigterm()
+    } else {
+      start("--listen 127.0.0.1:8090 {options}".words().map(word => Text(word)))
+    })
+
+    expect not since.was_logged("damaged")
+    restart(:power_cut, options)
+    expect send("ada", "baselines") == if step == "create" { "ok 0" } else { "ok 1\nages 10 4" }
+  })
+}
+
+test "a desk stops and starts on a full disk" {
+  with_baseline(() => {
+    send_sigterm()
+    set_disk_fault(:full)
+    start_with("")
+    since = checkpoint()
+    restart(:sigterm, "")
+    expect since.was_logged("stop not recorded")
+    expect send_slowly("ada", "baselines") == "ok 1\nages 10 4"
+    set_disk_fault(:ok)
   })
 }
 

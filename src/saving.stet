@@ -3,13 +3,14 @@
 // A change is written to the journal in the same step as it's committed, or else it's dropped, so
 // the two have the same changes in the same order. It's durable once `wait_for_disk` says so.
 import clock { Rerunnable }
-import io
+import logging
 import shared_state { Draft, SharedState }
 import system
 import tasks
 import server/wal
 import ./allowance { Limit }
 import ./clock as desk_clock { Reading }
+import ./folder as data_folder { BadFolder }
 import ./journal { Edit, Entry }
 import ./room
 import ./state { State }
@@ -40,34 +41,12 @@ fn Desk.dump(self, checkpoint: wal.Checkpoint) {
   current.each_row(row => checkpoint.put(journal.encode(Entry { at, edits: [row] })))
 }
 
-// Why the desk can't start. It holds nothing of what's in the folder's files.
-pub type BadFolder = damaged | in_use | unusable(reason: LogLine)
-
-BadFolder is Shown {
-  fn text(self) -> LogLine {
-    match self {
-      :damaged => "the data folder is damaged"
-      :in_use => "the data folder is in use by another desk"
-      :unusable(reason) => "the data folder is unusable: {reason}"
-    }
-  }
-}
-
-// A journal whose files are missing or empty opens as a new one. So this file is made once the
-// journal has an entry, and from then on a journal with none is damaged.
-fn marker_in(folder: Path) -> Path { "{folder}/started" }
-
-fn has_started(folder: Path) -> Bool fails BadFolder {
-  io.exists(marker_in(folder)) catch e { fail BadFolder.unusable("{e}") }
-}
-
-// Opens the folder, or creates it, and returns its journal and the state that it holds.
+// Returns the journal of a folder that the caller has locked, and the state that it holds.
 pub fn open(folder: Path, query_limit: Limit) -> (wal.Writer, Desk) fails BadFolder {
   claim if succeeds {
     shared_state.current(result.1.state).query_limit == query_limit
   }
 
-  system.private_file_modes()
   (writer, desk) = replay(folder, query_limit)
   if not room.is_short() { return (writer, desk) }
 
@@ -78,8 +57,10 @@ pub fn open(folder: Path, query_limit: Limit) -> (wal.Writer, Desk) fails BadFol
 }
 
 fn replay(folder: Path, query_limit: Limit) -> (wal.Writer, Desk) fails BadFolder {
+  data_folder.check(folder)
+
   var restored = State(query_limit), latest: Reading? = none
-  writer = wal.open(folder, "desk", saved => {
+  writer = wal.open(folder, data_folder.journal_name, saved => {
     Entry { at, edits } = journal.decode(saved) else return false
     latest = at
     restored = settled(replace(edit restored, State(query_limit)))
@@ -94,7 +75,7 @@ fn replay(folder: Path, query_limit: Limit) -> (wal.Writer, Desk) fails BadFolde
 
   if latest is some(reading) {
     restored.resume(reading)
-  } else if has_started(folder) {
+  } else if data_folder.has_started(folder) {
     fail BadFolder.damaged
   }
 
@@ -109,12 +90,12 @@ fn settled(take unsettled: State) -> State {
 
 // Runs `serve`, and meanwhile syncs the journal and rewrites it from time to time.
 pub fn while_serving(folder: Path, serve: fn() -> Bool) -> Bool fails BadFolder {
-  tasks.cancel_when(
+  (has_listened, is_saved) = tasks.cancel_when(
     () => {
       prepare(folder)
-      has_listened = serve()
+      served = serve()
       _ = note_time()
-      has_listened
+      (served, wait_for_disk())
     },
     () => wal.run_writer(
       checkpoint => {
@@ -124,18 +105,20 @@ pub fn while_serving(folder: Path, serve: fn() -> Bool) -> Bool fails BadFolder 
       saved => journal.decode(saved) is not none,
     ),
   )
+
+  // What didn't reach the disk may yet be lost, and that mustn't pass for damage.
+  if not (is_saved and data_folder.mark_stopped(folder)) { logging.warn("stop not recorded") }
+  has_listened
 }
 
 fn prepare(folder: Path) {
   // Each start rewrites the journal, or a desk that's often restarted would keep its removed
   // baselines on the disk. If there's no room for that, the old journal stays in use.
   is_rewritten = wal.checkpoint_now()
-  if has_started(folder) { return }
+  if data_folder.has_started(folder) { return }
 
   if not is_rewritten { fail BadFolder.unusable("the journal can't be written") }
-  io.save(marker_in(folder), "This folder holds a drift desk's state.\n") catch e {
-    fail BadFolder.unusable("{e}")
-  }
+  data_folder.mark_started(folder)
 }
 
 // Returns whether every change so far will now outlast a crash.
