@@ -1,11 +1,12 @@
 // Clients that don't read their lists, on a desk that's full.
 import net
+import random
 import settings
 import sockets { Sockets }
 import tasks
 import ./desk {
-  admin_token, ask, blue_token, expect_reply, list_baselines, log_in, long_name, memory,
-  send_until_full, start_server, stop_server, team_token,
+  numbered_teams, visit, admin_token, ask_all, red_admin_token, ask, blue_token, expect_reply,
+  list_baselines, log_in, long_name, memory, send_until_full, start_server, stop_server, team_token,
 }
 
 const small_count = 9_500
@@ -19,12 +20,17 @@ fn fill(admin: net.Conn) -> Size {
   send_until_full(admin, 500, i => "load large-{i} 10 {bins}")
 }
 
-// Logs in an administrator who has a small receive buffer, and sends the lines.
-fn stall(port: net.Port, lines: Str) -> net.Conn {
+// Logs in an administrator who has a small receive buffer.
+fn log_in_slow(port: net.Port, token: Str) -> net.Conn {
   :ok(client) = Sockets.open(:ipv4) else panic("there's no socket")
   _ = Sockets.set_option(client, :receive_buffer, :number(4_096))
   if Sockets.connect(client, "127.0.0.1", port) is not :connected { panic("it couldn't connect") }
-  expect_reply(client, "login admin {admin_token}", "ok")
+  expect_reply(client, "login admin {token}", "ok")
+  client
+}
+
+fn stall(port: net.Port, lines: Str) -> net.Conn {
+  client = log_in_slow(port, admin_token)
   client.add(lines.bytes)
   client
 }
@@ -66,7 +72,117 @@ fn check_teams_are_served(port: net.Port) {
   stop_server(server)
 }
 
+// Changes that many of the small baselines in drawn ways, none of which leaves the desk any fuller.
+fn change_some(admin: net.Conn, edit rng: random.Rng, count: Size) {
+  for _ in 0..count {
+    name = long_name(rng.below(small_count))
+    _ = ask_all(admin, match rng.below(3) {
+      0 => ["minimum {name} {rng.below(5)}"]
+      1 => ["load {name} 3 a=5 c=5"]
+      else => ["rename {name} x", "rename x {name}"]
+    })
+  }
+}
+
+const only_red = "red:{team_token}"
+
+// This is nearly every connection that the two administrators may have, beside one team.
+fn log_in_crowd(port: net.Port) -> List<net.Conn> {
+  var crowd = List<net.Conn>()
+  for i in 0..80 {
+    crowd.push(log_in_slow(port, if i % 2 == 0 { admin_token } else { red_admin_token }))
+  }
+
+  crowd
+}
+
+// Lists stall one after another while the baselines change, and afterwards there's the room that
+// there was. The allocator keeps some of what's freed, so that's to within 2% of the memory.
+fn check_room_comes_back(port: net.Port) {
+  server = start_server(port, "room", [memory("64M")], teams: only_red)
+  (admin, crowd) = (log_in(port, "admin", admin_token), log_in_crowd(port))
+  large_count = fill(admin)
+  for i in 0..30 {
+    expect_reply(admin, "remove large-{large_count - 1 - i}", "ok")
+  }
+
+  var rng = random.new(1)
+  for client in crowd {
+    client.add("baselines\n".bytes)
+    change_some(admin, edit rng, 100)
+  }
+
+  _ = tasks.sleep(5s)
+  large = large_bins()
+  fitted = send_until_full(admin, 30, i => "load again-{i} 10 {large}")
+  if fitted < 17 { panic("only {fitted} of the 30 baselines fit again") }
+  stop_server(server)
+}
+
+// The desk is as full as queries can make it, and either kind of list is as long as it can be.
+fn check_every_check_gets_a_reply(port: net.Port) {
+  teams = "{only_red},{numbered_teams(150)}"
+  server = start_server(port, "crowd", [memory("64M")], teams: teams, allowance: 200)
+  bins = List.filled_by(3, i => "{long_name(i)}=5").join(" ")
+  (answered, refused) = ("check {long_name(20_000)} {bins}", "check {long_name(20_001)} a=1")
+  lines = List.filled(100, answered) + List.filled(100, refused)
+  admin = log_in(port, "admin", admin_token)
+  expect_reply(admin, "load {long_name(20_000)} 1 {bins}", "ok")
+  _ = fill(admin)
+  _ = ask_all(log_in(port, "team", team_token), lines)
+  for sent in [lines[..1], lines] {
+    _ = tasks.map_index(150, max_tasks: 8, i => visit(port, i, sent))
+  }
+
+  stop_server(server)
+
+  restarted = start_server(port, "crowd", [memory("64M")], teams: only_red, allowance: 200)
+  longest = "check large-0 {large_bins()}".pad_end(128 << 10)
+  for command in ["queries red", "baselines"] {
+    crowd = log_in_crowd(port)
+    for client in crowd {
+      client.add("{command}\n".repeat(20).bytes)
+      expect_ok_or_full(log_in(port, "team", team_token), longest)
+    }
+
+    _ = take crowd
+    _ = tasks.sleep(2s)
+  }
+
+  stop_server(restarted)
+}
+
+// It reads for longer than a stalled client is waited for, and never pauses for long.
+fn check_slow_reader(port: net.Port) {
+  server = start_server(port, "slow", [memory("64M")])
+  admin = log_in(port, "admin", admin_token)
+  _ = fill(admin)
+  listed = list_baselines(admin)
+  expected = "ok {listed.size}\n{listed.join("\n")}\n"
+
+  reader = stall(port, "baselines\n")
+  var received = List<u8>(), rng = random.new(3)
+  began = Clock.monotonic()
+  for i in 0..small_count {
+    if received.size == expected.size { break }
+    received.extend(reader.next() else panic("the reader was cut off"))
+    if Clock.monotonic() - began < 8s {
+      expect_reply(admin, "remove {long_name(small_count - 1 - i)}", "ok")
+      change_some(admin, edit rng, 50)
+      _ = tasks.sleep(250ms)
+    }
+  }
+
+  if received != expected.bytes { panic("the list wasn't the one that was asked for") }
+  stop_server(server)
+}
+
 fn main() {
   port = settings.port("PORT") else panic("PORT isn't set")
-  _ = tasks.all(() => check_removed_room_is_free(port), () => check_teams_are_served(port + 1))
+  _ = tasks.all(
+    () => check_removed_room_is_free(port),
+    () => check_teams_are_served(port + 1),
+    () => check_slow_reader(port + 2),
+  )
+  _ = tasks.all(() => check_room_comes_back(port), () => check_every_check_gets_a_reply(port + 1))
 }
