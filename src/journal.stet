@@ -24,3 +24,12 @@ Entry is Bytes
 pub fn encode(entry: Entry) -> List<u8> uses nothing { bytes.encode(entry) }
 
 pub fn decode(saved: [u8]) -> Entry? uses nothing { bytes.try_decode<Entry>(saved) }
+
+// The names whose baselines the edit adds, changes or removes.
+pub fn Edit.changed_names(self) -> List<Name> {
+  match self {
+    :baseline(name, _) | :minimum(name, _) | :removal(name) => [name]
+    :renaming(old_name, new_name, _) => [old_name, new_name]
+    :allowance(_, _, _) | :forgetting(_, _) | :query(_, _) => []
+  }
+}

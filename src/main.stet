@@ -28,7 +28,8 @@ claim never uses Baseline.revealed except [
   journal.decode,
 ]
 
-claim never uses Baseline.bin_count except [talk.send_listing]
+claim never uses Baseline.bin_count except [saving.Desk.commit, saving.Desk.page_after]
+claim never uses Shared.page_after except [talk.send_listing]
 claim never uses Baseline.assess except [State.query]
 claim never uses State.query except [talk.query]
 
@@ -38,8 +39,8 @@ claim never uses Shared except [
   talk.set_minimum,
   talk.rename,
   talk.remove,
-  talk.list_baselines,
-  talk.list_queries,
+  talk.send_listing,
+  talk.send_queries,
   saving.while_serving,
   upkeep.run,
 ]

@@ -5,7 +5,7 @@ import time
 import server/scenarios {
   DiskFault, checkpoint, close, count_files_containing, count_writes_containing, kill, move_clock,
   power_loss, read_file_bytes, remove_file, send_sigterm, set_disk_fault, start, wait, write_bytes,
-  write_file,
+  write_bytes_until, write_file,
 }
 import ./protocol { BadLine }
 
@@ -586,6 +586,34 @@ test "queries that are refused as full use up nothing, even when they come at on
     runtime.simulate_memory_shortage(false)
     use_up_allowance()
     expect code(send("red", check_ages)) == "refused over_allowance"
+  })
+}
+
+fn send_all(lines: [Text]) {
+  oks = "ok\n".repeat(lines.size)
+  reply =
+    write_bytes_until("ada", "{lines.join("\n")}\n", 1m, so_far => so_far.bytes().size >= oks.size)
+  expect reply.bytes() == oks.bytes
+}
+
+// The list is over the 64 KB that the simulated network holds for a client that isn't reading.
+test "a stalled list is cut off only if it holds memory that's short, and is otherwise unchanged" {
+  (is_short, changes) = (each(false, true), each(500, 501))
+  with_server(() => {
+    names = List.filled_by(1_500, i => i.zero_pad(64))
+    send_all(names.map(name => "load {name} 1 a=5"))
+    expect send("slow", "login admin {token_of("ada")}") == "ok ada"
+    runtime.simulate_memory_shortage(is_short)
+
+    first = write_bytes("slow", "baselines\n", 0s).bytes()
+    send_all(names.last_items(changes).map(name => "remove {name}"))
+    wait(4500ms)
+    rest = write_bytes("slow", "", 1s)
+    expect rest.is_closed() == (is_short and changes > 500)
+    if not rest.is_closed() {
+      expect (first + rest.bytes()).utf8_lossy()
+        == "ok 1500\n{names.map(name => "{name} 1 1\n").join("")}"
+    }
   })
 }
 

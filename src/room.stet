@@ -6,11 +6,19 @@
 // reading the longest line.
 import runtime
 import serving
-import server/config
+import ./saving { Shared }
+
+// This many of the lists' notes don't count as memory in use, so a stalled list that needs no more
+// is in nobody's way. A very slow client can look stalled, and isn't cut off for a few changes.
+const free_notes = 500
+const note_bytes = 200
+
+// About the most that a list takes of its connection's memory.
+const list_bytes = 64 << 10
 
 pub type Room = for_new_rows | for_existing_rows | used_up
 
-pub fn can_load() -> Bool { config.has_memory_for_growth(kept_back()) }
+pub fn can_load() -> Bool { not is_past(percent: 70) }
 
 pub fn for_queries() -> Room {
   if not is_past(percent: 73) { return :for_new_rows }
@@ -21,13 +29,16 @@ pub fn for_queries() -> Room {
 // minimum.
 pub fn can_edit_row() -> Bool { not is_past(percent: 79) }
 
-fn is_past(percent: Int) -> Bool { serving.lasts_past(percent, pages: kept_back() / 4_096) }
+fn is_past(percent: Int, more: Int = 0) -> Bool {
+  uncounted = min(Shared.notes_since(0), free_notes) * note_bytes
+  serving.lasts_past(percent, pages: (kept_back() + more - uncounted) / 4_096)
+}
 
 // Near the limit, a connection may use an eighth of what's left, and the longest line takes about
 // half a megabyte. With 64 MB the percentages leave enough, and with less they need these bytes
 // too.
 fn kept_back() -> Int {
-  limit = runtime.read(:memory_limit) else return 0
+  limit = memory_limit() else return 0
   max((64 << 20) - limit, 0) / 16
 }
 
@@ -40,4 +51,18 @@ pub fn Room.allows_change(self, adds_row: Bool) -> Bool {
 }
 
 // Whether it's worth some work to get memory back.
-pub fn is_short() -> Bool { is_past(percent: 50) }
+pub fn is_short() -> Bool { serving.lasts_past(50, pages: kept_back() / 4_096) }
+
+// Lists take their connections' memory while they're being sent, and many could leave none for
+// reading a long line. So beyond the first few, they share the room that queries have left.
+pub fn can_begin_list() -> Bool {
+  open = Shared.listing_count()
+  open < max((memory_limit() else 0) / (4 << 20), 2)
+    or not is_past(percent: 77, more: (open + 1) * list_bytes)
+}
+
+pub fn can_keep_notes(list_id: Int) -> Bool {
+  not is_short() or Shared.notes_since(list_id) <= free_notes
+}
+
+fn memory_limit() -> Int? { runtime.read(:memory_limit) }

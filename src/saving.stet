@@ -8,25 +8,39 @@ import shared_state { Draft, SharedState }
 import system
 import tasks
 import server/wal
+import ./access { Admin }
 import ./allowance { Limit }
 import ./clock as desk_clock { Reading }
 import ./folder as data_folder { BadFolder }
+import ./histogram { Name }
 import ./journal { Edit, Entry }
+import ./listing { Listings, Summary }
 import ./room
 import ./state { State }
 
-pub shared port Shared = Desk { handle, commit, dump }
+pub shared port Shared = Desk {
+  handle,
+  commit,
+  dump,
+  begin_listing,
+  page_after,
+  listing_count,
+  notes_since,
+  end_listing,
+}
 
-pub type Desk { state: SharedState<State> }
+pub type Desk { state: SharedState<State>, listings: Listings = Listings() }
 
 fn Desk.handle(edit self, request: shared_state.Request) -> shared_state.Response<State> {
   @state.handle(request)
 }
 
 // Returns the entry's number, or none if the draft is out of date.
-fn Desk.commit(edit self, take draft: Draft<State>, entry: [u8]) -> Int? fails system.FsError {
+fn Desk.commit(edit self, take draft: Draft<State>, entry: [u8], changed: [Name]) -> Int?
+    fails system.FsError {
   claim if succeeds and result is some(number) { wal.write(entry) returned number }
 
+  for name in changed { @listings.note(name, shared_state.current(@state).baselines) }
   shared_state.commit_with(edit @state, draft, () => wal.write(entry))
 }
 
@@ -40,6 +54,24 @@ fn Desk.dump(self, checkpoint: wal.Checkpoint) {
   checkpoint.put(journal.encode(Entry { at, edits: [] }))  // A journal is never left empty.
   current.each_row(row => checkpoint.put(journal.encode(Entry { at, edits: [row] })))
 }
+
+// A list that's being sent. Until it's dropped, its pages have the baselines of when it began.
+pub unique type Listing { pub readonly id: Int, pub readonly size: Size }
+  cleanup Shared.end_listing(id)
+
+fn Desk.begin_listing(edit self, _admin: Admin) -> Listing {
+  Listing { id: @listings.begin(), size: shared_state.current(@state).baselines.size() }
+}
+
+fn Desk.page_after(self, id: Int, previous: Str) -> List<Summary> {
+  @listings.page_after(id, previous, shared_state.current(@state).baselines)
+}
+
+fn Desk.listing_count(self) -> Size { @listings.count() }
+
+fn Desk.notes_since(self, id: Int) -> Int { @listings.notes_since(id) }
+
+fn Desk.end_listing(edit self, id: Int) { @listings.end(id) }
 
 // Returns the journal of a folder that the caller has locked, and the state that it holds.
 pub fn open(folder: Path, query_limit: Limit) -> (wal.Writer, Desk) fails BadFolder {
@@ -142,18 +174,22 @@ pub fn change<R: Copy + Owned, E>(
 
   made = shared_state.change_with(
     request => Shared.handle(request),
-    (draft, (value, entry)) => {
+    (draft, (value, entry, changed)) => {
       claim if succeeds and result is some(change) and change.was_made {
         Shared.commit returned some(_)
       }
 
-      _ = try (Shared.commit(draft, entry) catch _ { return Change { value, was_made: false } })
+      _ = try (Shared.commit(draft, entry, changed) catch _ {
+        return Change { value, was_made: false }
+      })
+
       Change { value, was_made: true }
     },
     (draft, _) => {
       var edits = List<Edit>()
       value = f(edit draft, edit edits)
-      (value, journal.encode(Entry { at: draft.clock.read(), edits }))
+      changed = edits.flat_map(made => made.changed_names())
+      (value, journal.encode(Entry { at: draft.clock.read(), edits }), changed)
     },
   )
   free_old_rows()

@@ -9,7 +9,6 @@ import ./histogram { Count, Histogram, Name }
 import ./history { History, Outcome, Query }
 import ./journal { Edit }
 import ./ledger { Ledger }
-import ./listing { Listing }
 import ./refusal { Refusal }
 import ./room { Room }
 
@@ -19,7 +18,7 @@ const max_baselines = 10_000
 const max_forgotten_at_once = 200
 
 pub type State {
-  baselines: Table<Name, Baseline>,
+  pub readonly baselines: Table<Name, Baseline>,
   pub readonly query_limit: Limit,
   pub readonly clock: DeskClock,
 
@@ -211,8 +210,6 @@ pub fn State.remove(edit self, _admin: Admin, name: Name) {
   @baselines.remove(name)
 }
 
-pub fn State.listing(self, _admin: Admin) -> Listing { Listing(@baselines) }
-
 spec fn State.has_same_other_baselines(self, before: State, name: Name) -> Bool {
   every other: Name {
     other == name or identical(@baselines.get(other), before.baselines.get(other))
@@ -356,7 +353,7 @@ pub fn State.record(edit self, team: Team, take query: Query) {
   @histories.get_or_insert(team.name, History()).record(query)
 }
 
-pub fn State.recent_queries(self, _admin: Admin, team: Name) -> List<Query> {
+pub fn State.recent_queries(self, _admin: Admin, team: Name) -> [Query] {
   claim if @histories.get(team) is some(kept) { result == kept.queries } else { result.is_empty() }
 
   history = @histories.get(team) else return []

@@ -1,6 +1,7 @@
 // Handles one connection: it reads each line, runs its command, and sends the reply.
 import logging
 import net
+import runtime
 import tasks
 import server/listener
 import server/rate
@@ -11,12 +12,11 @@ import ./clock { DeskClock }
 import ./histogram { Count, Histogram, Name }
 import ./history { Outcome, Query }
 import ./journal { Edit }
-import ./listing { Listing }
 import ./protocol { BadLine }
 import ./psi { Drift }
 import ./refusal { Refusal }
 import ./room
-import ./saving
+import ./saving { Listing, Shared }
 import ./state { State }
 
 // The name of the one refusal that isn't a Refusal, since it comes with a time to wait.
@@ -29,6 +29,9 @@ const not_saved: Text =
 // logged, and so a team is slowed. Logins can't be slowed, so only some that fail are logged.
 const team_pace = rate.Rate { name: "team lines", n: 100, per: 1s, burst: 1_000 }
 const logged_failed_logins = rate.Rate { name: "failed logins", n: 100, per: 1m }
+
+// A client that has taken none of its list for this long has stalled.
+const max_stall = 4s
 
 pub const options: listener.Options = listener.Options {
   idle_timeout: 10m,
@@ -121,7 +124,8 @@ fn run_session(edit connection: listener.Connection, caller: Caller, accounts: A
 type Reply =
   | text(Text)
   | once_saved(text: Text, baseline: Name)  // It's sent only when its command is on the disk.
-  | listing(Listing)
+  | listing(Admin)                          // These two are read from the state as they're sent.
+  | queries(Admin, team: Name)
 
 fn send_reply(edit connection: listener.Connection, caller: Caller, reply: Reply) {
   // A text is sent once and as it is, unless it had to be saved first and wasn't.
@@ -130,11 +134,15 @@ fn send_reply(edit connection: listener.Connection, caller: Caller, reply: Reply
       :text(text) => sent == text + "\n"
       :once_saved(text, _) => (last saving.wait_for_disk returned true and sent == text + "\n")
         or (last saving.wait_for_disk returned false and sent == not_saved + "\n")
-      :listing(_) => true
+      :listing(_) | :queries(_, _) => true
     }
   }
 
-  claim if succeeds and reply is not :listing(_) { listener.Connection.send.calls.size == 1 }
+  claim if succeeds and reply is :text(_) | :once_saved(_, _) {
+    listener.Connection.send.calls.size == 1
+  }
+
+  claim before send_queries(_, _, listed) { reply is :queries(_, team) and listed == team }
 
   match reply {
     :text(text) => connection.send("{text}\n")
@@ -142,17 +150,69 @@ fn send_reply(edit connection: listener.Connection, caller: Caller, reply: Reply
       line = if saving.wait_for_disk() { text } else { report_not_saved(caller.name(), baseline) }
       connection.send("{line}\n")
     }
-    :listing(listing) => send_listing(edit connection, listing)
+    :listing(admin) => send_listing(edit connection, admin)
+    :queries(admin, team) => send_queries(edit connection, admin, team)
   }
 
   connection.flush()  // The next line may have to wait for the disk.
 }
 
-fn send_listing(edit connection: listener.Connection, listing: Listing) {
-  connection.send("ok {listing.size()}\n")
-  listing.each_page(page => {
-    connection.send(page.map(row => "{row.name} {row.minimum} {row.bin_count}\n").join(""))
-  })
+fn send_listing(edit connection: listener.Connection, admin: Admin) {
+  claim never uses Log except [listener.Connection.send]
+  claim never uses saving.change
+
+  listing = begin_list(admin)
+  _ = saving.wait_for_disk()
+  var text = "ok {listing.size}\n", previous = ""
+  loop {
+    page = Shared.page_after(listing.id, previous)
+    for row in page {
+      text.add("{row.name} {row.details.minimum} {row.details.bin_count}\n")
+    }
+
+    send_part(edit connection, listing, text)
+    previous = (page.last() else return).name
+    text.clear()
+  }
+}
+
+fn send_queries(edit connection: listener.Connection, admin: Admin, team: Name) {
+  claim before send_part(_, _, sent) {
+    last State.recent_queries(_, _, team) returned kept and sent == list_text(kept)
+  }
+
+  claim never uses Log except [listener.Connection.send]
+  claim never uses saving.change
+
+  listing = begin_list(admin)
+  text = saving.read(state => list_text(state.recent_queries(admin, team)))
+  send_part(edit connection, listing, text)
+}
+
+// The connection is closed if its client stalls and the list is in the way.
+fn send_part(edit connection: listener.Connection, listing: Listing, text: Str) {
+  tasks.cancel_when(
+    () => for chunk in text.bytes.chunks(8 << 10) {
+      connection.send(chunk)  // The connection may keep a copy of it.
+      connection.flush()
+    },
+    () => wait_until_in_the_way(listing.id),
+  )
+}
+
+fn wait_until_in_the_way(id: Int) {
+  began = Clock.monotonic()
+  while tasks.sleep(250ms) is :woke {
+    // A part may wait for long behind earlier ones that a slow client is still taking.
+    since_sent = runtime.read(:since_sent_ms).map(ms => Duration.from_ms(ms)) else forever
+    has_stalled = min(Clock.monotonic() - began, since_sent) >= max_stall
+    if has_stalled and (not room.can_begin_list() or not room.can_keep_notes(id)) { return }
+  }
+}
+
+fn begin_list(admin: Admin) -> Listing {
+  while not room.can_begin_list() and tasks.sleep(100ms) is :woke {}
+  Shared.begin_listing(admin)
 }
 
 fn wait_for_turn(edit connection: listener.Connection, team: Team) {
@@ -304,7 +364,7 @@ fn query(team: Team, name: Name, batch: Histogram) -> Reply fails NotSaved {
     last State.query returned decided and match result {
       :once_saved(text, _) => text == outcome_text(decided)
       :text(text) => text == outcome_text(decided) and not decided.is_counted()
-      :listing(_) => false
+      :listing(_) | :queries(_, _) => false
     }
   }
 
@@ -412,21 +472,14 @@ fn log_query(team: Team, name: Name, outcome: Outcome) uses Log {
 }
 
 fn list_queries(admin: Admin, team: Name, accounts: Accounts) -> Reply {
-  claim if succeeds {
-    last State.recent_queries(_, _, team) returned kept
-      and result is :text(text)
-      and text == list_text(kept)
-  }
-
-  claim never uses Log
-  claim never uses saving.change
+  claim if succeeds { result is :queries(_, listed) and listed == team }
 
   if not accounts.has_team(team) { fail Refusal.no_such_team }
-  :text(list_text(saving.read(state => state.recent_queries(admin, team))))
+  :queries(admin, team)
 }
 
 fn list_text(queries: [Query]) -> Text {
-  var reply = "ok {queries.size}"
+  var reply = "ok {queries.size}\n"
   for past in queries {
     ending = match past.outcome {
       :answered(drift) => drift_text(drift)
@@ -434,9 +487,10 @@ fn list_text(queries: [Query]) -> Text {
       :over_allowance(_) => "refused {over_allowance}"
     }
 
-    reply.add("\n{past.at} {past.baseline} {ending}")
+    reply.add("{past.at} {past.baseline} {ending}\n")
   }
 
+  reply.shrink_to_fit()
   reply
 }
 
@@ -569,12 +623,7 @@ fn remove(admin: Admin, name: Name) -> Reply {
   :once_saved("ok", name)
 }
 
-fn list_baselines(admin: Admin) -> Reply {
-  claim never uses Log
-  claim never uses saving.change
-
-  :listing(saving.read(state => state.listing(admin)))
-}
+fn list_baselines(admin: Admin) -> Reply { :listing(admin) }
 
 // Logs why a line wasn't understood, and returns the reply.
 fn report_bad_line(caller: LogLine, reason: BadLine, is_logged: Bool = true) -> Text {
