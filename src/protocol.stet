@@ -50,6 +50,7 @@ pub fn parse_command(line: [u8]) -> Command uses nothing {
     split_words(line) returns written and spells(written, result)
   }
 
+  reject_too_many_words(line)
   words = split_words(line)
   match words {
     ["check", name, ..] => :query(parse_name(name), parse_histogram(words[2..]))
@@ -66,7 +67,29 @@ pub fn parse_command(line: [u8]) -> Command uses nothing {
   }
 }
 
-fn split_words(line: [u8]) -> List<Str> { (line.utf8() else fail BadLine.not_text).words().list() }
+fn as_text(line: [u8]) -> Str { line.utf8() else fail BadLine.not_text }
+
+fn split_words(line: [u8]) -> List<Str> { as_text(line).words().list() }
+
+// Finds what's wrong with a line that has more words than any command, and keeps none of them. A
+// list of them could take more memory than a connection may use on a full desk.
+fn reject_too_many_words(line: [u8]) {
+  text = as_text(line)
+  if text.words().count() <= max_bins + 3 { return }
+
+  first_bin = match text.words().first() {
+    some("check") => 2
+    some("load") => 3
+    else => fail BadLine.bad_command
+  }
+
+  for at, word in text.words() {
+    if at == 1 { _ = parse_name(word) }
+    if at >= first_bin { _ = parse_bin(word) }
+  }
+
+  fail BadLine.too_many_bins
+}
 
 fn parse_histogram(words: [Str]) -> Histogram {
   claim if succeeds { spells_bins(words, result) }

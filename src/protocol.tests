@@ -38,6 +38,18 @@ test "there can be 1,000 bins and no more" {
   expect parse_histogram(words.words().list()) fails BadLine.too_many_bins
 }
 
+test "a line gets the same error however many bins it has" {
+  bins = List.filled_by(each(1_001, 1_002, 5_000), i => "bin{i}=1").join(" ")
+  for start in ["check x", "load x 5"] {
+    expect parse_command("{start} {bins}") fails BadLine.too_many_bins
+    expect parse_command("{start} {bins} last") fails BadLine.bad_bin
+    expect parse_command("{start} first=x {bins}") fails BadLine.bad_count
+    expect parse_command("{start.replace("x", "=")} {bins}") fails BadLine.bad_name
+  }
+
+  expect parse_command("remove {bins}") fails BadLine.bad_command
+}
+
 // The claims say what a command holds, but would let every line be turned away.
 test "any names and counts can be sent" (name: Name, minimum: Count, bins: List<Bin>) {
   expect parse_command("minimum {name} {minimum}") is :set_minimum(_, _)
