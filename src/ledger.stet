@@ -13,14 +13,17 @@ import ./histogram { Name }
 pub type Key = (Name, Name)
 
 // The desk's memory limit has a bucket for each this many bytes. So the table takes about 1% of it,
-// and a change, which copies each bucket that it edits, copies only a few kilobytes.
+// and a change, which copies each bucket that it edits, copies only a few pointers.
 const bytes_per_bucket = 4_096
 
 type BucketCount = Int where it >= 1
 
 data Row { key: Key, allowance: Allowance }
 
-pub type Ledger { bucket_count: BucketCount, buckets: Table<Int, List<Row>> = Table() }
+// A list of the rows themselves would leave gaps in memory as it grew through each size.
+type Bucket = List<Frozen<Row>>
+
+pub type Ledger { bucket_count: BucketCount, buckets: Table<Int, Bucket> = Table() }
 
 pub fn Ledger.new() -> Ledger {
   claim every key: Key { not result.has(key) }
@@ -50,7 +53,7 @@ pub fn Ledger.put(edit self, key: Key, allowance: Allowance) {
   edit bucket = @buckets.get_or_insert(@bucket_of(key), [])
   bucket.retain(row => row.key != key)
   bucket.reserve_exact(1)
-  bucket.push(Row { key, allowance })
+  bucket.push(Frozen.of(Row { key, allowance }))
 }
 
 pub fn Ledger.remove(edit self, key: Key) {
@@ -101,4 +104,6 @@ fn Ledger.keys_about(self, baseline: Name) -> List<Key> {
   keys
 }
 
-fn has_row_about(bucket: [Row], baseline: Name) -> Bool { bucket.any(row => row.key.1 == baseline) }
+fn has_row_about(bucket: Bucket, baseline: Name) -> Bool {
+  bucket.any(row => row.key.1 == baseline)
+}

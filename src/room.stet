@@ -3,7 +3,7 @@
 // shared_state panics, and so hangs up, on a change that adds a row once 75% of the memory limit is
 // in lasting use, and at 80% on any that doesn't remove one. So each command stops short of those.
 // `load` stops at 70%, which leaves teams some room. Queries stop early enough to leave room for
-// reading the longest line.
+// reading the longest line, beside every other connection and the 3% of gaps that aren't counted.
 import runtime
 import serving
 import ./saving { Shared }
@@ -22,7 +22,7 @@ pub fn can_load() -> Bool { not is_past(percent: 70) }
 
 pub fn for_queries() -> Room {
   if not is_past(percent: 73) { return :for_new_rows }
-  if is_past(percent: 77) { :used_up } else { :for_existing_rows }
+  if is_past(percent: 76) { :used_up } else { :for_existing_rows }
 }
 
 // This goes further than queries do, so that they can't keep an administrator from raising a
@@ -58,7 +58,7 @@ pub fn is_short() -> Bool { serving.lasts_past(50, pages: kept_back() / 4_096) }
 pub fn can_begin_list() -> Bool {
   open = Shared.listing_count()
   open < max((memory_limit() else 0) / (4 << 20), 2)
-    or not is_past(percent: 77, more: (open + 1) * list_bytes)
+    or not is_past(percent: 76, more: (open + 1) * list_bytes)
 }
 
 pub fn can_keep_notes(list_id: Int) -> Bool {
