@@ -22,7 +22,7 @@ pub fn can_load() -> Bool { not is_past(percent: 70) }
 
 pub fn for_queries() -> Room {
   if not is_past(percent: 73) { return :for_new_rows }
-  if is_past(percent: 76) { :used_up } else { :for_existing_rows }
+  if is_past(percent: 76, more: uncounted_code()) { :used_up } else { :for_existing_rows }
 }
 
 // This goes further than queries do, so that they can't keep an administrator from raising a
@@ -40,6 +40,13 @@ fn is_past(percent: Int, more: Int = 0) -> Bool {
 fn kept_back() -> Int {
   limit = memory_limit() else return 0
   max((64 << 20) - limit, 0) / 16
+}
+
+// The program's own code is held against a connection too, where the limit is too small to cover
+// it.
+fn uncounted_code() -> Int {
+  limit = memory_limit() else return 0
+  max((20 << 20) - limit, 0) / 8
 }
 
 pub fn Room.allows_change(self, adds_row: Bool) -> Bool {
