@@ -1,0 +1,52 @@
+// Renames a baseline that many teams have asked about, on a desk that's nearly full.
+import net
+import settings
+import tasks
+import ./desk {
+  admin_token, ask, expect_reply, log_in, long_name, memory, numbered_teams, send_until_full,
+  start_server, stop_server, visit,
+}
+
+const check = "check x a=5 b=5"
+
+fn check_rename(port: net.Port, team_count: Size, queries: Size) {
+  teams = numbered_teams(team_count)
+  folder = "{team_count}-{queries}"
+  server = start_server(port, folder, [memory("64M")], teams: teams, allowance: queries)
+  admin = log_in(port, "admin", admin_token)
+  expect_reply(admin, "load x 1 a=5 b=5", "ok")
+  _ = tasks.map_index(
+    team_count,
+    max_tasks: 16,
+    team => visit(port, team, List.filled(queries, check)),
+  )
+  bins = List.filled_by(1_000, i => "{long_name(i)}=1000").join(" ")
+  large_count = send_until_full(admin, 1_000, i => "load large-{i} 10 {bins}")
+
+  rename_once_there_is_room(admin, large_count)
+  for team in [0, team_count / 2, team_count - 1] {
+    if not visit(port, team, ["check y a=5 b=5"])[0].starts_with("refused over_allowance:") {
+      panic("a team's used queries weren't brought along")
+    }
+  }
+
+  stop_server(server)
+}
+
+fn rename_once_there_is_room(admin: net.Conn, large_count: Size) {
+  for i in 0..large_count {
+    expect_reply(admin, "remove large-{i}", "ok")
+    reply = ask(admin, "rename x y")
+    if reply == "ok" { return }
+    if not reply.starts_with("refused full:") { panic("got {reply}") }
+    expect_reply(admin, "rename x x", "refused name_taken:")
+  }
+
+  panic("there was never room for the rename")
+}
+
+fn main() {
+  port = settings.port("PORT") else panic("PORT isn't set")
+  check_rename(port, 1_000, 64)
+  check_rename(port, 3_000, 64)
+}
