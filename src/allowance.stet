@@ -37,6 +37,8 @@ pub fn Allowance.new() -> Allowance {
 
 pub fn Allowance.is_empty(self) -> Bool { @groups.is_empty() }
 
+pub fn Allowance.bytes_in_memory(self) -> Int { 24 * @groups.size }
+
 // These two bound how many queries were made after a time.
 pub spec fn Allowance.most_after(self, t: Int) -> Int {
   @groups.sum(group => if group.last > t { group.count } else { 0 })

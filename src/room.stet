@@ -18,7 +18,7 @@ const list_bytes = 64 << 10
 
 pub type Room = for_new_rows | for_existing_rows | used_up
 
-pub fn can_load() -> Bool { not is_past(percent: 70) }
+pub fn can_load(more_bytes: Int = 0) -> Bool { not is_past(percent: 70, more: more_bytes) }
 
 pub fn for_queries() -> Room {
   if not is_past(percent: 73) { return :for_new_rows }

@@ -564,7 +564,7 @@ fn rename(admin: Admin, old_name: Name, new_name: Name) -> Reply {
   claim saving.change.calls.size <= 1
   claim every saving.change<()> returned change { change.was_made or fails NotSaved(_) }
 
-  has_room = room.can_load()
+  has_room = room.can_load(saving.peek(state => state.bytes_to_rename(old_name, new_name)))
   change = saving.change((state, edits) => {
     // What's committed is what `rename` made of the state, and nothing else.
     claim before State.rename(given, _, _, _, _) { identical(given, old state) }

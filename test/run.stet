@@ -10,7 +10,7 @@ import tasks
 import ./desk {
   admin_token, ask_all, blue_token, expect_reply, largest_bins, launch, list_baselines,
   load_until_full, log_in, long_name, memory, no_room, numbered_teams, numbered_token, read_reply,
-  red_admin_token, spare_token, start_server, stop_server, team_token, usual_teams,
+  red_admin_token, spare_token, send_until_full, start_server, stop_server, team_token, usual_teams,
 }
 
 // 100 connections of one team each send the largest batch, and they share an allowance of 60.
@@ -244,7 +244,10 @@ fn check_renames_fill_desk(port: net.Port) {
   }
 
   if name == long_name(0) { panic("there was no room for even one rename") }
-  expect_reply(admin, "load small 1 a=1", "refused full:")
+  if send_until_full(admin, 5, i => "load more-{i} 1 {largest_bins([1, 1, 1])}") == 5 {
+    panic("a rename was refused though there was room")
+  }
+
   stop_server(server)
 
   restarted = start_server(port, "renames", [memory("32M")], teams: teams)
