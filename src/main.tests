@@ -68,6 +68,19 @@ test "a team gets the band and the bins that moved most, in whatever order it se
   })
 }
 
+// In the first two, a and b add exactly the same. In the third, b adds a little more.
+test "bins that add the same to the index are listed in order of name" {
+  (baseline, batch, reply) = each(
+    ("10 a=300 b=100 c=600", "a=150 b=25 c=825", "ok drifted a b c"),
+    ("1 a=10 b=60 c=330 d=600", "a=40 b=120 c=640 d=200", "ok drifted d c a"),
+    ("1 a=10000 b=60000 c=930000", "a=40000 b=120001 c=839999", "ok stable b a c"),
+  )
+  with_baseline(() => {
+    expect send("ada", "load m {baseline}") == "ok"
+    expect send("red", "check m {batch}") == reply
+  })
+}
+
 test "a batch must name a baseline, and have exactly its bins" {
   with_baseline(() => {
     expect code(send("red", "check heights short=10 tall=10")) == "refused no_such_baseline"
