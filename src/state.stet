@@ -91,13 +91,13 @@ pub fn State.set_minimum(edit self, _admin: Admin, name: Name, minimum: Count) {
   baseline.minimum = minimum
 }
 
-// The most memory that a rename takes. For each team it makes a row that may have the queries of
-// both names, in a block that's rounded up, and it also copies a bucket and saves the team's name.
+// About the most memory that a rename takes. For each team it makes a row that may have the queries
+// of both names, in a block that's rounded up. It also copies a bucket, and lists and saves names.
 pub fn State.bytes_to_rename(self, old_name: Name, new_name: Name) -> Int {
   var bytes = 0
   @allowances.each((key, used) => if key.1 == old_name {
     both = used.bytes_in_memory() + @allowance(key.0, new_name).bytes_in_memory()
-    bytes += both + both / 4 + 1_024
+    bytes += both + both / 8 + 512 + 4 * key.0.size + old_name.size + new_name.size
   })
 
   bytes

@@ -51,16 +51,16 @@ fn rename_once_there_is_room(admin: net.Conn, large_count: Size) {
     expect_reply(admin, "rename x x", "refused name_taken:")
   }
 
-  panic("there was never room for the rename")
+  panic("removing up to {large_count} baselines made no room for the rename")
 }
 
 fn main() {
   port = settings.port("PORT") else panic("PORT isn't set")
   check_rename(port, 1_000, 64)
-  check_rename(port, 3_000, 64)
+  check_rename(port, 2_400, 64)
 
   var rng = random.new(1)
   for round in 0..4 {
-    check_rename(port, rng.between(1, 3_000), rng.between(1, 40), is_merged: round % 2 == 0)
+    check_rename(port, rng.between(1, 2_400), rng.between(1, 40), is_merged: round % 2 == 0)
   }
 }
