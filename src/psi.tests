@@ -155,3 +155,50 @@ test "of the bins that emptied, a larger one has always moved more" (pairs: List
     }
   }
 }
+
+// ## Ties
+
+// A number of any size, so that some moves are too small for the shares' own rounding.
+type Lead = Int where 4 <= it <= 999
+type Exponent = Int where 0 <= it <= 8
+data Scale { lead: Lead, zeros: Exponent }
+
+fn Scale.value(self) -> Int { @lead * 10.pow(@zeros) + 1 }
+
+// Returns the order that two bins are listed in, as a and b. A third makes up the totals.
+fn order_of(a: (Int, Int), b: (Int, Int), totals: (Int, Int)) -> Text {
+  reference: List<Count> = [a.0, b.0, totals.0 - a.0 - b.0]
+  batch: List<Count> = [a.1, b.1, totals.1 - a.1 - b.1]
+  compare(wide(reference), lettered(batch)).moved.filter(name => name != "c").join(" ")
+}
+
+// Each side's counts are scaled, and then one bin's are made larger by one part in `parts`.
+fn expect_tie(one: (Int, Int), other: (Int, Int), totals: (Int, Int), parts: Int) {
+  expect order_of(one, other, totals) == "a b" and order_of(other, one, totals) == "a b"
+  if max(totals.0, totals.1) > max_count / (2 * parts) { return }
+
+  wider = (totals.0 * 2 * parts, totals.1 * 2 * parts)
+  for (lesser, greater) in [(one, other), (other, one)] {
+    a = (lesser.0 * parts, lesser.1 * parts)
+    expect order_of(a, (greater.0 * (parts + 1), greater.1 * (parts + 1)), wider) == "b a"
+  }
+}
+
+// One bin's share is multiplied by q = (k + 1) / k, and the other's by its square. If the first's
+// share is 2 (q + 1) times the second's, they add exactly the same.
+test "bins that tie go by name however little they moved, and others don't" (
+  k: Scale,
+  parts: Scale,
+) {
+  n = k.value()
+  same = 2 * (2 * n + 1)
+  expect_tie((same, same), (n, n + 1), (6 * (n + 1), 6 * n), min(parts.value(), 900_000_000))
+}
+
+// One bin's share is multiplied by q = p / s, and the other's is divided by q squared.
+test "a bin that grew can tie with one that shrank" (p: Lead, s: Lead, parts: Scale) {
+  if p == s { return }
+  grown = (2 * s * (p + s), 2 * p * (p + s))
+  total = 5 * (p + s) * (p + s)
+  expect_tie(grown, (p * p, s * s), (total, total), min(parts.value(), 900_000_000))
+}
