@@ -1,6 +1,7 @@
 // The population stability index. The index and the shares stay in this module, and only a band
 // and bin names leave it.
 import ./histogram { Histogram, Name, WideCount, WideCounts, max_bins, max_wide_count }
+import ./ranking
 
 // These are the thresholds that are customary for the index.
 const shifting_from = 0.1
@@ -35,21 +36,17 @@ pub fn compare(reference: WideCounts, batch: Histogram) -> Drift {
   claim result.band == defined_band(defined_terms(reference, batch).sum(term => term.size))
 
   // The bins are those that add most to it, largest first, and in order of name if they tie.
-  claim every place, name in result.moved {
-    any named in defined_terms(reference, batch) {
-      named.bin == name and every other in defined_terms(reference, batch) {
-        result.moved[..=place].has(other.bin) or not comes_before(other, named)
-      }
-    }
-  }
-
-  terms = terms_of(reference, batch)
+  claim ranking.is_ranked(
+    result.moved,
+    batch,
+    ranking.additions_of(ranking.lowest_terms(reference), counts_of(batch)),
+  )
 
   // Bins that didn't move are ranked too, so that the list's length says nothing about them.
-  ranked = rank(terms)
+  additions = ranking.additions_of(ranking.lowest_terms(reference), counts_of(batch))
   Drift {
-    band: band_of(index_of(terms)),
-    moved: ranked.first_items(max_moved_bins).map(term => term.bin),
+    band: band_of(index_of(terms_of(reference, batch))),
+    moved: ranking.largest(batch, additions, min(additions.size, max_moved_bins)),
   }
 }
 
@@ -62,21 +59,6 @@ pub proof fn only_shares_matter(one: WideCounts, other: WideCounts, batch: Histo
   }
 
   prove identical(terms_of(one, batch), terms_of(other, batch))
-}
-
-fn rank(terms: [Term]) -> List<Term> {
-  proved require every j in 0..terms.size {
-    every i in 0..j { terms[i].bin < terms[j].bin }
-  }
-
-  claim is_permutation(result, terms)
-  claim every j, later in result {
-    every earlier in result[..j] {
-      earlier.bin != later.bin and not comes_before(later, earlier)
-    }
-  }
-
-  terms.sorted_by(term => -term.size)
 }
 
 fn terms_of(reference: WideCounts, batch: Histogram) -> List<Term> {
@@ -151,8 +133,10 @@ spec fn defined_share(counts: WideCounts, at: Int) -> F64 {
   if count == 0 { 0.0 } else { F64(count) / F64(counts.sum()) }
 }
 
+// Counts that are in the same proportions meet both conditions.
 pub spec fn have_same_shares(one: WideCounts, other: WideCounts) -> Bool {
   one.size == other.size
+    and ranking.lowest_terms(one) == ranking.lowest_terms(other)
     and every at in 0..one.size { identical(defined_share(one, at), defined_share(other, at)) }
 }
 
@@ -170,8 +154,4 @@ spec fn defined_terms(reference: WideCounts, batch: Histogram) -> [Term] {
 
 spec fn defined_band(index: F64) -> Band {
   if index >= 0.25 { :drifted } else if index >= 0.1 { :shifting } else { :stable }
-}
-
-spec fn comes_before(term: Term, other: Term) -> Bool {
-  term.size > other.size or (term.size == other.size and term.bin < other.bin)
 }
