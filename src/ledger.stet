@@ -67,8 +67,26 @@ pub fn Ledger.remove(edit self, key: Key) {
   if bucket.is_empty() { @buckets.remove(number) }
 }
 
-pub fn Ledger.any(self, matches: fn(Key, Allowance) -> Bool) -> Bool {
-  @buckets.any((_, bucket) => bucket.any(row => matches(row.key, row.allowance)))
+// Returns at most that many keys whose allowances match. With `whole_buckets`, removing them takes
+// rows out of the table, which is the one change that's allowed however short memory is.
+pub fn Ledger.some_keys(
+  self,
+  most: Size,
+  whole_buckets: Bool,
+  matches: fn(Allowance) -> Bool,
+) -> List<Key> {
+  var keys = List<Key>()
+  _ = @buckets.any((_, bucket) => {
+    if not whole_buckets or bucket.all(row => matches(row.allowance)) {
+      for row in bucket {
+        if keys.size < most and matches(row.allowance) { keys.push(row.key) }
+      }
+    }
+
+    keys.size == most
+  })
+
+  keys
 }
 
 pub fn Ledger.each(self, visit: fn(Key, Allowance)) {

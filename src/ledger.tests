@@ -29,6 +29,17 @@ test "a ledger agrees with a plain map" (bucket_count: FewBuckets, steps: List<S
   expect visited.size == plain.size and Map.of_pairs(visited) == plain
   expect ledger.is_empty() == plain.is_empty()
 
+  // These are the allowances that have had no query since the fourth step.
+  idle = plain.keys().filter(other => not plain[other].has_any_after(3))
+  expect ledger.some_keys(9, false, allowance => not allowance.has_any_after(3)).sorted()
+    == idle.sorted()
+
+  var emptied = copy ledger
+  whole = ledger.some_keys(9, true, allowance => not allowance.has_any_after(3))
+  for other in whole { emptied.remove(other) }
+  expect whole.all(other => idle.has(other) and not emptied.buckets.has(emptied.bucket_of(other)))
+  expect idle.size < plain.size or emptied.is_empty()
+
   key = key_of(each(Letter.all), each(Letter.all))
   expect ledger.get(key) == plain.get(key)
   expect ledger.teams_that_used(key.1).sorted()

@@ -330,16 +330,9 @@ pub spec fn State.queries_left(self, team: Name, baseline: Name, now: DeskTime) 
 // Returns the keys of some allowances that hold queries made until the cutoff. Unless it
 // `may_keep_rows`, they're only those that hold no others.
 pub fn State.keys_to_forget(self, cutoff: Int, may_keep_rows: Bool) -> List<(Name, Name)> {
-  var keys = List<(Name, Name)>()
-  _ = @allowances.any((key, allowance) => {
-    if allowance.has_any_until(cutoff) and (may_keep_rows or not allowance.has_any_after(cutoff)) {
-      keys.push(key)
-    }
-
-    keys.size == max_forgotten_at_once
+  @allowances.some_keys(max_forgotten_at_once, whole_buckets: not may_keep_rows, allowance => {
+    allowance.has_any_until(cutoff) and (may_keep_rows or not allowance.has_any_after(cutoff))
   })
-
-  keys
 }
 
 // Drops the queries made until the cutoff from these allowances, and any that's left empty.
