@@ -143,6 +143,7 @@ fn send_reply(edit connection: listener.Connection, caller: Caller, reply: Reply
   }
 
   claim before send_queries(_, _, listed) { reply is :queries(_, team) and listed == team }
+  claim if succeeds and reply is :queries(_, _) { send_queries.calls.size == 1 }
 
   match reply {
     :text(text) => connection.send("{text}\n")
@@ -181,6 +182,7 @@ fn send_queries(edit connection: listener.Connection, admin: Admin, team: Name) 
     last State.recent_queries(_, _, team) returned kept and sent == list_text(kept)
   }
 
+  claim if succeeds { send_part.calls.size == 1 }
   claim never uses Log except [listener.Connection.send]
   claim never uses saving.change
 
