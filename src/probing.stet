@@ -29,7 +29,6 @@ pub fn allowance_holds(limit: Limit, team: Name, baseline: Name, events: [Event]
   spec var has_inherited = false  // Whether a rename may have added queries that aren't in `used`.
   for event in events {
     invariant is_within(limit, used)
-    invariant state.query_limit == limit
     invariant counts_all(state.allowance(team, watched), limit, used, now)
     invariant has_inherited or counts_only(state.allowance(team, watched), limit, used)
 

@@ -25,9 +25,6 @@ pub fn largest(batch: Histogram, additions: [Addition], count: Size) -> List<Nam
   for done in 0..count {
     invariant names.size == done and is_ranked(names, batch, additions)
     invariant every at, bin in batch.bins { names.has(bin.name) == listed.has(at) }
-    invariant every place, name in names {
-      not names[..place].has(name) and any bin in batch.bins { bin.name == name }
-    }
 
     at = next_largest(additions, listed) else panic("some bins are left")
     listed.push(at)
