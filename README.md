@@ -66,7 +66,7 @@ The index is the sum over the bins of `(b - r) * ln(b / r)`, where b and r are t
 - **Room that's freed by removing baselines may be of little use to baselines of another size,** though a restart usually gets it back. After such removals, a start can briefly use more than the limit, so leave a container a quarter more than `STET_MEMORY`.
 - **Recent queries take memory that no command frees,** even once their team has no token. That's up to 60 KB for each team that has ever asked, or 30 KB with short names. So about 800 busy teams can fill a 64 MB desk for good.
 - **With more accounts than connections, teams can shut out the administrators.** The desk has room for two connections for each MB of its limit, or three quarters of `ulimit -Hn` if that's less. So 64 MB serves 128 accounts, and 1 GB serves 2,048. Each team and each administrator is one account.
-- **A client that stops reading a list may be closed after four seconds,** if memory is short. One that keeps reading gets its whole list, unless it's so slow that its system asks for nothing more in that time. On a full desk with many stalled clients, a new list may wait until some have been closed.
+- **A client that stops reading a list may be closed after four seconds,** if memory is short. One that keeps reading gets its whole list, unless it's so slow that its system asks for nothing more in that time, which can happen below about 30 KB a second. On a full desk with many stalled clients, a new list may wait until some have been closed.
 - **A reply is promised only once a line has arrived.** If many long lines pause before their ends on a full desk, their connections may get `error busy`, or be closed with no reply.
 
 ## Rounding, and what it hides

@@ -46,7 +46,7 @@ fn kept_back() -> Int {
 // it.
 fn uncounted_code() -> Int {
   limit = memory_limit() else return 0
-  max((20 << 20) - limit, 0) / 8
+  min(max((64 << 20) - limit, 0) / 40, limit / 32)
 }
 
 pub fn Room.allows_change(self, adds_row: Bool) -> Bool {
