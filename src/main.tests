@@ -1,4 +1,6 @@
-// These tests run the real main on a simulated network and clock.
+// These tests run the real main on a simulated network and clock. The helpers that several sections
+// share come first. Each later section begins with `// ##` and is about one subject, and a helper
+// that only it needs comes before the first test to use it.
 import runtime
 import tasks
 import time
@@ -11,40 +13,82 @@ import ./protocol { BadLine }
 
 with scenarios
 
-fn token_of(name: Str) -> Text { "{name}-secret-test-token" }
-
-// Starts the server, with the teams red and blue, and logs in the administrator ada. Red has a
-// spare token.
-fn with_options(options: [Str], scenario: fn()) {
-  teams = "TEAM_TOKENS=red:{token_of("red")},blue:{token_of("blue")},red:{token_of("spare")}"
-  admins = "ADMIN_TOKENS=ada:{token_of("ada")}"
-  settings: List<Str> = ["--listen", "127.0.0.1:8090", teams, admins]
-  scenarios.run(main, settings: settings + options, () => {
-    expect send("ada", "login admin {token_of("ada")}") == "ok ada"
-    scenario()
-  })
-}
-
-// A team may make five queries about a baseline in a minute.
-fn with_server(scenario: fn()) {
-  with_options(["--allowance", "5", "--period", "1m"], scenario)
-}
-
-fn log_in_team(connection: Str, team: Str) {
-  expect send(connection, "login team {token_of(team)}") == "ok {team}"
-}
+// ## Helpers for talking to the desk
 
 // Sends a line on the named connection, which stays open, and returns the reply.
 fn send(connection: Str, line: Str) -> Text {
   write_bytes(connection, "{line}\n", 1s).bytes().utf8_lossy().trim_end()
 }
 
+// Like `send`, but waits for as long as the desk may wait for its disk.
+fn send_slowly(connection: Str, line: Str) -> Text {
+  write_bytes(connection, "{line}\n", 40s).bytes().utf8_lossy().trim_end()
+}
+
 // Returns a reply without its explanation, as in "refused full".
 fn code(reply: Str) -> Text { reply.cut(':').0 }
+
+fn token_of(name: Str) -> Text { "{name}-secret-test-token" }
+
+// Ada is the administrator.
+fn log_in_ada(connection: Str = "ada") {
+  expect send(connection, "login admin {token_of("ada")}") == "ok ada"
+}
+
+fn log_in_team(connection: Str, team: Str) {
+  expect send(connection, "login team {token_of(team)}") == "ok {team}"
+}
+
+// ## Helpers for the usual baselines
 
 const load_ages = "load ages 10 young=4000 middle=3000 old=2000 unknown=1000"
 const check_ages = "check ages young=250 middle=330 old=220 unknown=200"
 const ages_answer = "ok shifting young unknown middle"
+
+// Returns the line that checks the usual batch of ages against this baseline.
+fn check_of(name: Str) -> Text { check_ages.replace("ages", name) }
+
+const even_batch = "check t a=15 b=15 c=15 d=15"
+
+fn use_up_allowance() {
+  for _ in 0..5 { expect send("red", check_ages) == ages_answer }
+}
+
+fn expect_answers_left(team: Str, left: Int, baseline: Str = "ages") {
+  for _ in 0..left { expect send(team, check_of(baseline)) == ages_answer }
+  expect code(send(team, check_of(baseline))) == "refused over_allowance"
+}
+
+// Sends queries that end in each kind of way.
+fn make_assorted_queries() {
+  _ = send("red", "check heights short=10 tall=10")
+  _ = send("red", "check ages young=1 middle=1 old=1 unknown=1")
+  for _ in 0..5 { _ = send("red", check_ages) }
+}
+
+// ## Helpers for starting and stopping the desk
+
+// Options are written as on the command line. Both of these allow five queries in a period.
+const default_options = ""
+const one_minute_period = "--period 1m"
+
+fn arguments(options: Str) -> List<Text> {
+  "--listen 127.0.0.1:8090 {options}".words().map(word => Text(word))
+}
+
+// Starts the server, with the teams red and blue, and logs in ada. Red has a spare token.
+fn with_options(options: Str, scenario: fn()) {
+  teams = "TEAM_TOKENS=red:{token_of("red")},blue:{token_of("blue")},red:{token_of("spare")}"
+  admins = "ADMIN_TOKENS=ada:{token_of("ada")}"
+  settings = arguments(options) + [teams, admins]
+  scenarios.run(main, settings: settings.map(setting => setting[..]), () => {
+    log_in_ada()
+    scenario()
+  })
+}
+
+// A team may make five queries about a baseline in a minute.
+fn with_server(scenario: fn()) { with_options(one_minute_period, scenario) }
 
 // Like `with_server`, and also loads the baseline ages and logs in the team red.
 fn with_baseline(scenario: fn()) {
@@ -54,6 +98,31 @@ fn with_baseline(scenario: fn()) {
     scenario()
   })
 }
+
+type Stop = sigterm | kill | power_cut
+
+fn stop(how: Stop) {
+  match how {
+    :sigterm => send_sigterm()
+    :kill => kill()
+    :power_cut => power_loss()
+  }
+}
+
+// Starts the desk again with just these options, and logs in ada and red.
+fn start_with(options: Str) {
+  start(arguments(options))
+  for connection in ["ada", "red"] { close(connection) }
+  log_in_ada()
+  log_in_team("red", "red")
+}
+
+fn restart(how: Stop, options: Str) {
+  stop(how)
+  start_with(options)
+}
+
+const journal_files: List<Text> = ["data/desk.0", "data/desk.1"]
 
 // ## Checking a batch
 
@@ -153,7 +222,7 @@ test "loading a baseline again replaces it, unless the line is bad or cut short"
     close("ada")
     expect send("red", check_ages) == ages_answer
 
-    expect send("ada", "login admin {token_of("ada")}") == "ok ada"
+    log_in_ada()
     expect send("ada", "load ages 1 young=1 old=1") == "ok"
     expect code(send("red", check_ages)) == "refused wrong_bins"
     expect send("red", "check ages young=3 old=3") == "ok stable old young"
@@ -202,9 +271,7 @@ test "a removed baseline is gone, but the queries about it stay listed and count
 
 test "of several removals at once, just one gets ok" {
   with_baseline(() => {
-    for i in 0..3 {
-      expect send("ada-{i}", "login admin {token_of("ada")}") == "ok ada"
-    }
+    for i in 0..3 { log_in_ada("ada-{i}") }
 
     replies =
       simulate(only: [], () => tasks.map_index(3, i => code(send("ada-{i}", "remove ages"))))
@@ -214,12 +281,9 @@ test "of several removals at once, just one gets ok" {
 
 // ## Renaming a baseline
 
-// Returns the line that checks the usual batch of ages against this baseline.
-fn check_of(name: Str) -> Text { check_ages.replace("ages", name) }
-
 // These go on from each other, with the default options.
 test "a desk goes on through renames, refused renames and restarts" {
-  with_options([], () => {
+  with_options(default_options, () => {
     log_in_team("red", "red")
     check_mistyped_name()
     check_rename_and_kill()
@@ -247,7 +311,7 @@ fn check_mistyped_name() {
 fn check_rename_and_kill() {
   expect send("ada", "load t 10 d=15 c=15 b=15 a=15") == "ok"
   expect send("ada", "rename t Z") == "ok"
-  restart(:kill, "")
+  restart(:kill, default_options)
   expect send("ada", "baselines") == "ok 2\nZ 10 4\nages 10 4"
   expect send("red", "check Z a=15 b=15 c=15 d=15") == "ok shifting b d a"
   expect send("ada", "minimum Z 1") == "ok"
@@ -289,7 +353,7 @@ fn check_names_in_recent_queries() {
 
 fn check_old_name_loaded_again() {
   expect send("ada", "load agse 1 a=5 b=5") == "ok"
-  restart(:sigterm, "")
+  restart(:sigterm, default_options)
   log_in_team("blue", "blue")
   expect send("blue", "check agse a=5 b=5") == "ok stable a b"
   expect send("blue", check_ages) == ages_answer
@@ -306,7 +370,7 @@ test "a rename brings each team's used queries with it, and any stop keeps them"
     for line in ["rename ages x", "rename x years"] { expect send("ada", line) == "ok" }
 
     // The first start replays the renames, and the second reads the journal that it rewrote.
-    for _ in 0..restarts { restart(how) }
+    for _ in 0..restarts { restart(how, one_minute_period) }
     log_in_team("blue", "blue")
     expect_answers_left("red", 2, "years")
     expect_answers_left("blue", 4, "years")
@@ -354,9 +418,7 @@ test "of several renames at once, from one name or to one name, just one gets ok
   )
   with_baseline(() => {
     expect send("ada", "load pets 1 cat=5 dog=5") == "ok"
-    for i in 0..2 {
-      expect send("ada-{i}", "login admin {token_of("ada")}") == "ok ada"
-    }
+    for i in 0..2 { log_in_ada("ada-{i}") }
 
     replies = simulate(only: [], () => tasks.map_index(2, i => code(send("ada-{i}", lines[i]))))
     expect replies.sorted() == ["ok", refusal]
@@ -397,8 +459,6 @@ test "with no room to load, a rename is refused as full, unless another refusal 
 
 // ## Rounding the reference
 
-const even_batch = "check t a=15 b=15 c=15 d=15"
-
 // The reference rounds to a=20 b=10 c=20 d=10.
 test "the reference is rounded in order of name, and the batch isn't rounded" {
   with_baseline(() => {
@@ -434,10 +494,6 @@ test "a batch is compared with a rounded count that's past the largest count" {
 
 // ## Allowances
 
-fn use_up_allowance() {
-  for _ in 0..5 { expect send("red", check_ages) == ages_answer }
-}
-
 test "a query comes back a period after it was made, however often the team asks meanwhile" {
   with_baseline(() => {
     expect send("red", check_ages) == ages_answer
@@ -454,9 +510,12 @@ test "a query comes back a period after it was made, however often the team asks
 }
 
 test "the allowance is five queries in 24 hours, unless the options say otherwise" {
-  (options, allowance, period) =
-    each(("", 5, 24h), ("--allowance 70", 70, 24h), ("--allowance 2 --period 3h", 2, 3h))
-  with_options(options.words().list(), () => {
+  (options, allowance, period) = each(
+    (default_options, 5, 24h),
+    ("--allowance 70", 70, 24h),
+    ("--allowance 2 --period 3h", 2, 3h),
+  )
+  with_options(options, () => {
     expect send("ada", load_ages) == "ok"
     log_in_team("red", "red")
 
@@ -493,7 +552,7 @@ test "a team that fills its list of recent queries gets no more answers for it" 
     }
 
     // Ada's first connection has been closed for its silence.
-    expect send("later", "login admin {token_of("ada")}") == "ok ada"
+    log_in_ada("later")
     expect send("later", "queries red").starts_with("ok 200\n")
   })
 }
@@ -615,7 +674,7 @@ test "a stalled list is cut off only if it holds memory that's short, and is oth
   with_server(() => {
     names = List.filled_by(1_500, i => i.zero_pad(64))
     send_all(names.map(name => "load {name} 1 a=5"))
-    expect send("slow", "login admin {token_of("ada")}") == "ok ada"
+    log_in_ada("slow")
     runtime.simulate_memory_shortage(is_short)
 
     first = write_bytes("slow", "baselines\n", 0s).bytes()
@@ -631,13 +690,6 @@ test "a stalled list is cut off only if it holds memory that's short, and is oth
 }
 
 // ## Recent queries and the log
-
-// Sends queries that end in each kind of way.
-fn make_assorted_queries() {
-  _ = send("red", "check heights short=10 tall=10")
-  _ = send("red", "check ages young=1 middle=1 old=1 unknown=1")
-  for _ in 0..5 { _ = send("red", check_ages) }
-}
 
 test "an administrator sees each team's queries, with when they were made and how they ended" {
   with_baseline(() => {
@@ -686,7 +738,7 @@ test "each query and refusal is logged" {
 // connections with both of the team's tokens.
 test "whatever a team sends, it adds 1,000 lines to the log and then 100 a second" {
   line = each("", "queries red", "check heights a=1", "check ages a=1", check_ages)
-  with_options(["--allowance", "10000"], () => {
+  with_options("--allowance 10000", () => {
     expect send("ada", load_ages) == "ok"
     log_in_team("blue", "blue")
     connections = List.filled_by(10, i => "red-{i}")
@@ -762,6 +814,11 @@ test "no reply or log line has a digit in it, whatever is done with a reference'
   })
 }
 
+// Writes the counts as the bins b0, b1 and so on.
+fn bins_text(counts: [Int]) -> Text {
+  List.filled_by(counts.size, i => "b{i}={counts[i]}").join(" ")
+}
+
 test "a load's reply and log line are the same however many bins it has" {
   with_server(() => {
     lines: List<Text> = ["load week 10 a=4137 b=20 c=20 d=20 e=20 f=20 g=20"]
@@ -774,15 +831,10 @@ test "a load's reply and log line are the same however many bins it has" {
   })
 }
 
-// Writes the counts as the bins b0, b1 and so on.
-fn bins_text(counts: [Int]) -> Text {
-  List.filled_by(counts.size, i => "b{i}={counts[i]}").join(" ")
-}
-
 // Returns every reply and log line when red tries some batches on a reference.
 fn seen_with(minimum: Int, reference: [Int], batches: [List<Int>]) -> List<Text> {
   var seen = List<Text>()
-  with_options(["--allowance", "1000"], () => {
+  with_options("--allowance 1000", () => {
     since = checkpoint()
     log_in_team("red", "red")
     seen.push(send("ada", "load x {minimum} {bins_text(reference)}"))
@@ -985,7 +1037,7 @@ fn log_in_tokens(tokens: [TeamToken]) {
 type Steps = List<Step> where it.size <= 9
 
 test "the desk agrees with a plain model" (first: Shape, minimum: Minimum, steps: Steps) {
-  with_options(["--allowance", "2", "--period", "90s"], () => {
+  with_options("--allowance 2 --period 90s", () => {
     log_in_tokens(TeamToken.all)
 
     var model = Model {}
@@ -1039,29 +1091,6 @@ test "the desk agrees with a plain model" (first: Shape, minimum: Minimum, steps
 
 // ## Restarts
 
-type Stop = sigterm | kill | power_cut
-
-fn stop(how: Stop) {
-  match how {
-    :sigterm => send_sigterm()
-    :kill => kill()
-    :power_cut => power_loss()
-  }
-}
-
-// Starts the desk again with just these options, and logs in ada and red.
-fn start_with(options: Str) {
-  start("--listen 127.0.0.1:8090 {options}".words().map(word => Text(word)))
-  for connection in ["ada", "red"] { close(connection) }
-  expect send("ada", "login admin {token_of("ada")}") == "ok ada"
-  log_in_team("red", "red")
-}
-
-fn restart(how: Stop, options: Str = "--period 1m") {
-  stop(how)
-  start_with(options)
-}
-
 test "baselines, minimums, removals, used queries and recent queries outlast any stop" {
   how = each(Stop.all)
   with_baseline(() => {
@@ -1074,7 +1103,7 @@ test "baselines, minimums, removals, used queries and recent queries outlast any
 
     // The first start replays the changes, and the second reads the journal that it rewrote.
     for _ in 0..2 {
-      restart(how)
+      restart(how, one_minute_period)
       expect send("ada", "baselines") == "ok 2\nages 10 4\nt 1 4"
       expect send("ada", "queries red") == listed
     }
@@ -1093,14 +1122,9 @@ test "the state is kept in the folder that --data names, which is data by defaul
   })
 }
 
-fn expect_answers_left(team: Str, left: Int, baseline: Str = "ages") {
-  for _ in 0..left { expect send(team, check_of(baseline)) == ages_answer }
-  expect code(send(team, check_of(baseline))) == "refused over_allowance"
-}
-
 // These go on from each other, with the default options.
 test "a desk goes on through new tokens, kills, a removal and new allowances" {
-  with_options([], () => {
+  with_options(default_options, () => {
     check_new_token()
     check_kills()
     check_removal()
@@ -1117,7 +1141,7 @@ fn check_new_token() {
 
   start(["TEAM_TOKENS=red:{token_of("new")}"])
   close("ada")
-  expect send("ada", "login admin {token_of("ada")}") == "ok ada"
+  log_in_ada()
   expect code(send("ada", "queries blue")) == "refused no_such_team"
   expect send("new", "login team {token_of("new")}") == "ok red"
   expect_answers_left("new", 2)
@@ -1131,14 +1155,14 @@ fn check_new_token() {
 
 fn check_kills() {
   expect send("ada", "load t 10 d=15 c=15 b=15 a=15") == "ok"
-  restart(:kill, "")
+  restart(:kill, default_options)
   expect send("red", even_batch) == "ok shifting b d a"
   expect send("ada", "minimum t 1") == "ok"
-  restart(:kill, "")
+  restart(:kill, default_options)
   expect send("red", even_batch) == "ok stable a b c"
   for _ in 0..3 {
     expect code(send("red", "check t a=15")) == "refused wrong_bins"
-    restart(:kill, "")
+    restart(:kill, default_options)
   }
 
   expect code(send("red", even_batch)) == "refused over_allowance"
@@ -1151,7 +1175,7 @@ fn check_removal() {
   expect send("ada", "remove ages") == "ok"
   expect code(send("ada", "remove ages")) == "refused no_such_baseline"
 
-  restart(:sigterm, "")
+  restart(:sigterm, default_options)
   expect send("ada", "baselines") == "ok 2\nZ 0 2\nt 1 4"
   expect code(send("red", check_ages)) == "refused no_such_baseline"
   listed = send("ada", "queries blue")
@@ -1173,7 +1197,7 @@ fn check_new_allowances() {
 
 test "time spent stopped counts towards a period" {
   options = "--allowance 1 --period 5s"
-  with_options(options.words().list(), () => {
+  with_options(options, () => {
     expect send("ada", load_ages) == "ok"
     log_in_team("red", "red")
     expect send("red", check_ages) == ages_answer
@@ -1204,14 +1228,14 @@ test "a wall clock that's set while the desk runs makes no difference at the nex
     wait(10s)
     stop(how)
     wait(10s)
-    start_with("--period 1m")
+    start_with(one_minute_period)
     expect_wait(30)
   })
 }
 
 test "time spent stopped is never less than zero, and the time before the stop still counts" {
   (how, seconds) = each((Stop.sigterm, 210), (Stop.kill, 240))
-  with_options(["--period", "5m"], () => {
+  with_options("--period 5m", () => {
     expect send("ada", load_ages) == "ok"
     log_in_team("red", "red")
     use_up_allowance()
@@ -1242,12 +1266,16 @@ test "a new period applies to the queries already used" {
   })
 }
 
+fn journal_contains(part: [u8]) -> Bool {
+  journal_files.any(file => read_file_bytes(file) is some(saved) and saved.contains(part))
+}
+
 test "tokens and batches' counts are never saved" {
   with_baseline(() => {
     expect send("red", "check ages young=250 middle=330 old=220 unknown=987654321")
       .starts_with("ok")
     expect code(send("red", "check ages stray=987654321")) == "refused wrong_bins"
-    restart(:kill)
+    restart(:kill, one_minute_period)
 
     // The last two lines show that the searches would find them.
     count = u32(987_654_321).le_bytes()
@@ -1259,12 +1287,6 @@ test "tokens and batches' counts are never saved" {
     expect send("ada", "load x 1 stray=987654321") == "ok"
     expect journal_contains(count) and count_writes_containing("stray") > 0
   })
-}
-
-const journal_files: List<Text> = ["data/desk.0", "data/desk.1"]
-
-fn journal_contains(part: [u8]) -> Bool {
-  journal_files.any(file => read_file_bytes(file) is some(saved) and saved.contains(part))
 }
 
 test "queries that have come back are dropped, and later ones still count after a restart" {
@@ -1284,10 +1306,10 @@ test "queries that have come back are dropped, and later ones still count after 
 test "a removed or replaced baseline leaves the folder within the hour, or at the next start" {
   (line, is_restarted) = (each("remove ages", "load ages 1 a=1"), each(false, true))
   with_baseline(() => {
-    restart(:sigterm)
+    restart(:sigterm, one_minute_period)
     expect send("ada", line) == "ok"
     expect count_files_containing("young") == 1
-    if is_restarted { restart(each(Stop.all)) } else { wait(61m) }
+    if is_restarted { restart(each(Stop.all), one_minute_period) } else { wait(61m) }
     expect count_files_containing("young") == 0
   })
 }
@@ -1322,14 +1344,9 @@ test "a command that can't be saved gets not_saved, and shows nothing of an answ
 
     // Whatever took effect has been saved by now.
     seen = [send("ada", "baselines"), send("ada", "queries red")]
-    restart(:power_cut)
+    restart(:power_cut, one_minute_period)
     expect [send("ada", "baselines"), send("ada", "queries red")] == seen
   })
-}
-
-// Like `send`, but waits for as long as the desk may wait for its disk.
-fn send_slowly(connection: Str, line: Str) -> Text {
-  write_bytes(connection, "{line}\n", 40s).bytes().utf8_lossy().trim_end()
 }
 
 test "a failing disk doesn't stop the listings, or a refusal that uses up no query" {
@@ -1356,7 +1373,7 @@ test "a removal or a rename that wasn't saved doesn't pass for done when it's se
 }
 
 test "whatever fails, what got ok is kept, and no team gets more than its allowance" {
-  with_options(["--allowance", "2"], () => {
+  with_options("--allowance 2", () => {
     for line in [load_ages, "load t 10 a=15 b=15", "load x 1 a=1"] {
       expect send("ada", line) == "ok"
     }
@@ -1387,13 +1404,13 @@ test "whatever fails, what got ok is kept, and no team gets more than its allowa
 }
 
 test "whatever fails, a renamed baseline has just one name, and the new one if it got ok" {
-  with_options([], () => {
+  with_options(default_options, () => {
     expect send("ada", load_ages) == "ok"
     log_in_team("red", "red")
     for _ in 0..3 { expect send("red", check_ages) == ages_answer }
     reply = simulate(() => send("ada", "rename ages years"))
 
-    restart(:power_cut, "")
+    restart(:power_cut, default_options)
     listed = send("ada", "baselines")
     name = if listed.contains("years") { "years" } else { "ages" }
     expect listed == "ok 1\n{name} 10 4"
@@ -1408,7 +1425,7 @@ fn expect_no_start(folder: Str, problem: Str) {
   // The first try mustn't leave a folder that the second takes for a new one.
   for _ in 0..2 {
     since = checkpoint()
-    start(["--listen", "127.0.0.1:8090", "--data", folder])
+    start(arguments("--data {folder}"))
     expect since.exit_codes() == [1] and since.output() == ""
     expect since.was_logged("the data folder is {problem}")
     for secret in ["young", "4000", "3000"] { expect not since.was_logged(secret) }
@@ -1452,7 +1469,7 @@ fn expect_twenty_with_one_used_up() {
 
 test "after a clean stop, a journal that's cut short is found even if the note of its end is lost" {
   note = each<List<u8>?>(none, some([]), some(List.filled_by(40, i => u8.wrap(i * 151))))
-  with_options([], () => {
+  with_options(default_options, () => {
     load_twenty_and_use_up_one()
     send_sigterm()
     write_file(
@@ -1475,7 +1492,7 @@ const folder_files: List<Text> = journal_files
 
 test "a folder that has lost all but one of its files isn't taken for a new one" {
   kept = each("data/desk.end", "data/desk.0")
-  with_options([], () => {
+  with_options(default_options, () => {
     load_twenty_and_use_up_one()
     send_sigterm()
     for file in folder_files {
@@ -1492,9 +1509,9 @@ type Loss = nothing_lost | removed | emptied | halved | nearly_whole
 test "after a clean stop, whatever files are lost or cut, the desk has everything or won't start" {
   set_time_limit(240s)
   is_restarted = each(false, true)
-  with_options([], () => {
+  with_options(default_options, () => {
     log_in_team("red", "red")
-    if is_restarted { restart(:sigterm, "") }
+    if is_restarted { restart(:sigterm, default_options) }
     for i in 0..3 {
       expect send("ada", load_ages.replace("ages", "n{i}")) == "ok"
     }
@@ -1524,7 +1541,7 @@ test "after a clean stop, whatever files are lost or cut, the desk has everythin
       return
     }
 
-    start_with("")
+    start_with(default_options)
     expect [send("ada", "baselines"), send("ada", "queries red")] == seen
     expect_answers_left("red", 0, "n0")
   })
@@ -1532,12 +1549,12 @@ test "after a clean stop, whatever files are lost or cut, the desk has everythin
 
 // Earlier builds left just this marker, however they stopped.
 test "a folder from before clean stops were recorded still opens" {
-  with_options([], () => {
+  with_options(default_options, () => {
     load_twenty_and_use_up_one()
     send_sigterm()
     remove_file("data/stopped")
     write_file("data/started", "This folder holds a drift desk's state.\n")
-    start_with("")
+    start_with(default_options)
     expect_twenty_with_one_used_up()
   })
 }
@@ -1546,13 +1563,9 @@ test "whatever fails as a desk is created, stopped or started, its folder isn't 
   step = each("create", "stop", "start")
   with_baseline(() => {
     if step != "stop" { send_sigterm() }
-    options = if step == "create" { "--data other" } else { "" }
+    options = if step == "create" { "--data other" } else { default_options }
     since = checkpoint()
-    simulate(() => if step == "stop" {
-      send_sigterm()
-    } else {
-      start("--listen 127.0.0.1:8090 {options}".words().map(word => Text(word)))
-    })
+    simulate(() => if step == "stop" { send_sigterm() } else { start(arguments(options)) })
 
     expect not since.was_logged("damaged")
     restart(:power_cut, options)
@@ -1564,9 +1577,9 @@ test "a desk stops and starts on a full disk" {
   with_baseline(() => {
     send_sigterm()
     set_disk_fault(:full)
-    start_with("")
+    start_with(default_options)
     since = checkpoint()
-    restart(:sigterm, "")
+    restart(:sigterm, default_options)
     expect since.was_logged("stop not recorded")
     expect send_slowly("ada", "baselines") == "ok 1\nages 10 4"
     set_disk_fault(:ok)
@@ -1575,9 +1588,9 @@ test "a desk stops and starts on a full disk" {
 
 test "a folder that's left alone starts with everything, however the desk stopped" {
   how = each(Stop.all)
-  with_options([], () => {
+  with_options(default_options, () => {
     load_twenty_and_use_up_one()
-    restart(how, "")
+    restart(how, default_options)
     expect_twenty_with_one_used_up()
   })
 }
@@ -1604,7 +1617,7 @@ test "a write that a crash cut short isn't damage" {
       if saved.find_bytes("cat") is some(at) { write_file(file, saved[..at]) }
     }
 
-    start_with("")
+    start_with(default_options)
     expect send("ada", "baselines") == "ok 1\nages 10 4"
   })
 }
