@@ -281,83 +281,110 @@ test "of several removals at once, just one gets ok" {
 
 // ## Renaming a baseline
 
-// These go on from each other, with the default options.
-test "a desk goes on through renames, refused renames and restarts" {
+// Runs on a desk that has two renamed baselines, ages and Z. Z rounds to a=20 b=10 c=20 d=10.
+fn with_renamed_baselines(scenario: fn()) {
   with_options(default_options, () => {
+    for line in [
+      load_ages.replace("ages", "agse"),
+      "rename agse ages",
+      "load t 10 d=15 c=15 b=15 a=15",
+      "rename t Z",
+    ] {
+      expect send("ada", line) == "ok"
+    }
+
     log_in_team("red", "red")
-    check_mistyped_name()
-    check_rename_and_kill()
-    check_refused_renames()
-    check_names_in_recent_queries()
-    check_old_name_loaded_again()
+    scenario()
   })
 }
 
-fn check_mistyped_name() {
-  expect send("ada", load_ages.replace("ages", "agse")) == "ok"
-  since = checkpoint()
-  expect send("ada", "rename agse ages") == "ok"
-  expect since.log_lines() == [`info: baseline renamed admin="ada" baseline="agse" new_name="ages"`]
+test "a renamed baseline answers under its new name, and no command finds its old one" {
+  with_options(default_options, () => {
+    expect send("ada", load_ages.replace("ages", "agse")) == "ok"
+    since = checkpoint()
+    expect send("ada", "rename agse ages") == "ok"
+    expect since.log_lines()
+      == [`info: baseline renamed admin="ada" baseline="agse" new_name="ages"`]
 
-  expect send("red", check_ages) == ages_answer
-  expect code(send("red", check_of("agse"))) == "refused no_such_baseline"
-  for line in ["minimum agse 5", "remove agse"] {
-    expect code(send("ada", line)) == "refused no_such_baseline"
-  }
+    log_in_team("red", "red")
+    expect send("red", check_ages) == ages_answer
+    expect code(send("red", check_of("agse"))) == "refused no_such_baseline"
+    for line in ["minimum agse 5", "remove agse"] {
+      expect code(send("ada", line)) == "refused no_such_baseline"
+    }
 
-  expect send("ada", "baselines") == "ok 1\nages 10 4"
+    expect send("ada", "baselines") == "ok 1\nages 10 4"
+  })
 }
 
-fn check_rename_and_kill() {
-  expect send("ada", "load t 10 d=15 c=15 b=15 a=15") == "ok"
-  expect send("ada", "rename t Z") == "ok"
-  restart(:kill, default_options)
-  expect send("ada", "baselines") == "ok 2\nZ 10 4\nages 10 4"
-  expect send("red", "check Z a=15 b=15 c=15 d=15") == "ok shifting b d a"
-  expect send("ada", "minimum Z 1") == "ok"
-  expect send("red", "check Z a=15 b=15 c=15 d=15") == "ok stable a b c"
+test "a renamed baseline keeps its minimum and its counts as loaded, even through a kill" {
+  with_renamed_baselines(() => {
+    restart(:kill, default_options)
+    expect send("ada", "baselines") == "ok 2\nZ 10 4\nages 10 4"
+    expect send("red", "check Z a=15 b=15 c=15 d=15") == "ok shifting b d a"
+    expect send("ada", "minimum Z 1") == "ok"
+    expect send("red", "check Z a=15 b=15 c=15 d=15") == "ok stable a b c"
+  })
 }
 
-fn check_refused_renames() {
-  for (connection, line, reply) in [
-    ("ada", "rename Z ages", "refused name_taken"),
-    ("ada", "rename Z Z", "refused name_taken"),
-    ("ada", "rename t ages", "refused no_such_baseline"),
-    ("ada", "rename t t", "refused no_such_baseline"),
-    ("red", "rename Z y", "refused admins_only"),
-    ("red", "rename t y", "refused admins_only"),
-    ("ada", "rename Z", "error bad_command"),
-    ("ada", "rename Z y x", "error bad_command"),
-    ("ada", "rename Z a=b", "error bad_name"),
-    ("ada", "rename a=b y", "error bad_name"),
-  ] {
-    expect code(send(connection, line)) == reply
-  }
+test "a rename that can't be made gets the first reason that applies, and changes nothing" {
+  with_renamed_baselines(() => {
+    expect send("ada", "minimum Z 1") == "ok"
+    for (connection, line, reply) in [
+      ("ada", "rename Z ages", "refused name_taken"),
+      ("ada", "rename Z Z", "refused name_taken"),
+      ("ada", "rename t ages", "refused no_such_baseline"),
+      ("ada", "rename t t", "refused no_such_baseline"),
+      ("red", "rename Z y", "refused admins_only"),
+      ("red", "rename t y", "refused admins_only"),
+      ("ada", "rename Z", "error bad_command"),
+      ("ada", "rename Z y x", "error bad_command"),
+      ("ada", "rename Z a=b", "error bad_name"),
+      ("ada", "rename a=b y", "error bad_name"),
+    ] {
+      expect code(send(connection, line)) == reply
+    }
 
-  expect code(send("ada", "rename Z {"x".repeat(65)}")) == "error bad_name"
-  expect send("ada", "rename").contains("`rename OLD NEW`")
-  expect send("ada", "baselines") == "ok 2\nZ 1 4\nages 10 4"
+    expect code(send("ada", "rename Z {"x".repeat(65)}")) == "error bad_name"
+    expect send("ada", "rename").contains("`rename OLD NEW`")
+    expect send("ada", "baselines") == "ok 2\nZ 1 4\nages 10 4"
+  })
 }
 
-fn check_names_in_recent_queries() {
-  expect send("ada", "rename Z z") == "ok"
-  listed = send("ada", "queries red")
-  expect listed.lines()[0] == "ok 4"
-  expect listed.lines()[1..].map(line => line.cut(' ').1 else "") == [
-    "ages shifting young unknown middle",
-    "agse refused no_such_baseline",
-    "Z shifting b d a",
-    "Z stable a b c",
-  ]
+test "recent queries keep the name that they were asked under" {
+  with_renamed_baselines(() => {
+    for line in [check_ages, check_of("agse")] { _ = send("red", line) }
+    restart(:kill, default_options)
+    for minimum in [10, 1] {
+      expect send("ada", "minimum Z {minimum}") == "ok"
+      _ = send("red", "check Z a=15 b=15 c=15 d=15")
+    }
+
+    expect send("ada", "rename Z z") == "ok"
+    listed = send("ada", "queries red")
+    expect listed.lines()[0] == "ok 4"
+    expect listed.lines()[1..].map(line => line.cut(' ').1 else "") == [
+      "ages shifting young unknown middle",
+      "agse refused no_such_baseline",
+      "Z shifting b d a",
+      "Z stable a b c",
+    ]
+  })
 }
 
-fn check_old_name_loaded_again() {
-  expect send("ada", "load agse 1 a=5 b=5") == "ok"
-  restart(:sigterm, default_options)
-  log_in_team("blue", "blue")
-  expect send("blue", "check agse a=5 b=5") == "ok stable a b"
-  expect send("blue", check_ages) == ages_answer
-  expect send("ada", "baselines") == "ok 3\nages 10 4\nagse 1 2\nz 1 4"
+test "a name that a rename freed can be loaded again, and a restart keeps both baselines" {
+  with_renamed_baselines(() => {
+    restart(:kill, default_options)
+    for line in ["minimum Z 1", "rename Z z", "load agse 1 a=5 b=5"] {
+      expect send("ada", line) == "ok"
+    }
+
+    restart(:sigterm, default_options)
+    log_in_team("blue", "blue")
+    expect send("blue", "check agse a=5 b=5") == "ok stable a b"
+    expect send("blue", check_ages) == ages_answer
+    expect send("ada", "baselines") == "ok 3\nages 10 4\nagse 1 2\nz 1 4"
+  })
 }
 
 test "a rename brings each team's used queries with it, and any stop keeps them" {
@@ -1122,77 +1149,105 @@ test "the state is kept in the folder that --data names, which is data by defaul
   })
 }
 
-// These go on from each other, with the default options.
-test "a desk goes on through new tokens, kills, a removal and new allowances" {
+// Runs on a desk where red has had three answers about ages, and blue one.
+fn with_used_queries(scenario: fn()) {
   with_options(default_options, () => {
-    check_new_token()
-    check_kills()
-    check_removal()
-    check_new_allowances()
+    expect send("ada", "baselines") == "ok 0"
+    expect send("ada", load_ages) == "ok"
+    for team in ["red", "blue"] { log_in_team(team, team) }
+    for team in ["red", "red", "red", "blue"] { expect send(team, check_ages) == ages_answer }
+    close("blue")
+    scenario()
   })
 }
 
-fn check_new_token() {
-  expect send("ada", "baselines") == "ok 0"
-  expect send("ada", load_ages) == "ok"
-  for team in ["red", "blue"] { log_in_team(team, team) }
-  for team in ["red", "red", "red", "blue"] { expect send(team, check_ages) == ages_answer }
-  before = send("ada", "queries red")
-
-  start(["TEAM_TOKENS=red:{token_of("new")}"])
-  close("ada")
-  log_in_ada()
-  expect code(send("ada", "queries blue")) == "refused no_such_team"
-  expect send("new", "login team {token_of("new")}") == "ok red"
-  expect_answers_left("new", 2)
-  after = send("ada", "queries red")
-  expect after.lines()[0] == "ok 6" and after.lines()[1..4] == before.lines()[1..]
-
-  // Blue has been left out for a while.
-  teams = ["red", "blue", "green"].map(team => "{team}:{token_of(team)}")
-  start_with("TEAM_TOKENS={teams.join(",")}")
+fn tokens_for(teams: [Str]) -> Text {
+  "TEAM_TOKENS={teams.map(team => "{team}:{token_of(team)}").join(",")}"
 }
 
-fn check_kills() {
-  expect send("ada", "load t 10 d=15 c=15 b=15 a=15") == "ok"
-  restart(:kill, default_options)
-  expect send("red", even_batch) == "ok shifting b d a"
-  expect send("ada", "minimum t 1") == "ok"
-  restart(:kill, default_options)
-  expect send("red", even_batch) == "ok stable a b c"
-  for _ in 0..3 {
-    expect code(send("red", "check t a=15")) == "refused wrong_bins"
+test "a team's used and recent queries go by its name, whatever its token is" {
+  with_used_queries(() => {
+    before = send("ada", "queries red")
+    start(["TEAM_TOKENS=red:{token_of("new")}"])
+    close("ada")
+    log_in_ada()
+    expect send("new", "login team {token_of("new")}") == "ok red"
+    expect_answers_left("new", 2)
+    after = send("ada", "queries red")
+    expect after.lines()[0] == "ok 6" and after.lines()[1..4] == before.lines()[1..]
+
+    start_with(tokens_for(["red"]))
+    expect_answers_left("red", 0)
+  })
+}
+
+test "a team that has no token can't be asked about, but its queries are kept for its return" {
+  with_used_queries(() => {
+    listed = send("ada", "queries blue")
+    restart(:sigterm, tokens_for(["red"]))
+    expect code(send("ada", "queries blue")) == "refused no_such_team"
+
+    restart(:sigterm, tokens_for(["red", "blue"]))
+    expect send("ada", "queries blue") == listed
+    log_in_team("blue", "blue")
+    expect_answers_left("blue", 4)
+  })
+}
+
+test "a kill straight after a load, a new minimum or a refused batch undoes none of them" {
+  with_used_queries(() => {
+    expect send("ada", "load t 10 d=15 c=15 b=15 a=15") == "ok"
     restart(:kill, default_options)
-  }
+    expect send("red", even_batch) == "ok shifting b d a"
+    expect send("ada", "minimum t 1") == "ok"
+    restart(:kill, default_options)
+    expect send("red", even_batch) == "ok stable a b c"
+    for _ in 0..3 {
+      expect code(send("red", "check t a=15")) == "refused wrong_bins"
+      restart(:kill, default_options)
+    }
 
-  expect code(send("red", even_batch)) == "refused over_allowance"
+    expect code(send("red", even_batch)) == "refused over_allowance"
+  })
 }
 
-fn check_removal() {
-  expect send("ada", "load Z 0 a=5 b=5") == "ok"
-  expect send("ada", "baselines") == "ok 3\nZ 0 2\nages 10 4\nt 1 4"
-  for line in ["baselines", "remove t"] { expect code(send("red", line)) == "refused admins_only" }
-  expect send("ada", "remove ages") == "ok"
-  expect code(send("ada", "remove ages")) == "refused no_such_baseline"
+test "a removed baseline stays gone after a restart, and its queries stay listed and counted" {
+  with_used_queries(() => {
+    expect_answers_left("red", 2)
+    for line in ["load t 1 d=15 c=15 b=15 a=15", "load Z 0 a=5 b=5"] {
+      expect send("ada", line) == "ok"
+    }
 
-  restart(:sigterm, default_options)
-  expect send("ada", "baselines") == "ok 2\nZ 0 2\nt 1 4"
-  expect code(send("red", check_ages)) == "refused no_such_baseline"
-  listed = send("ada", "queries blue")
-  expect listed.starts_with("ok 1\n") and listed.ends_with(" ages shifting young unknown middle")
-  expect send("ada", load_ages) == "ok"
-  expect_answers_left("red", 0)
+    expect send("ada", "baselines") == "ok 3\nZ 0 2\nages 10 4\nt 1 4"
+    for line in ["baselines", "remove t"] {
+      expect code(send("red", line)) == "refused admins_only"
+    }
+
+    expect send("ada", "remove ages") == "ok"
+    expect code(send("ada", "remove ages")) == "refused no_such_baseline"
+
+    restart(:sigterm, default_options)
+    expect send("ada", "baselines") == "ok 2\nZ 0 2\nt 1 4"
+    expect code(send("red", check_ages)) == "refused no_such_baseline"
+    listed = send("ada", "queries blue")
+    expect listed.starts_with("ok 1\n") and listed.ends_with(" ages shifting young unknown middle")
+    expect send("ada", load_ages) == "ok"
+    expect_answers_left("red", 0)
+  })
 }
 
-fn check_new_allowances() {
-  restart(:sigterm, "--allowance 7")
-  expect_answers_left("red", 2)
+test "a new allowance applies to the queries already used" {
+  with_used_queries(() => {
+    expect_answers_left("red", 2)
+    for line in ["remove ages", load_ages] { expect send("ada", line) == "ok" }
+    restart(:sigterm, "--allowance 7")
+    expect_answers_left("red", 2)
 
-  restart(:sigterm, "--allowance 1")
-  close("blue")
-  for team in ["blue", "green"] { log_in_team(team, team) }
-  expect_answers_left("blue", 0)
-  expect_answers_left("green", 1)
+    restart(:sigterm, "--allowance 1 {tokens_for(["red", "blue", "green"])}")
+    for team in ["blue", "green"] { log_in_team(team, team) }
+    expect_answers_left("blue", 0)
+    expect_answers_left("green", 1)
+  })
 }
 
 test "time spent stopped counts towards a period" {
