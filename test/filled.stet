@@ -7,8 +7,8 @@ import random
 import settings
 import tasks
 import ./desk {
-  admin_token, ask, even_bins, expect_reply, kill_server, largest_bins, list_baselines,
-  send_until_full, log_in, memory, numbered_teams, numbered_token, start_server, stop_server, visit,
+  admin_token, ask, even_bins, expect_reply, kill_server, largest_bins, list_baselines, log_in,
+  memory, numbered_teams, numbered_token, send_until_full, start_server, stop_server, visit,
 }
 
 const team_count = 1_000

@@ -4,7 +4,7 @@ import settings
 import tasks
 import ./desk {
   admin_token, expect_reply, largest_bins, log_in, long_name, memory, no_room, numbered_teams,
-  numbered_token, read_reply, send_until_full, start_server, stop_server, visit,
+  numbered_token, read_reply, send_until_full, start_server, stop_server, three_long_bins, visit,
 }
 
 // With 40 MB there's room for 80 connections.
@@ -12,7 +12,7 @@ const client_count = 75
 
 // Teams' first queries take nearly all of the memory, and recent queries then take the rest.
 fn use_up_memory(port: net.Port, admin: net.Conn) {
-  bins = List.filled_by(3, i => "{long_name(i)}=5").join(" ")
+  bins = three_long_bins()
   expect_reply(admin, "load {long_name(0)} 1 {bins}", "ok")
   _ = send_until_full(admin, 900, i => "load n{i} 1 a=5")
   repeated = List.filled(100, "check {long_name(0)} {bins}")

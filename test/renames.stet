@@ -4,7 +4,7 @@ import random
 import settings
 import tasks
 import ./desk {
-  admin_token, ask, expect_reply, log_in, long_name, memory, numbered_teams, send_until_full,
+  admin_token, ask, expect_reply, large_bins, log_in, memory, numbered_teams, send_until_full,
   start_server, stop_server, visit,
 }
 
@@ -23,7 +23,7 @@ fn check_rename(port: net.Port, team_count: Size, queries: Size, is_merged: Bool
     if name == "y" { expect_reply(admin, "remove y", "ok") }
   }
 
-  bins = List.filled_by(1_000, i => "{long_name(i)}=1000").join(" ")
+  bins = large_bins()
   large_count = send_until_full(admin, 1_000, i => "load large-{i} 10 {bins}")
 
   rename_once_there_is_room(admin, large_count)

@@ -3,9 +3,8 @@ import net
 import settings
 import tasks
 import ./desk {
-  admin_token, ask, blue_token, even_bins, expect_reply, kill_server, list_baselines,
-  send_until_full, log_in, memory, numbered_teams, numbered_token, start_server, stop_server,
-  team_token, visit,
+  admin_token, blue_token, even_bins, expect_reply, kill_server, list_baselines, log_in, memory,
+  numbered_teams, numbered_token, send_until_full, start_server, stop_server, team_token, visit,
 }
 
 // It loads at most `most` baselines, and at least `least` have to fit.

@@ -8,14 +8,15 @@ import settings
 import system { Setting }
 import tasks
 import ./desk {
-  admin_token, ask_all, blue_token, expect_reply, largest_bins, launch, list_baselines,
+  admin_token, ask, ask_all, blue_token, expect_reply, largest_bins, launch, list_baselines,
   load_until_full, log_in, long_name, memory, no_room, numbered_teams, numbered_token, read_reply,
-  red_admin_token, spare_token, send_until_full, start_server, stop_server, team_token, usual_teams,
+  red_admin_token, send_until_full, spare_token, start_server, stop_server, team_token,
+  three_long_bins, usual_teams,
 }
 
 // 100 connections of one team each send the largest batch, and they share an allowance of 60.
 fn check_largest_batches(port: net.Port, admin: net.Conn) {
-  reference = largest_bins(List.filled(3, 1_000_000_000_000))
+  reference = largest_bins()
   for i in 0..300 {
     expect_reply(admin, "load {long_name(i)} 1 {reference}", "ok")
   }
@@ -63,8 +64,7 @@ fn log_in_all(port: net.Port, role: Str, token: Str) -> List<net.Conn> {
   var clients = List<net.Conn>()
   for _ in 0..200 {
     client = net.connect("127.0.0.1", port)
-    client.add("login {role} {token}\n".bytes)
-    if not read_reply(client).starts_with("ok") { break }
+    if not ask(client, "login {role} {token}").starts_with("ok") { break }
     clients.push(client)
   }
 
@@ -109,9 +109,7 @@ fn check_crowded_desk(port: net.Port) {
 }
 
 // This asks about the first baseline that `load_until_full` loads.
-fn longest_check() -> Text {
-  "check {long_name(0)} {largest_bins(List.filled(3, 1_000_000_000_000))}".pad_end(128 << 10)
-}
+fn longest_check() -> Text { "check {long_name(0)} {largest_bins()}".pad_end(128 << 10) }
 
 // Baselines take all the memory that `load` allows, and then 100 teams ask about 1,000 of them.
 fn check_desk_short_of_memory(port: net.Port) {
@@ -120,14 +118,14 @@ fn check_desk_short_of_memory(port: net.Port) {
   server = start_server(port, "short", [memory("64M")], teams: accounts)
   admin = log_in(port, "admin", admin_token)
   for i in 0..1_000 { expect_reply(admin, "load small-{i} 1 a=5 b=5", "ok") }
-  expect_reply(admin, "load {long_name(9_999)} 1 {long_bins()}", "ok")
+  expect_reply(admin, "load {long_name(9_999)} 1 {three_long_bins()}", "ok")
   _ = load_until_full(admin)
 
   var teams = List<net.Conn>()
   for token in tokens[..100] { teams.push(log_in(port, "team", token)) }
   for team in teams {
     expect_reply(team, "check small-0 a=5 b=5", "ok stable a b")
-    expect_reply(team, "check {long_name(9_999)} {long_bins()}", "ok stable")
+    expect_reply(team, "check {long_name(9_999)} {three_long_bins()}", "ok stable")
     expect_reply(team, longest_check(), "ok stable")
   }
 
@@ -151,20 +149,17 @@ fn check_desk_short_of_memory(port: net.Port) {
   restarted = start_server(port, "short", [memory("64M")], teams: accounts)
   teams = tokens[..100].map(token => log_in(port, "team", token))
   for team in teams {
-    [reply] = ask_all(team, [longest_check()]) else panic("one line got two replies")
+    reply = ask(team, longest_check())
     if reply != no_room and not reply.starts_with("ok stable") { panic("got {reply}") }
   }
 
   stop_server(restarted)
 }
 
-// Returns three bins with names of the greatest length, whose answer takes the most room to record.
-fn long_bins() -> Text { List.filled_by(3, i => "{long_name(i)}=5").join(" ") }
-
 // The teams have allowances for these baselines, and their recent queries take what memory is left.
 // Meanwhile they send the longest line that there can be.
 fn check_memory_used_up(teams: [net.Conn], admin: net.Conn) {
-  lines = List.filled(10, "check {long_name(9_999)} {long_bins()}") + [longest_check()]
+  lines = List.filled(10, "check {long_name(9_999)} {three_long_bins()}") + [longest_check()]
   var refused = 0
   for _ in 0..5 {
     for team in teams {
@@ -215,7 +210,7 @@ fn check_full_desk_restarts(port: net.Port) {
 
   for i in 0..large_count { expect_reply(admin, "remove {long_name(i)}", "ok") }
   expect_reply(log_in(port, "team", numbered_token(team)), refused_query, "ok stable a b")
-  bins = largest_bins(List.filled(3, 1_000_000_000_000))
+  bins = largest_bins()
   expect_reply(admin, "load {long_name(large_count)} 1 {bins}", "ok")
   stop_server(restarted)
 }
@@ -236,8 +231,7 @@ fn check_renames_fill_desk(port: net.Port) {
 
   var name = long_name(0)
   for i in large_count..large_count + 1_000 {
-    [reply] =
-      ask_all(admin, ["rename {name} {long_name(i)}"]) else panic("one line got two replies")
+    reply = ask(admin, "rename {name} {long_name(i)}")
     if reply.starts_with("refused full:") { break }
     if reply != "ok" { panic("expected ok, but got {reply}") }
     name = long_name(i)

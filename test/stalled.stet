@@ -5,13 +5,12 @@ import settings
 import sockets { Sockets }
 import tasks
 import ./desk {
-  numbered_teams, visit, admin_token, ask_all, red_admin_token, ask, blue_token, expect_reply,
-  list_baselines, log_in, long_name, memory, send_until_full, start_server, stop_server, team_token,
+  admin_token, ask, ask_all, blue_token, expect_reply, large_bins, list_baselines, log_in,
+  long_name, memory, numbered_teams, red_admin_token, send_until_full, start_server, stop_server,
+  team_token, three_long_bins, visit,
 }
 
 const small_count = 9_500
-
-fn large_bins() -> Text { List.filled_by(1_000, i => "{long_name(i)}=1000").join(" ") }
 
 // Returns how many large baselines fit after the small ones.
 fn fill(admin: net.Conn) -> Size {
@@ -123,7 +122,7 @@ fn check_room_comes_back(port: net.Port) {
 fn check_every_check_gets_a_reply(port: net.Port) {
   teams = "{only_red},{numbered_teams(150)}"
   server = start_server(port, "crowd", [memory("64M")], teams: teams, allowance: 200)
-  bins = List.filled_by(3, i => "{long_name(i)}=5").join(" ")
+  bins = three_long_bins()
   (answered, refused) = ("check {long_name(20_000)} {bins}", "check {long_name(20_001)} a=1")
   lines = List.filled(100, answered) + List.filled(100, refused)
   admin = log_in(port, "admin", admin_token)
