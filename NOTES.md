@@ -1,7 +1,7 @@
 # Notes
 
 ## Open questions about the spec
-None.
+- Should removing a baseline free its room at once even while the journal is being rewritten? Today it may not. On a full 16 MB desk, a `load` straight after three removals can get `full` until the rewrite ends, some milliseconds later.
 
 ## Rules that must always hold
 1. Nobody is shown a reference count, a reference share or a raw index, in a reply, the log or a startup message, even from a damaged folder. That includes administrators. Two references with the same bins, minimum and rounded shares, of which both or neither are thin, give the same replies and log lines, whatever is asked and however often.

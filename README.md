@@ -124,4 +124,4 @@ No proof says that a command finishes, so a desk that runs out of memory may sti
 ## The source
 In src/, main.stet starts the server, talk.stet handles a connection, protocol.stet parses its lines and access.stet checks its token. state.stet has what the connections share, which is the baselines, the allowances and the histories. Each of those has a module of its own. ledger.stet stores the allowances. saving.stet saves each change, in the entries that journal.stet defines, and folder.stet tells whether the data folder is whole. clock.stet keeps the desk's time, upkeep.stet does the background work, and listing.stet keeps track of the lists that are being sent. rounding.stet rounds a reference, psi.stet works out the index, and ranking.stet puts the bins in order. room.stet measures the memory that's left, and privacy.stet and probing.stet hold only proofs.
 
-The scripts in test/ try the built server, mostly for what it does when its memory is full.
+The scripts in test/ try the built server, each on the subject that it's named for.

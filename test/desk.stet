@@ -1,4 +1,6 @@
-// What the scripts share: starting the built server, talking to it, and filling it.
+// What the scripts share: starting the built server, talking to it, and filling it. The scripts
+// try what a simulation can't show, such as real sockets and memory. Tests of behavior and races
+// are in src/main.tests.
 import exec
 import net
 import system { Setting }
@@ -171,4 +173,23 @@ pub fn load_until_full(admin: net.Conn) -> Size {
   loaded = send_until_full(admin, 9_000, i => "load {long_name(i)} 1 {bins}")
   if loaded == 9_000 { panic("the memory never filled") }
   loaded
+}
+
+// Loads 1,000 small baselines and then as many large ones as fit, and returns how many that is.
+pub fn fill_with_baselines(admin: net.Conn) -> Int {
+  for i in 0..1_000 { expect_reply(admin, "load small-{i} 1 a=5 b=5", "ok") }
+  load_until_full(admin)
+}
+
+// Each team asks once about each small baseline. Returns the first that's refused, and its line.
+pub fn ask_until_full(port: net.Port, team_count: Size) -> (Int, Text) {
+  lines = List.filled_by(1_000, i => "check small-{i} a=5 b=5")
+  for team in 0..team_count {
+    for at, reply in ask_all(log_in(port, "team", numbered_token(team)), lines) {
+      if reply == no_room { return (team, lines[at]) }
+      if reply != "ok stable a b" { panic("got {reply}") }
+    }
+  }
+
+  panic("the queries never filled the memory")
 }

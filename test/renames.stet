@@ -1,11 +1,25 @@
-// Renames a baseline that many teams have asked about, on a desk that's nearly full.
+// Renames on a desk that's full or nearly so, whether of baselines or of teams' used queries.
 import net
 import random
 import settings
 import tasks
 import ./desk {
-  admin_token, ask, expect_reply, large_bins, log_in, memory, numbered_teams, send_until_full,
+  admin_token, ask, ask_all, expect_reply, large_bins, largest_bins, list_baselines,
+  load_until_full, log_in, long_name, memory, numbered_teams, numbered_token, send_until_full,
   start_server, stop_server, visit,
+}
+
+fn rename_once_there_is_room(admin: net.Conn, large_count: Size) {
+  for i in 0..large_count {
+    expect_reply(admin, "remove large-{i}", "ok")
+    reply = ask(admin, "rename x y")
+    if reply == "ok" { return }
+    if i == 130 { break }  // These took 12 MB, which is twice what any rename here has to copy.
+    if not reply.starts_with("refused full:") { panic("got {reply}") }
+    expect_reply(admin, "rename x x", "refused name_taken:")
+  }
+
+  panic("removing up to {large_count} baselines made no room for the rename")
 }
 
 // The last team doesn't ask until the end. If `is_merged`, the new name has used queries too.
@@ -41,21 +55,62 @@ fn check_rename(port: net.Port, team_count: Size, queries: Size, is_merged: Bool
   stop_server(server)
 }
 
-fn rename_once_there_is_room(admin: net.Conn, large_count: Size) {
-  for i in 0..large_count {
-    expect_reply(admin, "remove large-{i}", "ok")
-    reply = ask(admin, "rename x y")
-    if reply == "ok" { return }
-    if i == 130 { break }  // These took 12 MB, which is twice what any rename here has to copy.
-    if not reply.starts_with("refused full:") { panic("got {reply}") }
-    expect_reply(admin, "rename x x", "refused name_taken:")
+fn check_rename_needs_no_place(port: net.Port) {
+  server = start_server(port, "renamed", [])
+  admin = log_in(port, "admin", admin_token)
+  for lines in List.filled_by(10_000, i => "load n{i} 1 a=5 b=5").chunks(100) {
+    _ = ask_all(admin, lines)
   }
 
-  panic("removing up to {large_count} baselines made no room for the rename")
+  expect_reply(admin, "rename n0 first", "ok")
+  expect_reply(admin, "load n0 1 a=5 b=5", "refused full:")
+  listed = list_baselines(admin)
+  if listed.size != 10_000 or listed[0] != "first 1 2" { panic("the new name wasn't listed") }
+  stop_server(server)
+}
+
+// Each rename gives 60 teams' used queries another name, until they take what room is left.
+fn check_renames_fill_desk(port: net.Port) {
+  teams = numbered_teams(60)
+  server = start_server(port, "renames", [memory("32M")], teams: teams)
+  admin = log_in(port, "admin", admin_token)
+  large_count = load_until_full(admin)
+  for i in 1..=20 { expect_reply(admin, "remove {long_name(i)}", "ok") }
+  for team in 0..60 {
+    _ = ask_all(
+      log_in(port, "team", numbered_token(team)),
+      List.filled(60, "check {long_name(0)} a=1"),
+    )
+  }
+
+  var name = long_name(0)
+  for i in large_count..large_count + 1_000 {
+    reply = ask(admin, "rename {name} {long_name(i)}")
+    if reply.starts_with("refused full:") { break }
+    if reply != "ok" { panic("expected ok, but got {reply}") }
+    name = long_name(i)
+  }
+
+  if name == long_name(0) { panic("there was no room for even one rename") }
+  if send_until_full(admin, 5, i => "load more-{i} 1 {largest_bins([1, 1, 1])}") == 5 {
+    panic("a rename was refused though there was room")
+  }
+
+  stop_server(server)
+
+  restarted = start_server(port, "renames", [memory("32M")], teams: teams)
+  for team in 0..60 {
+    client = log_in(port, "team", numbered_token(team))
+    expect_reply(client, "check {name} a=1", "refused over_allowance")
+  }
+
+  stop_server(restarted)
 }
 
 fn main() {
   port = settings.port("PORT") else panic("PORT isn't set")
+  check_rename_needs_no_place(port)
+  check_renames_fill_desk(port)
   check_rename(port, 1_000, 64)
   check_rename(port, 2_400, 64)
 

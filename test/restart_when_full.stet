@@ -1,10 +1,12 @@
-// Fills the built server's memory, and starts it again with the same limit.
+// A desk that's full of baselines or of teams' queries holds as much as it should, and works when
+// it's started again with the same memory limit. restart_after_mixed_use.stet tries mixtures.
 import net
 import settings
 import tasks
 import ./desk {
-  admin_token, blue_token, even_bins, expect_reply, kill_server, list_baselines, log_in, memory,
-  numbered_teams, numbered_token, send_until_full, start_server, stop_server, team_token, visit,
+  admin_token, ask_until_full, blue_token, even_bins, expect_reply, fill_with_baselines,
+  kill_server, largest_bins, list_baselines, log_in, long_name, memory, numbered_teams,
+  numbered_token, send_until_full, start_server, stop_server, team_token, visit,
 }
 
 // It loads at most `most` baselines, and at least `least` have to fit.
@@ -45,6 +47,25 @@ fn check_many_teams(port: net.Port) {
   stop_server(restarted)
 }
 
+fn check_full_desk_restarts(port: net.Port) {
+  server = start_server(port, "full", [memory("64M")], teams: numbered_teams(30))
+  large_count = fill_with_baselines(log_in(port, "admin", admin_token))
+  (team, refused_query) = ask_until_full(port, 30)
+  stop_server(server)
+
+  restarted = start_server(port, "full", [memory("64M")], teams: numbered_teams(30))
+  admin = log_in(port, "admin", admin_token)
+  loaded = List.filled_by(1_000, i => "small-{i} 1 2")
+    + List.filled_by(large_count, i => "{long_name(i)} 1 1000")
+  if list_baselines(admin) != loaded.sorted() { panic("the baselines weren't listed as loaded") }
+
+  for i in 0..large_count { expect_reply(admin, "remove {long_name(i)}", "ok") }
+  expect_reply(log_in(port, "team", numbered_token(team)), refused_query, "ok stable a b")
+  bins = largest_bins()
+  expect_reply(admin, "load {long_name(large_count)} 1 {bins}", "ok")
+  stop_server(restarted)
+}
+
 fn main() {
   port = settings.port("PORT") else panic("PORT isn't set")
   for (bin_count, most, least) in [
@@ -60,4 +81,5 @@ fn main() {
   }
 
   check_many_teams(port)
+  check_full_desk_restarts(port)
 }

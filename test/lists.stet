@@ -1,13 +1,14 @@
-// Clients that don't read their lists, on a desk that's full.
+// Long lists on a desk that's full, for clients that read them, read them slowly or stall.
+import io
 import net
 import random
 import settings
 import sockets { Sockets }
 import tasks
 import ./desk {
-  admin_token, ask, ask_all, blue_token, expect_reply, large_bins, list_baselines, log_in,
-  long_name, memory, numbered_teams, red_admin_token, send_until_full, start_server, stop_server,
-  team_token, three_long_bins, visit,
+  admin_token, ask, ask_all, blue_token, expect_reply, large_bins, list_baselines, load_until_full,
+  log_in, long_name, memory, numbered_teams, red_admin_token, send_until_full, start_server,
+  stop_server, team_token, three_long_bins, visit,
 }
 
 const small_count = 9_500
@@ -176,8 +177,39 @@ fn check_slow_reader(port: net.Port) {
   stop_server(server)
 }
 
+// The journal has two files, and one has only a header except while it's being rewritten.
+fn wait_for_rewrite(folder: Path) {
+  for _ in 0..500 {
+    files = io.list(folder).filter(file => file.name == "desk.0" or file.name == "desk.1")
+    if files.any(file => file.stat.size < 1_000) { return }
+    _ = tasks.sleep(20ms)
+  }
+
+  panic("the journal's rewrite didn't end")
+}
+
+// The list is several times what one connection may hold on this desk.
+fn check_longest_list(port: net.Port) {
+  server = start_server(port, "list", [memory("16M")])
+  admin = log_in(port, "admin", admin_token)
+  names = List.filled_by(9_900, i => long_name(10_000 + i))
+  _ = names.chunks(100).map(some_names => {
+    ask_all(admin, some_names.map(name => "load {name} 1000000000000 a=1"))
+  })
+
+  size = names.size + load_until_full(admin)
+  if list_baselines(admin).size != size { panic("some baselines weren't listed") }
+
+  // The last loads set off a rewrite, which takes some of the room until it ends. See NOTES.md.
+  wait_for_rewrite("list")
+  for i in 0..3 { expect_reply(admin, "remove {long_name(i)}", "ok") }
+  expect_reply(admin, "load again 1 a=1", "ok")
+  stop_server(server)
+}
+
 fn main() {
   port = settings.port("PORT") else panic("PORT isn't set")
+  check_longest_list(port)
   _ = tasks.all(
     () => check_removed_room_is_free(port),
     () => check_teams_are_served(port + 1),
