@@ -150,6 +150,18 @@ test "bins that add the same to the index are listed in order of name" {
   })
 }
 
+test "a bin that emptied ties with one that filled by as much" {
+  (baseline, batch, reply) = each(
+    ("a=0 b=100 c=900", "a=100 b=0 c=900", "ok drifted a b c"),
+    ("a=100 b=0 c=900", "a=0 b=100 c=900", "ok drifted a b c"),
+    ("a=0 b=0 c=1 d=999999", "a=0 b=1 c=0 d=999999", "ok stable b c a"),
+  )
+  with_baseline(() => {
+    expect send("ada", "load e 0 {baseline}") == "ok"
+    expect send("red", "check e {batch}") == reply
+  })
+}
+
 test "a batch must name a baseline, and have exactly its bins" {
   with_baseline(() => {
     expect code(send("red", "check heights short=10 tall=10")) == "refused no_such_baseline"
@@ -738,6 +750,41 @@ test "an administrator sees each team's queries, with when they were made and ho
 
     expect send("ada", "queries blue") == "ok 0"
     expect code(send("ada", "queries green")) == "refused no_such_team"
+  })
+}
+
+// The list is about 41 KB, so it goes out in several pieces.
+test "a long list of queries is sent whole, and nothing follows it" {
+  [name, a, b, c] = ["n", "a", "b", "c"].map(letter => letter.repeat(64)) else panic("it's four")
+  bins = "{a}=5 {b}=5 {c}=5"
+  with_options("--allowance 100", () => {
+    expect send("ada", "load {name} 1 {bins}") == "ok"
+    log_in_team("red", "red")
+    for _ in 0..200 { _ = send("red", "check {name} {bins}") }
+
+    listed = send("ada", "queries red")
+    expect listed.lines()[0] == "ok 200"
+    expect listed.lines()[1..].map(line => Text(line.cut(' ').1 else ""))
+      == List<Text>.filled(100, "{name} stable {a} {b} {c}")
+        + List<Text>.filled(100, "{name} refused over_allowance")
+    expect write_bytes("ada", "quit\n", 1s).bytes() == "ok\n"
+  })
+}
+
+test "each of an administrator's changes, refusals and bad lines logs just one line" {
+  (line, logged) = each(
+    ("minimum x 7", `info: minimum set admin="ada" baseline="x"`),
+    ("minimum y 7", `warn: request refused caller="ada" reason="no_such_baseline"`),
+    ("rename y z", `warn: request refused caller="ada" reason="no_such_baseline"`),
+    ("remove y", `warn: request refused caller="ada" reason="no_such_baseline"`),
+    ("rename x x", `warn: request refused caller="ada" reason="name_taken"`),
+    ("load x 1 a", `info: bad line caller="ada" reason="bad_bin"`),
+  )
+  with_options(default_options, () => {
+    expect send("ada", "load x 10 a=50 b=50") == "ok"
+    since = checkpoint()
+    _ = send("ada", line)
+    expect since.log_lines() == [logged]
   })
 }
 
@@ -1721,6 +1768,22 @@ test "a team can't do an administrator's work" {
 
 test "an administrator can't check a batch" {
   with_baseline(() => { expect code(send("ada", check_ages)) == "refused teams_only" })
+}
+
+test "a line's errors come before the caller's role, and the role before what the line names" {
+  with_options(default_options, () => {
+    log_in_team("red", "red")
+    for (connection, line, reply) in [
+      ("red", "load x 1 a=5 a=6", "error repeated_bin"),
+      ("red", "rename x", "error bad_command"),
+      ("red", "queries nobody", "refused admins_only"),
+      ("ada", "check x a=0", "error no_counts"),
+      ("ada", "check x a=1", "refused teams_only"),
+      ("ada", "queries ada", "refused no_such_team"),
+    ] {
+      expect code(send(connection, line)) == reply
+    }
+  })
 }
 
 test "the server won't start with a token in both roles, or a name that a command can't give" {

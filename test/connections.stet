@@ -57,6 +57,28 @@ fn check_crowded_desk(port: net.Port) {
   stop_server(server)
 }
 
+fn expect_closed(client: net.Conn) {
+  if tasks.limit_waits(10s, () => client.next()) is not none { panic("the connection is open") }
+}
+
+// There are four accounts here too, so each may have 32 connections.
+fn check_one_login_too_many(port: net.Port) {
+  server = start_server(port, "logins", [memory("64M")])
+  var held = List<net.Conn>()
+  for _ in 0..32 { held.push(log_in(port, "team", team_token)) }
+
+  extra = net.connect("127.0.0.1", port)
+  refusal = "refused too_many_logins: you already have as many connections open as you may"
+  if ask(extra, "login team {team_token}") != refusal { panic("the 33rd login wasn't refused") }
+  expect_closed(extra)
+  expect_reply(net.connect("127.0.0.1", port), "login team {blue_token}", "ok blue")
+
+  expect_reply(held[0], "quit", "ok")
+  expect_closed(held[0])
+  expect_reply(net.connect("127.0.0.1", port), "login team {team_token}", "ok red")
+  stop_server(server)
+}
+
 // The server keeps 1 MB of log lines for a reader that has fallen behind, and then drops them.
 // Red's refusals would come to 2 MB, and the log isn't read until blue has had its answer.
 fn check_flooded_log(port: net.Port) {
@@ -83,5 +105,6 @@ fn check_flooded_log(port: net.Port) {
 fn main() {
   port = settings.port("PORT") else panic("PORT isn't set")
   check_crowded_desk(port)
-  check_flooded_log(port + 1)
+  check_one_login_too_many(port + 1)
+  check_flooded_log(port + 2)
 }
