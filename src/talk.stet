@@ -33,6 +33,9 @@ const logged_failed_logins = rate.Rate { name: "failed logins", n: 100, per: 1m 
 // A client that has taken none of its list for this long has stalled.
 const max_stall = 4s
 
+// The connection may keep a copy of what it's given, so a list is given to it in pieces this large.
+const piece_size = 8 << 10
+
 pub const options: listener.Options = listener.Options {
   idle_timeout: 10m,
   request_read_timeout: 30s,
@@ -143,7 +146,11 @@ fn send_reply(edit connection: listener.Connection, caller: Caller, reply: Reply
   }
 
   claim before send_queries(_, _, listed) { reply is :queries(_, team) and listed == team }
-  claim if succeeds and reply is :queries(_, _) { send_queries.calls.size == 1 }
+  claim if succeeds and reply is :queries(_, _) {
+    send_queries.calls.size == 1 and any send_part(_, _, text) returned _ {
+      listener.Connection.send.calls.size == text.size.ceil_div(piece_size)
+    }
+  }
 
   match reply {
     :text(text) => connection.send("{text}\n")
@@ -183,6 +190,7 @@ fn send_queries(edit connection: listener.Connection, admin: Admin, team: Name) 
   }
 
   claim if succeeds { send_part.calls.size == 1 }
+  claim never uses listener.Connection.send except [send_part]
   claim never uses Log except [listener.Connection.send]
   claim never uses saving.change
 
@@ -193,9 +201,20 @@ fn send_queries(edit connection: listener.Connection, admin: Admin, team: Name) 
 
 // The connection is closed if its client stalls and the list is in the way.
 fn send_part(edit connection: listener.Connection, listing: Listing, text: Str) {
+  // The text is sent whole and as it is: each piece is the next one, and none is left out.
+  claim before listener.Connection.send(_, piece) {
+    start = listener.Connection.send.calls.size * piece_size
+    start < text.size and piece == text.bytes[start..min(start + piece_size, text.size)]
+  }
+
+  claim if succeeds {
+    listener.Connection.send.calls.size == text.size.ceil_div(piece_size)
+  }
+
   tasks.cancel_when(
-    () => for chunk in text.bytes.chunks(8 << 10) {
-      connection.send(chunk)  // The connection may keep a copy of it.
+    () => for number in 0..text.size.ceil_div(piece_size) {
+      start = number * piece_size
+      connection.send(text.bytes[start..min(start + piece_size, text.size)])
       connection.flush()
     },
     () => wait_until_in_the_way(listing.id),
