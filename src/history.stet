@@ -6,11 +6,32 @@ import ./refusal { Refusal }
 const max_of_each_kind = 100
 
 // How a query ended.
-pub type Outcome = answered(Drift) | refused(Refusal) | over_allowance(wait: Duration)
+pub type Outcome = answered(Drift) | refused(Refusal)
 
 // Whether it uses up one of the team's queries.
 pub fn Outcome.is_counted(self) -> Bool {
-  self is not :refused(:no_such_baseline | :full_for_query) | :over_allowance(_)
+  self is not :refused(:no_such_baseline | :full_for_query | :over_allowance(_))
+}
+
+// Folders have always had `over_allowance` as a case of its own, so it's still saved as one.
+pub type SavedOutcome = answered(Drift) | refused(Refusal) | over_allowance(wait: Duration)
+
+pub Outcome is StandIn {
+  fn stand_in(self) -> SavedOutcome {
+    match self {
+      :answered(drift) => :answered(drift)
+      :refused(:over_allowance(wait)) => :over_allowance(wait)
+      :refused(reason) => :refused(reason)
+    }
+  }
+
+  fn from_stand_in(take saved: SavedOutcome) -> Outcome? {
+    match take saved {
+      :answered(drift) => Outcome.answered(drift)
+      :over_allowance(wait) => Outcome.refused(:over_allowance(wait))
+      :refused(reason) => Outcome.refused(reason)
+    }
+  }
 }
 
 pub data Query { at: Moment, baseline: Name, outcome: Outcome }

@@ -15,7 +15,7 @@ test "the latest 100 answers are kept, oldest first" {
 }
 
 test "refusals push out older refusals, and never an answer" {
-  refusal = each(Outcome.refused(:no_such_baseline), Outcome.over_allowance(1s))
+  refusal = each(Outcome.refused(:no_such_baseline), Outcome.refused(:over_allowance(1s)))
   outcomes = List.filled_by(500, i => if i == 7 { answer } else { refusal })
   expect kept_after(outcomes) == [7] + List.filled_by(100, i => 400 + i)
 }

@@ -9,7 +9,7 @@ test "each way that a query can end is saved as it always was" {
       Outcome.answered(Drift { band: :shifting, moved: ["b", "a"] }),
       "dee882411ed32d6241624161c00781",
     ),
-    (Outcome.over_allowance(90s), "ec721b804a5d05"),
+    (Outcome.refused(:over_allowance(90s)), "ec721b804a5d05"),
     (Outcome.refused(:no_such_baseline), "4fb1c0273b"),
     (Outcome.refused(:wrong_bins), "4fb1c08c42"),
     (Outcome.refused(:thin_batch), "4fb1c03710"),

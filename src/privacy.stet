@@ -33,8 +33,9 @@ pub fn counts_change_no_outcome(
 
   spec are_same = first_outcome == second_outcome
   spec are_both_answered = first_outcome is :answered(_) and second_outcome is :answered(_)
-  prove (first_outcome is :over_allowance(_)) == (second_outcome is :over_allowance(_))
-  prove if first_outcome is :over_allowance(_) { are_same }
+  prove (first_outcome is :refused(:over_allowance(_)))
+    == (second_outcome is :refused(:over_allowance(_)))
+  prove if first_outcome is :refused(:over_allowance(_)) { are_same }
   spec round_alike = psi.have_same_shares(one.rounded_counts(), other.rounded_counts())
   prove if round_alike and are_both_answered { are_same } by {
     if asked == loaded and one.can_answer(batch) {

@@ -260,7 +260,7 @@ pub fn State.query(
 
   // Each answer, and each refusal of a batch, is added to the allowance. Nothing else is.
   claim result.is_counted()
-    == (@baselines.has(name) and result is not :over_allowance(_) | :refused(:full_for_query))
+    == (@baselines.has(name) and result is not :refused(:over_allowance(_) | :full_for_query))
   claim if result.is_counted() {
     (old self).queries_left(team.name, name, now) > 0
       and @allowance(team.name, name)
@@ -275,7 +275,7 @@ pub fn State.query(
 
   baseline = @baselines.get(name) else return :refused(:no_such_baseline)
   var allowance = @allowance(team.name, name)
-  if allowance.wait(@query_limit, now) is some(wait) { return :over_allowance(wait) }
+  if allowance.wait(@query_limit, now) is some(wait) { return :refused(:over_allowance(wait)) }
   if not @can_count(team.name, name, room) { return :refused(:full_for_query) }
 
   allowance.spend(@query_limit, now)
@@ -312,7 +312,7 @@ spec fn State.is_outcome_of(
   has_query_left = @queries_left(team, name, now) > 0
   has_room = @can_count(team, name, room)
   match outcome {
-    :over_allowance(_) => not has_query_left
+    :refused(:over_allowance(_)) => not has_query_left
     :refused(:full_for_query) => has_query_left and not has_room
     :refused(reason) => has_query_left and has_room and asked.is_refusal_of(batch, reason)
     :answered(drift) => has_query_left and has_room and asked.is_answer_to(batch, drift)

@@ -19,9 +19,6 @@ import ./room
 import ./saving { Listing, Shared }
 import ./state { State }
 
-// The name of the one refusal that isn't a Refusal, since it comes with a time to wait.
-const over_allowance: Text = "over_allowance"
-
 const not_saved: Text =
   "error not_saved: the desk couldn't save that, though it may still have taken effect"
 
@@ -422,7 +419,7 @@ fn query(team: Team, name: Name, batch: Histogram) -> Reply fails NotSaved {
 
     // What's dropped is a refusal that uses up no query, so no answer goes uncounted or unlisted.
     claim if fails Unrecorded(dropped) {
-      dropped.outcome is :refused(:no_such_baseline | :full_for_query) | :over_allowance(_)
+      dropped.outcome is :refused(:no_such_baseline | :full_for_query | :over_allowance(_))
     }
 
     // It's what `query` and then `record` made of the state, and nothing else.
@@ -477,9 +474,6 @@ fn outcome_text(outcome: Outcome) -> Text {
   match outcome {
     :answered(drift) => "ok {drift_text(drift)}"
     :refused(reason) => refusal_text(reason)
-    :over_allowance(wait) => {
-      "refused {over_allowance}: try again in {wait.micros().ceil_div(1_000_000)} s"
-    }
   }
 }
 
@@ -487,8 +481,7 @@ fn log_query(team: Team, name: Name, outcome: Outcome) uses Log {
   asked: List<(LogLine, LogLine)> = [("team", "{team.name}"), ("baseline", "{name}")]
   match outcome {
     :answered(drift) => logging.info("query answered", asked + [("band", "{drift.band.name}")])
-    :refused(reason) => logging.warn("query refused", asked + [("reason", "{reason.code()}")])
-    :over_allowance(_) => logging.warn("query refused", asked + [("reason", "{over_allowance}")])
+    :refused(reason) => logging.warn("query refused", asked + [("reason", "{reason.code}")])
   }
 }
 
@@ -504,8 +497,7 @@ fn list_text(queries: [Query]) -> Text {
   for past in queries {
     ending = match past.outcome {
       :answered(drift) => drift_text(drift)
-      :refused(reason) => "refused {reason.code()}"
-      :over_allowance(_) => "refused {over_allowance}"
+      :refused(reason) => "refused {reason.code}"
     }
 
     reply.add("{past.at} {past.baseline} {ending}\n")
@@ -658,7 +650,7 @@ fn report_bad_line(caller: LogLine, reason: BadLine, is_logged: Bool = true) -> 
 // Logs why a request was refused, and returns the reply.
 fn report_refusal(caller: LogLine, reason: Refusal, is_logged: Bool = true) -> Text {
   if is_logged {
-    logging.warn("request refused", [("caller", caller), ("reason", "{reason.code()}")])
+    logging.warn("request refused", [("caller", caller), ("reason", "{reason.code}")])
   }
 
   refusal_text(reason)
@@ -669,7 +661,11 @@ fn report_not_saved(caller: Name, baseline: Name) -> Text {
   not_saved
 }
 
-fn refusal_text(reason: Refusal) -> Text { "refused {reason.code()}: {reason.explanation}" }
+fn refusal_text(reason: Refusal) -> Text {
+  text = "refused {reason.code}: {reason.explanation}"
+  :over_allowance(wait) = reason else return text
+  "{text} in {wait.micros().ceil_div(1_000_000)} s"
+}
 
 fn drift_text(drift: Drift) -> Text { "{drift.band.name} {drift.moved.join(" ")}" }
 
