@@ -115,7 +115,7 @@ Take the reference's bins in order of name, and round each running total of thei
 
 No proof says that a command finishes, so a desk that runs out of memory may still hang up without a reply. The proofs take Stet's libraries on trust, such as those that check a token, commit a change and keep the journal.
 
-**Enforced by the compiler:** once a baseline is made, its counts are sealed, and only src/baseline.stet can open them. The function there that does so can be reached only by a team's query, by `baselines` and the notes that a change leaves for it, for the number of bins, and by the journal's encoder and decoder. None of the code that it shows them to can log or send anything, and only src/saving.stet is given the encoded bytes. That it's the only place where the seal is opened is tested, by reading that file. The code that parses a command can't log or send anything either, and after a login, only the functions that `run_session` lists can log. An administrator's commands and a team's each take a value that only src/access.stet can make.
+**Enforced by the compiler:** once a baseline is made, its counts are sealed, and only src/baseline.stet can open them. The function there that does so can be reached only by a team's query, by `baselines` and the notes that a change leaves for it, for the number of bins, and by the journal's encoder and decoder. None of the code that it shows them to can log or send anything, and only src/saving.stet and src/desk.stet are given the encoded bytes. That it's the only place where the seal is opened is tested, by reading that file. The code that parses a command can't log or send anything either, and after a login, only the functions that `run_session` lists can log. An administrator's commands and a team's each take a value that only src/access.stet can make.
 
 **Checked on every query:** that the index is finite. That it never fails this check is tested.
 

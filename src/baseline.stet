@@ -1,10 +1,10 @@
 // A baseline's reference counts. They're sealed, so no other module can read, compare or print
 // them. Keep this module small, since all that it returns may be shown to a team.
+import ./desk { Shared }
 import ./histogram { Count, Histogram, WideCounts }
 import ./psi { Drift }
 import ./refusal { Refusal }
 import ./rounding
-import ./saving { Shared }
 
 // A seal may be kept in the shared state, and can't be passed to any other port, such as the log.
 sealed Confidential from host to Shared.commit

@@ -11,11 +11,12 @@ import server/wal
 import ./access { Accounts }
 import ./allowance { Limit, Period, QueryCount }
 import ./baseline { Baseline }
+import ./desk { Desk, Shared }
 import ./folder as data_folder
 import ./journal
 import ./privacy
 import ./probing
-import ./saving { Shared }
+import ./saving
 import ./state { State }
 import ./talk
 import ./upkeep
@@ -28,7 +29,7 @@ claim never uses Baseline.revealed except [
   journal.decode,
 ]
 
-claim never uses Baseline.bin_count except [saving.Desk.commit, saving.Desk.page_after]
+claim never uses Baseline.bin_count except [Desk.commit, Desk.page_after]
 claim never uses Shared.page_after except [talk.send_listing]
 claim never uses Baseline.assess except [State.query]
 claim never uses State.query except [talk.query]
@@ -58,7 +59,7 @@ claim never uses State.restore except [saving.open]
 claim never uses State.resume except [saving.open]
 
 // The counts leave the seal as bytes only on their way to the journal.
-claim never uses journal.encode except [saving.change, saving.note_time, saving.Desk.dump]
+claim never uses journal.encode except [saving.change, saving.note_time, Desk.dump]
 
 data Options is cli.Cli {
   listen: net.Address,  // where clients connect

@@ -6,7 +6,7 @@
 // reading the longest line, beside every other connection and the 3% of gaps that aren't counted.
 import runtime
 import serving
-import ./saving { Shared }
+import ./desk { Shared }
 
 // This many of the lists' notes don't count as memory in use, so a stalled list that needs no more
 // is in nobody's way. A very slow client can look stalled, and isn't cut off for a few changes.

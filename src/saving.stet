@@ -1,77 +1,19 @@
-// Keeps the state that all connections share, and saves each change to it in the desk's folder.
+// Saves each change to the shared state in the desk's folder, and reads them back at a start.
 //
 // A change is written to the journal in the same step as it's committed, or else it's dropped, so
 // the two have the same changes in the same order. It's durable once `wait_for_disk` says so.
 import clock { Rerunnable }
 import logging
-import shared_state { Draft, SharedState }
-import system
+import shared_state
 import tasks
 import server/wal
-import ./access { Admin }
 import ./allowance { Limit }
 import ./clock as desk_clock { Reading }
+import ./desk { Desk, Shared }
 import ./folder as data_folder { BadFolder }
-import ./histogram { Name }
 import ./journal { Edit, Entry }
-import ./listing { Listings, Summary }
 import ./room
 import ./state { State }
-
-pub shared port Shared = Desk {
-  handle,
-  commit,
-  dump,
-  begin_listing,
-  page_after,
-  listing_count,
-  notes_since,
-  end_listing,
-}
-
-pub type Desk { state: SharedState<State>, listings: Listings = Listings() }
-
-fn Desk.handle(edit self, request: shared_state.Request) -> shared_state.Response<State> {
-  @state.handle(request)
-}
-
-// Returns the entry's number, or none if the draft is out of date.
-fn Desk.commit(edit self, take draft: Draft<State>, entry: [u8], changed: [Name]) -> Int?
-    fails system.FsError {
-  claim if succeeds and result is some(number) { wal.write(entry) returned number }
-
-  for name in changed { @listings.note(name, shared_state.current(@state).baselines) }
-  shared_state.commit_with(edit @state, draft, () => wal.write(entry))
-}
-
-// This is one step, so no change falls inside it. It holds a copy of just one row at a time.
-fn Desk.dump(self, checkpoint: wal.Checkpoint) {
-  claim never uses Log except [wal.Checkpoint.put]
-  claim never uses network
-
-  current = shared_state.current(@state)
-  at = current.clock.read()
-  checkpoint.put(journal.encode(Entry { at, edits: [] }))  // A journal is never left empty.
-  current.each_row(row => checkpoint.put(journal.encode(Entry { at, edits: [row] })))
-}
-
-// A list that's being sent. Until it's dropped, its pages have the baselines of when it began.
-pub unique type Listing { pub readonly id: Int, pub readonly size: Size }
-  cleanup Shared.end_listing(id)
-
-fn Desk.begin_listing(edit self, _admin: Admin) -> Listing {
-  Listing { id: @listings.begin(), size: shared_state.current(@state).baselines.size() }
-}
-
-fn Desk.page_after(self, id: Int, previous: Str) -> List<Summary> {
-  @listings.page_after(id, previous, shared_state.current(@state).baselines)
-}
-
-fn Desk.listing_count(self) -> Size { @listings.count() }
-
-fn Desk.notes_since(self, id: Int) -> Int { @listings.notes_since(id) }
-
-fn Desk.end_listing(edit self, id: Int) { @listings.end(id) }
 
 // Returns the journal of a folder that the caller has locked, and the state that it holds.
 pub fn open(folder: Path, query_limit: Limit) -> (wal.Writer, Desk) fails BadFolder {
@@ -111,7 +53,7 @@ fn replay(folder: Path, query_limit: Limit) -> (wal.Writer, Desk) fails BadFolde
     fail BadFolder.damaged
   }
 
-  (writer, Desk { state: shared_state.new(restored, State.visit_tables) })
+  (writer, Desk(restored))
 }
 
 // A table keeps its edits apart from its rows until it's shared. If a whole journal's were left

@@ -9,6 +9,7 @@ import server/slots
 import ./access { Accounts, Admin, Caller, Team }
 import ./baseline { Baseline }
 import ./clock { DeskClock }
+import ./desk { Listing, Shared }
 import ./histogram { Count, Histogram, Name }
 import ./history { Outcome, Query }
 import ./journal { Edit }
@@ -16,7 +17,7 @@ import ./protocol { BadLine }
 import ./psi { Drift }
 import ./refusal { Refusal }
 import ./room
-import ./saving { Listing, Shared }
+import ./saving
 import ./state { State }
 
 const not_saved: Text =
