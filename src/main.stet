@@ -42,6 +42,7 @@ claim never uses Shared except [
   talk.remove,
   talk.send_listing,
   talk.send_queries,
+  saving.rewrite_and_close,
   saving.while_serving,
   upkeep.run,
 ]

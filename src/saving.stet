@@ -25,8 +25,8 @@ pub fn open(folder: Path, query_limit: Limit) -> (wal.Writer, Desk) fails BadFol
   if not room.is_short() { return (writer, desk) }
 
   // Rows that were removed or grew during the replay have left gaps in memory that the last run may
-  // not have had. Starting rewrites the journal with each row once, and replaying that leaves none.
-  with wal.Wal = take writer, Shared = take desk { _ = while_serving(folder, () => true) }
+  // not have had. A rewritten journal has each row once, and replaying that leaves none.
+  with wal.Wal = take writer, Shared = take desk { rewrite_and_close(folder) }
   replay(folder, query_limit)
 }
 
@@ -62,15 +62,32 @@ fn settled(take unsettled: State) -> State {
   copy shared_state.current(shared_state.new(unsettled, State.visit_tables))
 }
 
+// This leaves the folder as a clean stop does, so it can be opened again.
+fn rewrite_and_close(folder: Path) fails BadFolder {
+  is_saved = with_writer(() => {
+    rewrite(folder)
+    save_last_reading()
+  })
+
+  record_stop(folder, is_saved)
+}
+
 // Runs `serve`, and meanwhile syncs the journal and rewrites it from time to time.
 pub fn while_serving(folder: Path, serve: fn() -> Bool) -> Bool fails BadFolder {
-  (has_listened, is_saved) = tasks.cancel_when(
-    () => {
-      prepare(folder)
-      served = serve()
-      _ = note_time()
-      (served, wait_for_disk())
-    },
+  (has_listened, is_saved) = with_writer(() => {
+    rewrite(folder)
+    served = serve()
+    (served, save_last_reading())
+  })
+
+  record_stop(folder, is_saved)
+  has_listened
+}
+
+// The journal is synced or rewritten only while its writer runs. It's closed when `work` ends.
+fn with_writer<R>(work: fn() -> R fails BadFolder) -> R fails BadFolder {
+  tasks.cancel_when(
+    work,
     () => wal.run_writer(
       checkpoint => {
         Shared.dump(checkpoint)
@@ -79,13 +96,9 @@ pub fn while_serving(folder: Path, serve: fn() -> Bool) -> Bool fails BadFolder 
       saved => journal.decode(saved) is not none,
     ),
   )
-
-  // What didn't reach the disk may yet be lost, and that mustn't pass for damage.
-  if not (is_saved and data_folder.mark_stopped(folder)) { logging.warn("stop not recorded") }
-  has_listened
 }
 
-fn prepare(folder: Path) {
+fn rewrite(folder: Path) {
   // Each start rewrites the journal, or a desk that's often restarted would keep its removed
   // baselines on the disk. If there's no room for that, the old journal stays in use.
   is_rewritten = wal.checkpoint_now()
@@ -93,6 +106,17 @@ fn prepare(folder: Path) {
 
   if not is_rewritten { fail BadFolder.unusable("the journal can't be written") }
   data_folder.mark_started(folder)
+}
+
+// Returns whether that reading, and so everything before it, is on the disk.
+fn save_last_reading() -> Bool {
+  _ = note_time()
+  wait_for_disk()
+}
+
+// What didn't reach the disk may yet be lost, and that mustn't pass for damage.
+fn record_stop(folder: Path, is_saved: Bool) {
+  if not (is_saved and data_folder.mark_stopped(folder)) { logging.warn("stop not recorded") }
 }
 
 // Returns whether every change so far will now outlast a crash.
@@ -152,18 +176,19 @@ fn free_old_rows() {
 
 // Adds an entry that has only a reading of the clocks. If it's lost, an older one stands in for it.
 pub fn note_time() -> Reading {
-  at = peek(state => state.clock.read())
+  at = read_without_waiting(state => state.clock.read())
   _ = wal.write(journal.encode(Entry { at, edits: [] })) catch _ {}
   at
 }
 
-pub fn peek<R: Owned>(f: fn(State) -> R) -> R {
+// This may see a change that a crash could still undo.
+pub fn read_without_waiting<R: Owned>(f: fn(State) -> R) -> R {
   shared_state.read_with(request => Shared.handle(request), f)
 }
 
-// Like `peek`, but waits for what it saw to be saved, unless the disk is failing.
-pub fn read<R: Owned>(f: fn(State) -> R) -> R {
-  seen = peek(f)
+// What this saw is on the disk when it returns, unless the disk is failing.
+pub fn read_and_wait_for_disk<R: Owned>(f: fn(State) -> R) -> R {
+  seen = read_without_waiting(f)
   _ = wait_for_disk()
   seen
 }

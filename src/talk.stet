@@ -193,7 +193,7 @@ fn send_queries(edit connection: listener.Connection, admin: Admin, team: Name) 
   claim never uses saving.change
 
   listing = begin_list(admin)
-  text = saving.read(state => list_text(state.recent_queries(admin, team)))
+  text = saving.read_and_wait_for_disk(state => list_text(state.recent_queries(admin, team)))
   send_part(edit connection, listing, text)
 }
 
@@ -402,7 +402,7 @@ fn query(team: Team, name: Name, batch: Histogram) -> Reply fails NotSaved {
   }
 
   claim never uses Log except [log_query, saving.change]
-  claim saving.peek never called and saving.change.calls.size <= 1
+  claim saving.read_without_waiting never called and saving.change.calls.size <= 1
 
   // A query that uses one up isn't replied to as made unless the journal took it.
   claim every saving.change<Outcome> returned change {
@@ -578,7 +578,8 @@ fn rename(admin: Admin, old_name: Name, new_name: Name) -> Reply {
   claim saving.change.calls.size <= 1
   claim every saving.change<()> returned change { change.was_made or fails NotSaved(_) }
 
-  has_room = room.can_load(saving.peek(state => state.bytes_to_rename(old_name, new_name)))
+  has_room =
+    room.can_load(saving.read_without_waiting(state => state.bytes_to_rename(old_name, new_name)))
   change = saving.change((state, edits) => {
     // What's committed is what `rename` made of the state, and nothing else.
     claim before State.rename(given, _, _, _, _) { identical(given, old state) }

@@ -55,7 +55,7 @@ fn keep_noting_time() {
     // Damage to the journal's last entry would pass for a write that a crash cut short, so no
     // command's entry is left last.
     has_new_entries = wal.last_seq() != noted_number
-    if has_new_entries or saving.peek(state => state.needs_new_reading(noted)) {
+    if has_new_entries or saving.read_without_waiting(state => state.needs_new_reading(noted)) {
       noted = saving.note_time()
       noted_number = wal.last_seq()
     }
