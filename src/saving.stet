@@ -128,28 +128,25 @@ pub fn wait_for_disk() -> Bool {
   wal.wait_synced(wal.last_seq())
 }
 
-// A change that the journal refused was dropped, and `value` is what it would have returned.
-pub data Change<R> { value: R, was_made: Bool }
+// The journal refused a change, so it wasn't made.
+pub data NotMade<R> { would_have_returned: R }
 
-// Calls `f` with a draft of the state, and a list for the edits that replay what it does.
+// Calls `f` with a draft of the state, and a list for the edits that replay what it does. If this
+// returns, the change has been made and the journal has taken it.
 pub fn change<R: Copy + Owned, E>(
   f: pure fn(edit State, edit List<Edit>) -> R fails E allowing Rerunnable,
-) -> Change<R> fails E {
+) -> R fails E | NotMade<R> {
+  claim if succeeds { Shared.commit returned some(_) }
   claim never uses Log except [f, shared_state.change_with, wal.write]
   claim never uses network
 
-  made = shared_state.change_with(
+  (returned, was_made) = shared_state.change_with(
     request => Shared.handle(request),
     (draft, (value, entry, changed)) => {
-      claim if succeeds and result is some(change) and change.was_made {
-        Shared.commit returned some(_)
-      }
+      claim if succeeds and result is some((_, true)) { Shared.commit returned some(_) }
 
-      _ = try (Shared.commit(draft, entry, changed) catch _ {
-        return Change { value, was_made: false }
-      })
-
-      Change { value, was_made: true }
+      _ = try (Shared.commit(draft, entry, changed) catch _ { return (value, false) })
+      (value, true)
     },
     (draft, _) => {
       var edits = List<Edit>()
@@ -159,7 +156,8 @@ pub fn change<R: Copy + Owned, E>(
     },
   )
   free_old_rows()
-  made
+  if not was_made { fail NotMade { would_have_returned: returned } }
+  returned
 }
 
 type Dropped {}

@@ -17,7 +17,7 @@ import ./protocol { BadLine }
 import ./psi { Drift }
 import ./refusal { Refusal }
 import ./room
-import ./saving
+import ./saving { NotMade }
 import ./state { State }
 
 const not_saved: Text =
@@ -405,12 +405,12 @@ fn query(team: Team, name: Name, batch: Histogram) -> Reply fails NotSaved {
   claim saving.read_without_waiting never called and saving.change.calls.size <= 1
 
   // A query that uses one up isn't replied to as made unless the journal took it.
-  claim every saving.change<Outcome> returned change {
-    change.was_made or not change.value.is_counted() or fails NotSaved(_)
+  claim if Shared.commit failed _ and last State.query returned decided and decided.is_counted() {
+    fails NotSaved(_)
   }
 
   room_left = room.for_queries()
-  change = saving.change((state, edits) => {
+  outcome = saving.change((state, edits) => {
     // What's committed has the answer counted against the allowance.
     claim if succeeds and result is :answered(_) {
       last DeskClock.now returned now
@@ -458,13 +458,16 @@ fn query(team: Team, name: Name, batch: Histogram) -> Reply fails NotSaved {
     }
 
     decided
-  }) catch dropped {
-    log_query(team, name, dropped.outcome)
-    return :text(outcome_text(dropped.outcome))
-  }
+  }) catch e {
+    // A refusal that uses up no query is given even if it couldn't be recorded.
+    dropped = match e {
+      Unrecorded(unrecorded) => unrecorded.outcome
+      NotMade(refused) => refused.would_have_returned
+    }
 
-  outcome = change.value
-  if outcome.is_counted() and not change.was_made { fail NotSaved { baseline: name } }
+    if dropped.is_counted() { fail NotSaved { baseline: name } }
+    dropped
+  }
 
   log_query(team, name, outcome)
   text = outcome_text(outcome)
@@ -512,10 +515,10 @@ fn load(admin: Admin, name: Name, baseline: Baseline) -> Reply {
   claim before State.load(_, _, loaded, given) { loaded == name and identical(given, baseline) }
   claim if succeeds { State.load returned _ and result is :once_saved("ok", _) }
   claim saving.change.calls.size <= 1
-  claim every saving.change<()> returned change { change.was_made or fails NotSaved(_) }
+  claim if Shared.commit failed _ { fails NotSaved(_) }
 
   if not room.can_load() { fail Refusal.full }
-  change = saving.change((state, edits) => {
+  saving.change((state, edits) => {
     // What's committed is what `load` made of the state, and nothing else.
     claim before State.load(given, _, _, _) { identical(given, old state) }
     claim if succeeds {
@@ -528,9 +531,10 @@ fn load(admin: Admin, name: Name, baseline: Baseline) -> Reply {
 
     state.load(admin, name, baseline)
     edits.push(:baseline(name, baseline))
-  })
+  }) catch NotMade(_) {
+    fail NotSaved { baseline: name }
+  }
 
-  if not change.was_made { fail NotSaved { baseline: name } }
   logging.info("baseline loaded", [("admin", "{admin.name}"), ("baseline", "{name}")])
   :once_saved("ok", name)
 }
@@ -543,10 +547,10 @@ fn set_minimum(admin: Admin, name: Name, minimum: Count) -> Reply {
   }
 
   claim saving.change.calls.size <= 1
-  claim every saving.change<()> returned change { change.was_made or fails NotSaved(_) }
+  claim if Shared.commit failed _ { fails NotSaved(_) }
 
   if not room.can_edit_row() { fail Refusal.full_for_minimum }
-  change = saving.change((state, edits) => {
+  saving.change((state, edits) => {
     // What's committed is what `set_minimum` made of the state, and nothing else.
     claim before State.set_minimum(given, _, _, _) { identical(given, old state) }
     claim if succeeds {
@@ -557,9 +561,10 @@ fn set_minimum(admin: Admin, name: Name, minimum: Count) -> Reply {
 
     state.set_minimum(admin, name, minimum)
     edits.push(:minimum(name, minimum))
-  })
+  }) catch NotMade(_) {
+    fail NotSaved { baseline: name }
+  }
 
-  if not change.was_made { fail NotSaved { baseline: name } }
   logging.info("minimum set", [("admin", "{admin.name}"), ("baseline", "{name}")])
   :once_saved("ok", name)
 }
@@ -576,11 +581,11 @@ fn rename(admin: Admin, old_name: Name, new_name: Name) -> Reply {
   }
 
   claim saving.change.calls.size <= 1
-  claim every saving.change<()> returned change { change.was_made or fails NotSaved(_) }
+  claim if Shared.commit failed _ { fails NotSaved(_) }
 
   has_room =
     room.can_load(saving.read_without_waiting(state => state.bytes_to_rename(old_name, new_name)))
-  change = saving.change((state, edits) => {
+  saving.change((state, edits) => {
     // What's committed is what `rename` made of the state, and nothing else.
     claim before State.rename(given, _, _, _, _) { identical(given, old state) }
     claim if succeeds {
@@ -592,12 +597,13 @@ fn rename(admin: Admin, old_name: Name, new_name: Name) -> Reply {
 
     teams = state.rename(admin, old_name, new_name, has_room)
     edits.push(:renaming(old_name, new_name, teams))
-  }) catch reason {
+  }) catch e {
+    Refusal(reason) = e else fail NotSaved { baseline: old_name }
+
     // A name may be missing or taken only through an earlier change that a crash could still undo.
     return :once_saved(report_refusal("{admin.name}", reason), old_name)
   }
 
-  if not change.was_made { fail NotSaved { baseline: old_name } }
   logging.info("baseline renamed", [
     ("admin", "{admin.name}"),
     ("baseline", "{old_name}"),
@@ -615,9 +621,9 @@ fn remove(admin: Admin, name: Name) -> Reply {
   }
 
   claim saving.change.calls.size <= 1
-  claim every saving.change<()> returned change { change.was_made or fails NotSaved(_) }
+  claim if Shared.commit failed _ { fails NotSaved(_) }
 
-  change = saving.change((state, edits) => {
+  saving.change((state, edits) => {
     // What's committed is what `remove` made of the state, and nothing else.
     claim before State.remove(given, _, _) { identical(given, old state) }
     claim if succeeds {
@@ -628,12 +634,13 @@ fn remove(admin: Admin, name: Name) -> Reply {
 
     state.remove(admin, name)
     edits.push(:removal(name))
-  }) catch reason {
+  }) catch e {
+    Refusal(reason) = e else fail NotSaved { baseline: name }
+
     // It may be missing only through an earlier removal that a crash could still undo.
     return :once_saved(report_refusal("{admin.name}", reason), name)
   }
 
-  if not change.was_made { fail NotSaved { baseline: name } }
   logging.info("baseline removed", [("admin", "{admin.name}"), ("baseline", "{name}")])
   :once_saved("ok", name)
 }

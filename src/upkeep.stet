@@ -21,7 +21,7 @@ type NothingToForget {}
 // or the next start would need room for them.
 fn forget_some() -> Bool {
   may_keep_rows = room.can_edit_row()
-  change = saving.change((state, edits) => {
+  saving.change((state, edits) => {
     // Only queries that have come back are forgotten, now or when this is replayed.
     claim before State.forget(_, _, until) {
       last DeskClock.now returned now and until == now - (old state).query_limit.per.micros()
@@ -43,7 +43,7 @@ fn forget_some() -> Bool {
     return false
   }
 
-  change.was_made
+  true
 }
 
 // Each entry of the journal has a reading of the clocks, and the next start counts the time since
