@@ -20,6 +20,7 @@ import ./saving
 import ./state { State }
 import ./talk
 import ./upkeep
+import ./login
 
 // There's one way from a team to a reference, and the claims along it cover every query.
 claim never uses Baseline.revealed except [
@@ -81,7 +82,7 @@ fn main() {
 
   Options { listen: address, data, allowance, period } = cli.read<Options>("drift-desk")
   accounts = Accounts.from_env()
-  logins = talk.login_limit(talk.options.effective_max_connections(), accounts.count())
+  logins = login.login_limit(talk.options.effective_max_connections(), accounts.count())
   folder: Path = if data is some(given) { given.path() } else { "data" }
   _lock = data_folder.lock(folder)
   (writer, desk) = saving.open(folder, Limit { n: allowance, per: period })

@@ -4,7 +4,6 @@ import net
 import runtime
 import tasks
 import server/listener
-import server/rate
 import server/slots
 import ./access { Accounts, Admin, Caller, Team }
 import ./baseline { Baseline }
@@ -13,20 +12,14 @@ import ./desk { Listing, Shared }
 import ./histogram { Count, Histogram, Name }
 import ./history { Outcome, Query }
 import ./journal { Edit }
+import ./login
+import ./pacing
 import ./protocol { BadLine }
-import ./psi { Drift }
 import ./refusal { Refusal }
 import ./room
 import ./saving { NotMade }
 import ./state { State }
-
-const not_saved: Text =
-  "error not_saved: the desk couldn't save that, though it may still have taken effect"
-
-// A log that falls behind drops lines, so a flood could hide queries. Each line from a team is
-// logged, and so a team is slowed. Logins can't be slowed, so only some that fail are logged.
-const team_pace = rate.Rate { name: "team lines", n: 100, per: 1s, burst: 1_000 }
-const logged_failed_logins = rate.Rate { name: "failed logins", n: 100, per: 1m }
+import ./wording
 
 // A client that has taken none of its list for this long has stalled.
 const max_stall = 4s
@@ -43,31 +36,19 @@ pub const options: listener.Options = listener.Options {
   limits: tasks.Limits { cpu: :per_slice(10s), memory: 16 << 20 },
 }
 
-// How many connections each account may have at once, when the listener has `room` for that many.
-pub fn login_limit(room: Int, account_count: Size) -> slots.Limit {
-  // If there's room for one each, then no accounts together can take the part that's another's.
-  claim result.max_per_key >= 1
-  claim if account_count <= room { account_count * result.max_per_key <= room }
-
-  slots.Limit { name: "logins", max_per_key: max(room / max(account_count, 1), 1) }
-}
-
 pub fn handle_connection(
   edit connection: listener.Connection,
   accounts: Accounts,
   logins: slots.Limit,
 ) {
   // A session is for whoever logged in.
-  claim before run_session(_, who, _) { last log_in returned some(caller) and who == caller }
+  claim before run_session(_, who, _) { last login.log_in returned some(caller) and who == caller }
   claim never uses respond except [run_session]
 
-  caller = log_in(edit connection, accounts) else return
+  caller = login.log_in(edit connection, accounts) else return
   session =
     slots.try_run(logins, caller.account(), () => run_session(edit connection, caller, accounts))
-  if session is none {
-    reply = report_refusal("{caller.name()}", :too_many_logins, is_logged: may_log_failed_login())
-    connection.send("{reply}\n")
-  }
+  if session is none { login.refuse_extra(edit connection, caller) }
 }
 
 fn run_session(edit connection: listener.Connection, caller: Caller, accounts: Accounts) {
@@ -97,10 +78,10 @@ fn run_session(edit connection: listener.Connection, caller: Caller, accounts: A
     set_minimum,
     rename,
     remove,
-    report_bad_line,
-    report_refusal,
-    report_not_saved,
-    wait_for_turn,
+    wording.report_bad_line,
+    wording.report_refusal,
+    wording.report_not_saved,
+    pacing.wait_for_turn,
     listener.Connection.send,
   ]
 
@@ -112,7 +93,7 @@ fn run_session(edit connection: listener.Connection, caller: Caller, accounts: A
     // in.
     reply = {
       line = connection.read_line(protocol.max_line_size)
-      if caller is :team(team) { wait_for_turn(edit connection, team) }
+      if caller is :team(team) { pacing.wait_for_turn(edit connection, team) }
       respond(caller, line, accounts)
     }
 
@@ -134,7 +115,7 @@ fn send_reply(edit connection: listener.Connection, caller: Caller, reply: Reply
     match reply {
       :text(text) => sent == text + "\n"
       :once_saved(text, _) => (last saving.wait_for_disk returned true and sent == text + "\n")
-        or (last saving.wait_for_disk returned false and sent == not_saved + "\n")
+        or (last saving.wait_for_disk returned false and sent == wording.not_saved + "\n")
       :listing(_) | :queries(_, _) => true
     }
   }
@@ -153,7 +134,12 @@ fn send_reply(edit connection: listener.Connection, caller: Caller, reply: Reply
   match reply {
     :text(text) => connection.send("{text}\n")
     :once_saved(text, baseline) => {
-      line = if saving.wait_for_disk() { text } else { report_not_saved(caller.name(), baseline) }
+      line = if saving.wait_for_disk() {
+        text
+      } else {
+        wording.report_not_saved(caller.name(), baseline)
+      }
+
       connection.send("{line}\n")
     }
     :listing(admin) => send_listing(edit connection, admin)
@@ -184,7 +170,7 @@ fn send_listing(edit connection: listener.Connection, admin: Admin) {
 
 fn send_queries(edit connection: listener.Connection, admin: Admin, team: Name) {
   claim before send_part(_, _, sent) {
-    last State.recent_queries(_, _, team) returned kept and sent == list_text(kept)
+    last State.recent_queries(_, _, team) returned kept and sent == wording.list_text(kept)
   }
 
   claim if succeeds { send_part.calls.size == 1 }
@@ -193,7 +179,8 @@ fn send_queries(edit connection: listener.Connection, admin: Admin, team: Name) 
   claim never uses saving.change
 
   listing = begin_list(admin)
-  text = saving.read_and_wait_for_disk(state => list_text(state.recent_queries(admin, team)))
+  text =
+    saving.read_and_wait_for_disk(state => wording.list_text(state.recent_queries(admin, team)))
   send_part(edit connection, listing, text)
 }
 
@@ -232,40 +219,6 @@ fn wait_until_in_the_way(id: Int) {
 fn begin_list(admin: Admin) -> Listing {
   while not room.can_begin_list() and tasks.sleep(100ms) is :woke {}
   Shared.begin_listing(admin)
-}
-
-fn wait_for_turn(edit connection: listener.Connection, team: Team) {
-  while not rate.spend(team_pace, team.name, 1) {
-    connection.flush()
-    if listener.is_draining() or tasks.sleep(1s) is not :woke { fail listener.EndReason.draining }
-  }
-}
-
-fn may_log_failed_login() -> Bool { rate.spend(logged_failed_logins, "anyone", 1) }
-
-// A client gets one try, since one that doesn't log in may be speaking some other protocol.
-fn log_in(edit connection: listener.Connection, accounts: Accounts) -> Caller? {
-  claim before Accounts.log_in(_, _, role, token) {
-    last protocol.parse_login returned login and login.role == role and login.token == token
-  }
-
-  claim if succeeds and result is some(caller) { last Accounts.log_in returned caller }
-
-  connection.mark_idle()
-  line = connection.read_line(protocol.max_login_size)
-  {
-    login = protocol.parse_login(line)
-    accounts.log_in(connection.socket, login.role, login.token)
-  } catch e {
-    is_logged = may_log_failed_login()
-    reply = match e {
-      BadLine(reason) => report_bad_line("(not logged in)", reason, is_logged)
-      Refusal(reason) => report_refusal("(not logged in)", reason, is_logged)
-    }
-
-    connection.send("{reply}\n")
-    none
-  }
 }
 
 // Returns the reply to a line, or none if the caller has quit.
@@ -341,16 +294,17 @@ fn respond(caller: Caller, line: [u8], accounts: Accounts) -> Reply? {
     }
   } catch e {
     :text(match e {
-      BadLine(reason) => report_bad_line("{caller.name()}", reason)
-      Refusal(reason) => report_refusal("{caller.name()}", reason)
-      NotSaved(unsaved) => report_not_saved(caller.name(), unsaved.baseline)
+      BadLine(reason) => wording.report_bad_line("{caller.name()}", reason)
+      Refusal(reason) => wording.report_refusal("{caller.name()}", reason)
+      NotSaved(unsaved) => wording.report_not_saved(caller.name(), unsaved.baseline)
     })
   }
 }
 
 spec fn was_reported(text: Text) -> Bool {
-  (protocol.parse_command failed _ and report_bad_line returned text)
-    or (was_refused() and (report_refusal returned text or report_not_saved returned text))
+  (protocol.parse_command failed _ and wording.report_bad_line returned text)
+    or (was_refused()
+      and (wording.report_refusal returned text or wording.report_not_saved returned text))
 }
 
 spec fn was_refused() -> Bool {
@@ -381,13 +335,13 @@ fn query(team: Team, name: Name, batch: Histogram) -> Reply fails NotSaved {
   // The reply, the log and the team's history each get the outcome, and no more of the state.
   claim if succeeds {
     last State.query returned decided and match result {
-      :once_saved(text, _) => text == outcome_text(decided)
-      :text(text) => text == outcome_text(decided) and not decided.is_counted()
+      :once_saved(text, _) => text == wording.outcome_text(decided)
+      :text(text) => text == wording.outcome_text(decided) and not decided.is_counted()
       :listing(_) | :queries(_, _) => false
     }
   }
 
-  claim before log_query(asker, asked, logged) {
+  claim before wording.log_query(asker, asked, logged) {
     (asker, asked) == (team, name) and last State.query returned logged
   }
 
@@ -398,10 +352,10 @@ fn query(team: Team, name: Name, batch: Histogram) -> Reply fails NotSaved {
   }
 
   claim if succeeds {
-    log_query.calls.size == 1 and (State.record called or State.can_record returned false)
+    wording.log_query.calls.size == 1 and (State.record called or State.can_record returned false)
   }
 
-  claim never uses Log except [log_query, saving.change]
+  claim never uses Log except [wording.log_query, saving.change]
   claim saving.read_without_waiting never called and saving.change.calls.size <= 1
 
   // A query that uses one up isn't replied to as made unless the journal took it.
@@ -469,24 +423,9 @@ fn query(team: Team, name: Name, batch: Histogram) -> Reply fails NotSaved {
     dropped
   }
 
-  log_query(team, name, outcome)
-  text = outcome_text(outcome)
+  wording.log_query(team, name, outcome)
+  text = wording.outcome_text(outcome)
   if outcome.is_counted() { :once_saved(text, name) } else { :text(text) }
-}
-
-fn outcome_text(outcome: Outcome) -> Text {
-  match outcome {
-    :answered(drift) => "ok {drift_text(drift)}"
-    :refused(reason) => refusal_text(reason)
-  }
-}
-
-fn log_query(team: Team, name: Name, outcome: Outcome) uses Log {
-  asked: List<(LogLine, LogLine)> = [("team", "{team.name}"), ("baseline", "{name}")]
-  match outcome {
-    :answered(drift) => logging.info("query answered", asked + [("band", "{drift.band.name}")])
-    :refused(reason) => logging.warn("query refused", asked + [("reason", "{reason.code}")])
-  }
 }
 
 fn list_queries(admin: Admin, team: Name, accounts: Accounts) -> Reply {
@@ -494,21 +433,6 @@ fn list_queries(admin: Admin, team: Name, accounts: Accounts) -> Reply {
 
   if not accounts.has_team(team) { fail Refusal.no_such_team }
   :queries(admin, team)
-}
-
-fn list_text(queries: [Query]) -> Text {
-  var reply = "ok {queries.size}\n"
-  for past in queries {
-    ending = match past.outcome {
-      :answered(drift) => drift_text(drift)
-      :refused(reason) => "refused {reason.code}"
-    }
-
-    reply.add("{past.at} {past.baseline} {ending}\n")
-  }
-
-  reply.shrink_to_fit()
-  reply
 }
 
 fn load(admin: Admin, name: Name, baseline: Baseline) -> Reply {
@@ -577,7 +501,7 @@ fn rename(admin: Admin, old_name: Name, new_name: Name) -> Reply {
   claim if succeeds {
     result is :once_saved(text, _)
       and ((State.rename returned _ and text == "ok")
-        or (State.rename failed _ and report_refusal returned text))
+        or (State.rename failed _ and wording.report_refusal returned text))
   }
 
   claim saving.change.calls.size <= 1
@@ -601,7 +525,7 @@ fn rename(admin: Admin, old_name: Name, new_name: Name) -> Reply {
     Refusal(reason) = e else fail NotSaved { baseline: old_name }
 
     // A name may be missing or taken only through an earlier change that a crash could still undo.
-    return :once_saved(report_refusal("{admin.name}", reason), old_name)
+    return :once_saved(wording.report_refusal("{admin.name}", reason), old_name)
   }
 
   logging.info("baseline renamed", [
@@ -617,7 +541,7 @@ fn remove(admin: Admin, name: Name) -> Reply {
   claim if succeeds {
     result is :once_saved(text, _)
       and ((State.remove returned _ and text == "ok")
-        or (State.remove failed _ and report_refusal returned text))
+        or (State.remove failed _ and wording.report_refusal returned text))
   }
 
   claim saving.change.calls.size <= 1
@@ -638,7 +562,7 @@ fn remove(admin: Admin, name: Name) -> Reply {
     Refusal(reason) = e else fail NotSaved { baseline: name }
 
     // It may be missing only through an earlier removal that a crash could still undo.
-    return :once_saved(report_refusal("{admin.name}", reason), name)
+    return :once_saved(wording.report_refusal("{admin.name}", reason), name)
   }
 
   logging.info("baseline removed", [("admin", "{admin.name}"), ("baseline", "{name}")])
@@ -646,37 +570,6 @@ fn remove(admin: Admin, name: Name) -> Reply {
 }
 
 fn list_baselines(admin: Admin) -> Reply { :listing(admin) }
-
-// Logs why a line wasn't understood, and returns the reply.
-fn report_bad_line(caller: LogLine, reason: BadLine, is_logged: Bool = true) -> Text {
-  if is_logged {
-    logging.info("bad line", [("caller", caller), ("reason", "{reason.name}")])
-  }
-
-  "error {reason.name}: {reason.explanation}"
-}
-
-// Logs why a request was refused, and returns the reply.
-fn report_refusal(caller: LogLine, reason: Refusal, is_logged: Bool = true) -> Text {
-  if is_logged {
-    logging.warn("request refused", [("caller", caller), ("reason", "{reason.code}")])
-  }
-
-  refusal_text(reason)
-}
-
-fn report_not_saved(caller: Name, baseline: Name) -> Text {
-  logging.error("request not saved", [("caller", "{caller}"), ("baseline", "{baseline}")])
-  not_saved
-}
-
-fn refusal_text(reason: Refusal) -> Text {
-  text = "refused {reason.code}: {reason.explanation}"
-  :over_allowance(wait) = reason else return text
-  "{text} in {wait.micros().ceil_div(1_000_000)} s"
-}
-
-fn drift_text(drift: Drift) -> Text { "{drift.band.name} {drift.moved.join(" ")}" }
 
 pub fn send_goodbye(socket: net.Conn, reason: listener.EndReason) {
   match reason {
