@@ -11,16 +11,18 @@ import server/wal
 import ./access { Accounts }
 import ./allowance { Limit, Period, QueryCount }
 import ./baseline { Baseline }
+import ./commands
 import ./desk { Desk, Shared }
 import ./folder as data_folder
 import ./journal
+import ./list_replies
+import ./login
 import ./privacy
 import ./probing
 import ./saving
 import ./state { State }
 import ./talk
 import ./upkeep
-import ./login
 
 // There's one way from a team to a reference, and the claims along it cover every query.
 claim never uses Baseline.revealed except [
@@ -31,29 +33,29 @@ claim never uses Baseline.revealed except [
 ]
 
 claim never uses Baseline.bin_count except [Desk.commit, Desk.page_after]
-claim never uses Shared.page_after except [talk.send_listing]
+claim never uses Shared.page_after except [list_replies.send_listing]
 claim never uses Baseline.assess except [State.query]
-claim never uses State.query except [talk.query]
+claim never uses State.query except [commands.query]
 
 claim never uses Shared except [
-  talk.query,
-  talk.load,
-  talk.set_minimum,
-  talk.rename,
-  talk.remove,
-  talk.send_listing,
-  talk.send_queries,
+  commands.query,
+  commands.load,
+  commands.set_minimum,
+  commands.rename,
+  commands.remove,
+  list_replies.send_listing,
+  list_replies.send_queries,
   saving.rewrite_and_close,
   saving.while_serving,
   upkeep.run,
 ]
 
 // A baseline is changed only by the command that asks for that.
-claim never uses State.load except [talk.load]
-claim never uses State.set_minimum except [talk.set_minimum]
-claim never uses State.rename except [talk.rename]
+claim never uses State.load except [commands.load]
+claim never uses State.set_minimum except [commands.set_minimum]
+claim never uses State.rename except [commands.rename]
 claim never uses State.move_baseline except [State.rename, State.restore]
-claim never uses State.remove except [talk.remove]
+claim never uses State.remove except [commands.remove]
 
 // Queries are forgotten only when they've come back, and the journal is replayed only at startup.
 claim never uses State.forget except [upkeep.forget_some, State.restore]
