@@ -1,12 +1,10 @@
 // Runs the command on a line, and says what to reply.
-import logging
 import ./access { Accounts, Admin, Caller, Team }
-import ./baseline { Baseline }
+import ./changes { NotSaved }
 import ./clock { DeskClock }
 import ./desk { Shared }
-import ./histogram { Count, Histogram, Name }
+import ./histogram { Histogram, Name }
 import ./history { Outcome, Query }
-import ./journal { Edit }
 import ./protocol { BadLine }
 import ./refusal { Refusal }
 import ./replies { Reply }
@@ -24,26 +22,26 @@ pub fn respond(caller: Caller, line: [u8], accounts: Accounts) -> Reply? {
       and (n, b) == (name, batch)
   }
 
-  claim before load(admin, name, baseline) {
+  claim before changes.load(admin, name, baseline) {
     caller == :admin(admin)
       and last protocol.parse_command(line) returned :load(n, b)
       and n == name
       and identical(b, baseline)
   }
 
-  claim before set_minimum(admin, name, minimum) {
+  claim before changes.set_minimum(admin, name, minimum) {
     caller == :admin(admin)
       and last protocol.parse_command(line) returned :set_minimum(n, m)
       and (n, m) == (name, minimum)
   }
 
-  claim before rename(admin, old_name, new_name) {
+  claim before changes.rename(admin, old_name, new_name) {
     caller == :admin(admin)
       and last protocol.parse_command(line) returned :rename(o, n)
       and (o, n) == (old_name, new_name)
   }
 
-  claim before remove(admin, name) {
+  claim before changes.remove(admin, name) {
     caller == :admin(admin) and last protocol.parse_command(line) returned :remove(n) and n == name
   }
 
@@ -61,10 +59,10 @@ pub fn respond(caller: Caller, line: [u8], accounts: Accounts) -> Reply? {
   // just once.
   claim if succeeds and result is some(reply) {
     any query returned made { identical(made, reply) }
-      or any load returned made { identical(made, reply) }
-      or any set_minimum returned made { identical(made, reply) }
-      or any rename returned made { identical(made, reply) }
-      or any remove returned made { identical(made, reply) }
+      or any changes.load returned made { identical(made, reply) }
+      or any changes.set_minimum returned made { identical(made, reply) }
+      or any changes.rename returned made { identical(made, reply) }
+      or any changes.remove returned made { identical(made, reply) }
       or any list_queries returned made { identical(made, reply) }
       or reply is :listing(_)
       or (reply is :text(text) and was_reported(text))
@@ -78,10 +76,10 @@ pub fn respond(caller: Caller, line: [u8], accounts: Accounts) -> Reply? {
   {
     match protocol.parse_command(line) {
       :query(name, batch) => query(caller.as_team(), name, batch)
-      :load(name, baseline) => load(caller.as_admin(), name, baseline)
-      :set_minimum(name, minimum) => set_minimum(caller.as_admin(), name, minimum)
-      :rename(old_name, new_name) => rename(caller.as_admin(), old_name, new_name)
-      :remove(name) => remove(caller.as_admin(), name)
+      :load(name, baseline) => changes.load(caller.as_admin(), name, baseline)
+      :set_minimum(name, minimum) => changes.set_minimum(caller.as_admin(), name, minimum)
+      :rename(old_name, new_name) => changes.rename(caller.as_admin(), old_name, new_name)
+      :remove(name) => changes.remove(caller.as_admin(), name)
       :list_baselines => Reply.listing(caller.as_admin())
       :list_queries(team) => list_queries(caller.as_admin(), team, accounts)
       :quit => return none
@@ -105,15 +103,12 @@ spec fn was_refused() -> Bool {
   Caller.as_team failed _
     or Caller.as_admin failed _
     or query failed _
-    or load failed _
-    or set_minimum failed _
-    or rename failed _
-    or remove failed _
+    or changes.load failed _
+    or changes.set_minimum failed _
+    or changes.rename failed _
+    or changes.remove failed _
     or list_queries failed _
 }
-
-// The journal refused a command about this baseline.
-type NotSaved { baseline: Name }
 
 // Drops a change that there's no room to commit, and keeps its query's refusal for the reply.
 type Unrecorded { outcome: Outcome }
@@ -153,6 +148,7 @@ fn query(team: Team, name: Name, batch: Histogram) -> Reply fails NotSaved {
   claim saving.read_without_waiting never called and saving.change.calls.size <= 1
 
   // A query that uses one up isn't replied to as made unless the journal took it.
+  claim if succeeds and result is :once_saved(_, _) { saving.change returned _ }
   claim if Shared.commit failed _ and last State.query returned decided and decided.is_counted() {
     fails NotSaved(_)
   }
@@ -227,138 +223,4 @@ fn list_queries(admin: Admin, team: Name, accounts: Accounts) -> Reply {
 
   if not accounts.has_team(team) { fail Refusal.no_such_team }
   :queries(admin, team)
-}
-
-fn load(admin: Admin, name: Name, baseline: Baseline) -> Reply {
-  claim before State.load(_, _, loaded, given) { loaded == name and identical(given, baseline) }
-  claim if succeeds { State.load returned _ and result is :once_saved("ok", _) }
-  claim saving.change.calls.size <= 1
-  claim if Shared.commit failed _ { fails NotSaved(_) }
-
-  if not room.can_load() { fail Refusal.full }
-  saving.change((state, edits) => {
-    // What's committed is what `load` made of the state, and nothing else.
-    claim before State.load(given, _, _, _) { identical(given, old state) }
-    claim if succeeds {
-      any State.load(after, _, _, _) returned _ { identical(state, after) }
-    }
-
-    claim if succeeds {
-      identical(edits, old edits + [Edit.baseline(name, baseline)])
-    }
-
-    state.load(admin, name, baseline)
-    edits.push(:baseline(name, baseline))
-  }) catch NotMade(_) {
-    fail NotSaved { baseline: name }
-  }
-
-  logging.info("baseline loaded", [("admin", "{admin.name}"), ("baseline", "{name}")])
-  :once_saved("ok", name)
-}
-
-// The minimum isn't logged, since it may have been chosen to match a reference count.
-fn set_minimum(admin: Admin, name: Name, minimum: Count) -> Reply {
-  claim before State.set_minimum(_, _, changed, given) { changed == name and given == minimum }
-  claim if succeeds {
-    State.set_minimum returned _ and result is :once_saved("ok", _)
-  }
-
-  claim saving.change.calls.size <= 1
-  claim if Shared.commit failed _ { fails NotSaved(_) }
-
-  if not room.can_edit_row() { fail Refusal.full_for_minimum }
-  saving.change((state, edits) => {
-    // What's committed is what `set_minimum` made of the state, and nothing else.
-    claim before State.set_minimum(given, _, _, _) { identical(given, old state) }
-    claim if succeeds {
-      any State.set_minimum(after, _, _, _) returned _ { identical(state, after) }
-    }
-
-    claim if succeeds { identical(edits, old edits + [Edit.minimum(name, minimum)]) }
-
-    state.set_minimum(admin, name, minimum)
-    edits.push(:minimum(name, minimum))
-  }) catch NotMade(_) {
-    fail NotSaved { baseline: name }
-  }
-
-  logging.info("minimum set", [("admin", "{admin.name}"), ("baseline", "{name}")])
-  :once_saved("ok", name)
-}
-
-fn rename(admin: Admin, old_name: Name, new_name: Name) -> Reply {
-  claim before State.rename(_, _, from, to, given_room) {
-    (from, to) == (old_name, new_name) and last room.can_load returned given_room
-  }
-
-  claim if succeeds {
-    result is :once_saved(text, _)
-      and ((State.rename returned _ and text == "ok")
-        or (State.rename failed _ and wording.report_refusal returned text))
-  }
-
-  claim saving.change.calls.size <= 1
-  claim if Shared.commit failed _ { fails NotSaved(_) }
-
-  has_room =
-    room.can_load(saving.read_without_waiting(state => state.bytes_to_rename(old_name, new_name)))
-  saving.change((state, edits) => {
-    // What's committed is what `rename` made of the state, and nothing else.
-    claim before State.rename(given, _, _, _, _) { identical(given, old state) }
-    claim if succeeds {
-      any State.rename(after, _, _, _, _) returned moved {
-        identical(state, after)
-          and identical(edits, old edits + [Edit.renaming(old_name, new_name, moved)])
-      }
-    }
-
-    teams = state.rename(admin, old_name, new_name, has_room)
-    edits.push(:renaming(old_name, new_name, teams))
-  }) catch e {
-    Refusal(reason) = e else fail NotSaved { baseline: old_name }
-
-    // A name may be missing or taken only through an earlier change that a crash could still undo.
-    return :once_saved(wording.report_refusal("{admin.name}", reason), old_name)
-  }
-
-  logging.info("baseline renamed", [
-    ("admin", "{admin.name}"),
-    ("baseline", "{old_name}"),
-    ("new_name", "{new_name}"),
-  ])
-  :once_saved("ok", old_name)
-}
-
-fn remove(admin: Admin, name: Name) -> Reply {
-  claim before State.remove(_, _, removed) { removed == name }
-  claim if succeeds {
-    result is :once_saved(text, _)
-      and ((State.remove returned _ and text == "ok")
-        or (State.remove failed _ and wording.report_refusal returned text))
-  }
-
-  claim saving.change.calls.size <= 1
-  claim if Shared.commit failed _ { fails NotSaved(_) }
-
-  saving.change((state, edits) => {
-    // What's committed is what `remove` made of the state, and nothing else.
-    claim before State.remove(given, _, _) { identical(given, old state) }
-    claim if succeeds {
-      any State.remove(after, _, _) returned _ { identical(state, after) }
-    }
-
-    claim if succeeds { identical(edits, old edits + [Edit.removal(name)]) }
-
-    state.remove(admin, name)
-    edits.push(:removal(name))
-  }) catch e {
-    Refusal(reason) = e else fail NotSaved { baseline: name }
-
-    // It may be missing only through an earlier removal that a crash could still undo.
-    return :once_saved(wording.report_refusal("{admin.name}", reason), name)
-  }
-
-  logging.info("baseline removed", [("admin", "{admin.name}"), ("baseline", "{name}")])
-  :once_saved("ok", name)
 }

@@ -11,6 +11,7 @@ import server/wal
 import ./access { Accounts }
 import ./allowance { Limit, Period, QueryCount }
 import ./baseline { Baseline }
+import ./changes
 import ./commands
 import ./desk { Desk, Shared }
 import ./folder as data_folder
@@ -39,10 +40,10 @@ claim never uses State.query except [commands.query]
 
 claim never uses Shared except [
   commands.query,
-  commands.load,
-  commands.set_minimum,
-  commands.rename,
-  commands.remove,
+  changes.load,
+  changes.set_minimum,
+  changes.rename,
+  changes.remove,
   list_replies.send_listing,
   list_replies.send_queries,
   saving.rewrite_and_close,
@@ -51,11 +52,11 @@ claim never uses Shared except [
 ]
 
 // A baseline is changed only by the command that asks for that.
-claim never uses State.load except [commands.load]
-claim never uses State.set_minimum except [commands.set_minimum]
-claim never uses State.rename except [commands.rename]
+claim never uses State.load except [changes.load]
+claim never uses State.set_minimum except [changes.set_minimum]
+claim never uses State.rename except [changes.rename]
 claim never uses State.move_baseline except [State.rename, State.restore]
-claim never uses State.remove except [commands.remove]
+claim never uses State.remove except [changes.remove]
 
 // Queries are forgotten only when they've come back, and the journal is replayed only at startup.
 claim never uses State.forget except [upkeep.forget_some, State.restore]

@@ -5,6 +5,7 @@ import tasks
 import server/listener
 import server/slots
 import ./access { Accounts, Caller }
+import ./changes
 import ./commands
 import ./login
 import ./pacing
@@ -59,10 +60,10 @@ fn run_session(edit connection: listener.Connection, caller: Caller, accounts: A
   // A line may have counts in it, and only functions that aren't given it can log.
   claim never uses Log except [
     commands.query,
-    commands.load,
-    commands.set_minimum,
-    commands.rename,
-    commands.remove,
+    changes.load,
+    changes.set_minimum,
+    changes.rename,
+    changes.remove,
     wording.report_bad_line,
     wording.report_refusal,
     wording.report_not_saved,

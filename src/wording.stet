@@ -1,6 +1,6 @@
 // The wording of replies and log lines. Nothing here is given a line, a batch or a baseline.
 import logging
-import ./access { Team }
+import ./access { Admin, Team }
 import ./histogram { Name }
 import ./history { Outcome, Query }
 import ./protocol { BadLine }
@@ -49,6 +49,20 @@ pub fn log_query(team: Team, name: Name, outcome: Outcome) uses Log {
   match outcome {
     :answered(drift) => logging.info("query answered", asked + [("band", "{drift.band.name}")])
     :refused(reason) => logging.warn("query refused", asked + [("reason", "{reason.code}")])
+  }
+}
+
+// What an administrator did to a baseline.
+pub type Done = loaded | minimum_set | renamed(new_name: Name) | removed
+
+// A minimum isn't logged, since it may have been chosen to match a reference count.
+pub fn log_change(admin: Admin, name: Name, done: Done) uses Log {
+  fields: List<(LogLine, LogLine)> = [("admin", "{admin.name}"), ("baseline", "{name}")]
+  match done {
+    :loaded => logging.info("baseline loaded", fields)
+    :minimum_set => logging.info("minimum set", fields)
+    :renamed(new_name) => logging.info("baseline renamed", fields + [("new_name", "{new_name}")])
+    :removed => logging.info("baseline removed", fields)
   }
 }
 
