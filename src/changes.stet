@@ -64,7 +64,7 @@ pub fn set_minimum(admin: Admin, name: Name, minimum: Count) -> Reply {
 
 pub fn rename(admin: Admin, old_name: Name, new_name: Name) -> Reply {
   claim before State.rename(_, _, from, to, given_room) {
-    (from, to) == (old_name, new_name) and last room.can_load returned given_room
+    (from, to) == (old_name, new_name) and last room.can_rename returned given_room
   }
 
   claim if succeeds {
@@ -76,8 +76,8 @@ pub fn rename(admin: Admin, old_name: Name, new_name: Name) -> Reply {
   claim saving.change.calls.size <= 1
   claim if Shared.commit failed _ { fails NotSaved(_) }
 
-  has_room =
-    room.can_load(saving.read_without_waiting(state => state.bytes_to_rename(old_name, new_name)))
+  bytes = saving.read_without_waiting(state => state.bytes_to_rename(old_name, new_name))
+  has_room = room.can_rename(bytes)
   apply(admin, old_name, :renamed(new_name), (state, edits) => {
     // What's committed is what `rename` made of the state, and nothing else.
     claim before State.rename(given, _, _, _, _) { identical(given, old state) }

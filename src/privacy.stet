@@ -4,7 +4,7 @@ import ./baseline { Baseline }
 import ./clock { DeskTime }
 import ./histogram { Histogram, Name }
 import ./psi
-import ./room { Room }
+import ./room { QueryRoom }
 import ./state { State }
 
 // Loads each of two baselines in a copy of the state, and makes the same query of both copies. A
@@ -21,7 +21,7 @@ pub fn counts_change_no_outcome(
   asked: Name,
   batch: Histogram,
   now: DeskTime,
-  room: Room,
+  room: QueryRoom,
 ) -> ProofOnly<Bool> fails nothing {
   claim result
 

@@ -5,11 +5,11 @@ import ./allowance { Allowance, Limit }
 import ./baseline { Baseline }
 import ./clock { DeskTime }
 import ./histogram { Count, Histogram, Name }
-import ./room { Room }
+import ./room { QueryRoom }
 import ./state { State }
 
 pub type Event =
-  | query(team: Team, name: Name, batch: Histogram, room: Room)
+  | query(team: Team, name: Name, batch: Histogram, room: QueryRoom)
   | load(admin: Admin, name: Name, baseline: Baseline)
   | set_minimum(admin: Admin, name: Name, minimum: Count)
   | rename(admin: Admin, old_name: Name, new_name: Name, has_room: Bool, is_followed: Bool)

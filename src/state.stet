@@ -10,7 +10,7 @@ import ./history { History, Outcome, Query }
 import ./journal { Edit }
 import ./ledger { Ledger }
 import ./refusal { Refusal }
-import ./room { Room }
+import ./room { QueryRoom }
 
 const max_baselines = 10_000
 
@@ -91,13 +91,22 @@ pub fn State.set_minimum(edit self, _admin: Admin, name: Name, minimum: Count) {
   baseline.minimum = minimum
 }
 
-// About the most memory that a rename takes. For each team it makes a row that may have the queries
-// of both names, in a block that's rounded up. It also copies a bucket, and lists and saves names.
+// About the most memory that a rename takes, which is some for each team that has used queries.
 pub fn State.bytes_to_rename(self, old_name: Name, new_name: Name) -> Int {
+  // A row takes about 300 bytes apart from its queries. The rest of this is a round figure for the
+  // copy of its bucket, and its places in the lists below. test/renames.stet fails if the whole
+  // estimate is much too high or too low.
+  row_overhead = 512
+
   var bytes = 0
-  @allowances.each((key, used) => if key.1 == old_name {
-    both = used.bytes_in_memory() + @allowance(key.0, new_name).bytes_in_memory()
-    bytes += both + both / 8 + 512 + 4 * key.0.size + old_name.size + new_name.size
+  @allowances.each(((team, name), used) => if name == old_name {
+    // The new row may have the queries of both names, in a block that's rounded up by an eighth.
+    queries = used.bytes_in_memory() + @allowance(team, new_name).bytes_in_memory()
+
+    // The team's name is in the list of old keys, the list of teams, the new key and the journal's
+    // entry. Each of those keys has a baseline's name too.
+    names = 4 * team.size + old_name.size + new_name.size
+    bytes += queries + queries / 8 + names + row_overhead
   })
 
   bytes
@@ -240,7 +249,7 @@ pub fn State.query(
   name: Name,
   batch: Histogram,
   now: DeskTime,
-  room: Room,
+  room: QueryRoom,
 ) -> Outcome uses nothing {
   // A team is answered exactly when the batch may be answered, it has a query left, and there's
   // room to count it.
@@ -286,7 +295,7 @@ pub fn State.query(
 }
 
 // A query that's counted is always recorded too, so there has to be room for both.
-fn State.can_count(self, team: Name, baseline: Name, room: Room) -> Bool {
+fn State.can_count(self, team: Name, baseline: Name, room: QueryRoom) -> Bool {
   // Until the room is used up, a team can go on asking about a baseline that it has asked about.
   spec has_asked = @allowances.has((team, baseline)) and @histories.has(team)
   claim result == (room is :for_new_rows or (room is :for_existing_rows and has_asked))
@@ -294,7 +303,7 @@ fn State.can_count(self, team: Name, baseline: Name, room: Room) -> Bool {
   room.allows_change(adds_row: not @allowances.has((team, baseline))) and @can_record(team, room)
 }
 
-pub fn State.can_record(self, team: Name, room: Room) -> Bool {
+pub fn State.can_record(self, team: Name, room: QueryRoom) -> Bool {
   room.allows_change(adds_row: not @histories.has(team))
 }
 
@@ -305,7 +314,7 @@ spec fn State.is_outcome_of(
   name: Name,
   batch: Histogram,
   now: DeskTime,
-  room: Room,
+  room: QueryRoom,
   outcome: Outcome,
 ) -> Bool {
   asked = @baselines.get(name) else return outcome is :refused(:no_such_baseline)
