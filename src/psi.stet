@@ -1,14 +1,12 @@
-// The population stability index. The index and the shares stay in this module, and only a band
-// and bin names leave it.
-import ./histogram { Histogram, Name, WideCount, WideCounts, max_bins, max_wide_count }
+// The population stability index. The index stays in this module, and only a band and bin names
+// leave it.
+import ./histogram { Histogram, Name, WideCount, WideCounts }
 import ./ranking
+import ./smoothing { BinShares, Share, defined_smoothing, lowest_terms }
 
 // These are the thresholds that are customary for the index.
 const shifting_from = 0.1
 const drifted_from = 0.25
-
-// The most that an empty bin is given. Its true share of 0 would make the index infinite.
-const max_empty_share = 0.0001
 
 const max_moved_bins = 3
 
@@ -16,9 +14,6 @@ pub type Band = stable | shifting | drifted
 
 // All that a team learns from an answer. The bin that moved most is first.
 pub data Drift { band: Band, moved: List<Name> }
-
-// One bin's part of the index.
-data Term { bin: Name, size: F64 }
 
 // The reference has a count for each of the batch's bins, in the same order.
 pub fn compare(reference: WideCounts, batch: Histogram) -> Drift {
@@ -33,20 +28,22 @@ pub fn compare(reference: WideCounts, batch: Histogram) -> Drift {
   claim every place, name in result.moved { not result.moved[..place].has(name) }
 
   // The band is the one for the index, as README.md defines them.
-  claim result.band == defined_band(defined_terms(reference, batch).sum(term => term.size))
+  claim result.band == defined_band(defined_terms(lowest_terms(reference), counts_of(batch)).sum())
 
   // The bins are those that add most to it, largest first, and in order of name if they tie.
   claim ranking.is_ranked(
     result.moved,
     batch,
-    ranking.additions_of(ranking.lowest_terms(reference), counts_of(batch)),
+    ranking.additions_of(smoothing.shares_of(lowest_terms(reference), counts_of(batch))),
   )
 
+  shares = smoothing.shares_of(lowest_terms(reference), counts_of(batch))
+  prove identical(terms_of(shares), defined_terms(lowest_terms(reference), counts_of(batch)))
+
   // Bins that didn't move are ranked too, so that the list's length says nothing about them.
-  additions = ranking.additions_of(ranking.lowest_terms(reference), counts_of(batch))
   Drift {
-    band: band_of(index_of(terms_of(reference, batch))),
-    moved: ranking.largest(batch, additions, min(additions.size, max_moved_bins)),
+    band: band_of(terms_of(shares).sum()),
+    moved: ranking.largest(batch, ranking.additions_of(shares), min(shares.size, max_moved_bins)),
   }
 }
 
@@ -57,42 +54,25 @@ pub proof fn only_shares_matter(one: WideCounts, other: WideCounts, batch: Histo
   claim if compare(one, batch) returns first and compare(other, batch) returns second {
     first == second
   }
-
-  prove identical(terms_of(one, batch), terms_of(other, batch))
 }
 
-fn terms_of(reference: WideCounts, batch: Histogram) -> List<Term> {
-  require reference.size == batch.bins.size
+// Each bin's part of the index.
+fn terms_of(shares: [BinShares]) -> List<F64> {
+  // The index never takes the logarithm of 0.
+  proved require every bin in shares {
+    0.0 < bin.expected.to_float() <= 1.0 and 0.0 < bin.actual.to_float() <= 1.0
+  }
 
-  claim identical(result, defined_terms(reference, batch))
+  claim result.size == shares.size and every at, bin in shares {
+    (r, b) = (bin.expected.to_float(), bin.actual.to_float())
+    identical(result[at], (b - r) * (b.ln() - r.ln()))
+  }
 
-  reference_shares = shares_of(reference)
-  batch_shares = shares_of(counts_of(batch))
-  List.filled_by(batch.bins.size, i => {
-    expected = smoothed(reference_shares[i], batch_shares[i])
-    actual = smoothed(batch_shares[i], reference_shares[i])
-    Term { bin: batch.bins[i].name, size: (actual - expected) * (actual.ln() - expected.ln()) }
+  shares.map(bin => {
+    (expected, actual) = (bin.expected.to_float(), bin.actual.to_float())
+    (actual - expected) * (actual.ln() - expected.ln())
   })
 }
-
-// Both sides are smoothed here, so they're smoothed in the same way. `opposite` is the same bin's
-// share on the other side.
-fn smoothed(share: F64, opposite: F64) -> F64 {
-  proved require is_share(share) and is_share(opposite)
-
-  claim identical(result, defined_smoothing(share, opposite))
-
-  // The index never takes the logarithm of 0.
-  claim 0.0 < result <= 1.0
-
-  // An empty bin never counts as being as large as one that has something in it.
-  claim if share == 0.0 and opposite > 0.0 { result < opposite }
-
-  if share > 0.0 { return share }
-  if opposite > 0.0 { min(max_empty_share, opposite / 2.0) } else { max_empty_share }
-}
-
-spec fn is_share(share: F64) -> Bool { share == 0.0 or 1e-16 <= share <= 1.0 }
 
 fn counts_of(batch: Histogram) -> WideCounts {
   claim result.size == batch.bins.size
@@ -100,25 +80,6 @@ fn counts_of(batch: Histogram) -> WideCounts {
 
   batch.bins.map(bin => WideCount(bin.count))
 }
-
-fn shares_of(counts: WideCounts) -> List<F64> {
-  claim result.size == counts.size
-  claim every share in result { is_share(share) }
-  claim every i, share in result { identical(share, defined_share(counts, i)) }
-
-  total = counts.sum()
-  counts.map(count => share_of(count, total))
-}
-
-fn share_of(count: WideCount, total: Int) -> F64 {
-  require count <= total <= max_bins * max_wide_count
-
-  claim is_share(result) and (result == 0.0) == (count == 0)
-
-  if count == 0 { 0.0 } else { F64(count) / F64(total) }
-}
-
-fn index_of(terms: [Term]) -> F64 { terms.sum(term => term.size) }
 
 fn band_of(index: F64) -> Band {
   require index.is_finite()
@@ -128,27 +89,19 @@ fn band_of(index: F64) -> Band {
 
 // ## The definitions in README.md, for the claims
 
-spec fn defined_share(counts: WideCounts, at: Int) -> F64 {
-  count = counts.get(at) else 0
-  if count == 0 { 0.0 } else { F64(count) / F64(counts.sum()) }
-}
-
-// Counts that are in the same proportions meet both conditions.
 pub spec fn have_same_shares(one: WideCounts, other: WideCounts) -> Bool {
-  one.size == other.size
-    and ranking.lowest_terms(one) == ranking.lowest_terms(other)
-    and every at in 0..one.size { identical(defined_share(one, at), defined_share(other, at)) }
+  lowest_terms(one) == lowest_terms(other)
 }
 
-spec fn defined_smoothing(own: F64, other: F64) -> F64 {
-  if own != 0.0 { own } else if other == 0.0 { 0.0001 } else { min(0.0001, other / 2.0) }
+spec fn defined_share(counts: WideCounts, at: Int) -> Share {
+  Share { part: counts.get(at) else 0, whole: counts.sum() }
 }
 
-spec fn defined_terms(reference: WideCounts, batch: Histogram) -> [Term] {
-  range_list(0, batch.bins.size).map(at => {
-    r = defined_smoothing(defined_share(reference, at), defined_share(counts_of(batch), at))
-    b = defined_smoothing(defined_share(counts_of(batch), at), defined_share(reference, at))
-    Term { bin: batch.bins[at].name, size: (b - r) * (b.ln() - r.ln()) }
+spec fn defined_terms(reference: WideCounts, batch: WideCounts) -> [F64] {
+  range_list(0, batch.size).map(at => {
+    (expected, actual) = (defined_share(reference, at), defined_share(batch, at))
+    (r, b) = (defined_smoothing(expected, actual), defined_smoothing(actual, expected))
+    (b - r) * (b.ln() - r.ln())
   })
 }
 

@@ -1,4 +1,4 @@
-import ./histogram { Bin, Count, max_count }
+import ./histogram { Bin, Count, max_bins, max_count, max_wide_count }
 
 // The bins are named a, b, c and so on.
 fn lettered(counts: [Count]) -> Histogram {
@@ -11,9 +11,11 @@ fn numbered(counts: [Count]) -> Histogram {
 
 fn wide(counts: [Count]) -> WideCounts { counts.map(count => WideCount(count)) }
 
-fn index(reference: [Count], batch: [Count]) -> F64 {
-  index_of(terms_of(wide(reference), numbered(batch)))
+fn terms_for(reference: WideCounts, batch: [Count]) -> List<F64> {
+  terms_of(smoothing.shares_of(lowest_terms(reference), wide(batch)))
 }
+
+fn index(reference: [Count], batch: [Count]) -> F64 { terms_for(wide(reference), batch).sum() }
 
 fn answer(reference: [Count], batch: [Count]) -> Text {
   drift = compare(wide(reference), lettered(batch))
@@ -68,7 +70,7 @@ test "the index is finite for the most lopsided histograms" {
       reference.map(count => WideCount(if count == max_count { max_wide_count } else { count }))
     for batch in extremes {
       expect 0.0 <= index(reference, batch) < 100.0
-      expect 0.0 <= index_of(terms_of(widest, numbered(batch))) < 100.0
+      expect 0.0 <= terms_for(widest, batch).sum() < 100.0
     }
   }
 }
@@ -139,24 +141,57 @@ fn round_sides(pairs: [RoundPair]) -> (List<Count>, List<Count>)? {
 // No share is below 10^-15, so no two are further apart than a factor of e^35.
 test "a bin adds to the index only as much as its share moved" (pairs: List<RoundPair>) {
   (reference, batch) = round_sides(pairs) else return
-  for at, term in terms_of(wide(reference), numbered(batch)) {
+  for at, term in terms_for(wide(reference), batch) {
     moved = F64(batch[at]) / F64(batch.sum()) - F64(reference[at]) / F64(reference.sum())
-    expect 0.0 <= term.size <= 35.0 * moved.abs()
+    expect 0.0 <= term <= 35.0 * moved.abs()
   }
 }
 
 test "of the bins that emptied, a larger one has always moved more" (pairs: List<RoundPair>) {
   (reference, batch) = round_sides(pairs) else return
-  terms = terms_of(wide(reference), numbered(batch))
+  terms = terms_for(wide(reference), batch)
   emptied = List.filled_by(pairs.size, at => at).filter(at => batch[at] == 0)
   for one in emptied {
     for other in emptied {
-      expect (terms[one].size > terms[other].size) == (reference[one] > reference[other])
+      expect (terms[one] > terms[other]) == (reference[one] > reference[other])
     }
   }
 }
 
+// ## Smoothing in floating point
+
+// The shares that go into the index are fractions in lowest terms. The same floats come of
+// smoothing in floating point, with the counts as they are.
+fn float_smoothed(own: F64, other: F64) -> F64 {
+  if own != 0.0 { own } else if other == 0.0 { 0.0001 } else { min(0.0001, other / 2.0) }
+}
+
+fn expect_float_terms(reference: [Count], batch: [Count]) {
+  for at, term in terms_for(wide(reference), batch) {
+    (r, b) = (F64(reference[at]) / F64(reference.sum()), F64(batch[at]) / F64(batch.sum()))
+    (expected, actual) = (float_smoothed(r, b), float_smoothed(b, r))
+    expect term.bits() == ((actual - expected) * (actual.ln() - expected.ln())).bits()
+  }
+}
+
+test "the terms are those of floating-point smoothing, to the last bit" (pairs: List<RoundPair>) {
+  (reference, batch) = round_sides(pairs) else return
+  expect_float_terms(reference, batch)
+}
+
+test "the two agree where half of a share is just under, at or just over 0.0001" {
+  rare = each(1, 3, 7, 199_999_999)
+  expect_float_terms([rare, 4_999 * rare + each(-1, 0, 1)], [0, 1])
+}
+
 // ## Ties
+
+test "an addition's bits are those of a finite float that isn't negative" (pairs: List<RoundPair>) {
+  (reference, batch) = round_sides(pairs) else return
+  for added in ranking.additions_of(smoothing.shares_of(wide(reference), wide(batch))) {
+    expect 0 <= added < Int(F64.infinity().bits())
+  }
+}
 
 // A number of any size, so that some moves are too small for the shares' own rounding.
 type Lead = Int where 4 <= it <= 999

@@ -1,8 +1,11 @@
 // Puts the bins in order of what each adds to the index. The index's own terms are too rough for
 // that: bins that tie can differ in them by a part in 100,000, if they have hardly moved.
-import ./histogram { Histogram, Name, WideCount, WideCounts, max_bins, max_wide_count }
+import ./histogram { Histogram, Name, max_bins }
+import ./smoothing { BinShares, Share }
 
-// What a bin adds, as the bits of an F64. A step of 1 is at most 2.3 parts in 10^16.
+// What a bin adds, as the bits of an F64. Those sort as the floats do, since an addition is never
+// negative or NaN: the sign bit is 0, and the exponent's bits are above the fraction's. A step of 1
+// is the next float, which is at most 2.3 parts in 10^16 away, so one width suits ties of any size.
 pub type Addition = Int where it >= 0
 
 // This is far more than the rounding error of an addition.
@@ -82,63 +85,11 @@ spec fn comes_before(additions: [Addition], one: Int, other: Int) -> Bool {
   ours > theirs + 256_000 or (one < other and ours >= theirs - 256)
 }
 
-// The reference has a count for each of the batch's.
-pub fn additions_of(reference: WideCounts, batch: WideCounts) -> List<Addition> {
-  require reference.size == batch.size
+pub fn additions_of(shares: [BinShares]) -> List<Addition> {
+  claim result.size == shares.size
+  claim every at, bin in shares { result[at] == addition(bin.expected, bin.actual) }
 
-  claim result.size == batch.size
-  claim every at, added in result {
-    r = Share { part: reference[at], whole: reference.sum() }
-    b = Share { part: batch[at], whole: batch.sum() }
-    added == addition(smoothed(r, b), smoothed(b, r))
-  }
-
-  (reference_total, batch_total) = (reference.sum(), batch.sum())
-  List.filled_by(batch.size, at => {
-    expected = Share { part: reference[at], whole: reference_total }
-    actual = Share { part: batch[at], whole: batch_total }
-    addition(smoothed(expected, actual), smoothed(actual, expected))
-  })
-}
-
-// References with the same shares have the same lowest terms, and so their additions round alike.
-pub fn lowest_terms(counts: WideCounts) -> WideCounts {
-  claim result.size == counts.size
-  claim any divisor: Int {
-    divisor >= 1 and every at, count in counts { result[at] * divisor == count }
-  }
-
-  var common = 0
-  for at, count in counts {
-    invariant common >= 0
-      and every earlier in counts[..at] { earlier == 0 or (common > 0 and earlier % common == 0) }
-
-    common = common.gcd(count)
-  }
-
-  counts.map(count => WideCount(count / max(common, 1)))
-}
-
-type Total = Int where 0 <= it <= 2 * max_bins * max_wide_count
-data Share { part: WideCount, whole: Total }
-
-// `opposite` is the same bin's share on the other side.
-fn smoothed(share: Share, opposite: Share) -> Share {
-  // An empty bin has a share of 0.0001, or half of the opposite one if that's less and isn't 0.
-  claim if share.part > 0 {
-    result == share
-  } else if opposite.part > 0 and 10_000 * opposite.part < 2 * opposite.whole {
-    (result.part, result.whole) == (opposite.part, 2 * opposite.whole)
-  } else {
-    (result.part, result.whole) == (1, 10_000)
-  }
-
-  if share.part > 0 { return share }
-  if 0 < 5_000 * opposite.part < opposite.whole {
-    Share { part: opposite.part, whole: 2 * opposite.whole }
-  } else {
-    Share { part: 1, whole: 10_000 }
-  }
+  shares.map(bin => addition(bin.expected, bin.actual))
 }
 
 // This is (b - r) * ln(b / r). The shares are subtracted exactly, so no digits are lost.
