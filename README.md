@@ -52,7 +52,7 @@ Each check used up one of red's five queries a day about `ages`, and a restart d
 | `rename OLD NEW` | an administrator | Gives a baseline a name that no baseline has, and keeps its counts and its minimum. Queries already used count under both names until they come back, so it refills no allowance. Recent queries keep the name that they were asked under. |
 | `remove BASELINE` | an administrator | Removes a baseline. Recent queries about it stay, and loading it again refills no allowance. |
 | `baselines` | an administrator | Replies `ok N`, and then N lines of `NAME MINIMUM NUMBER_OF_BINS`, in order of name. |
-| `queries TEAM` | an administrator | Replies `ok N`, and then N lines, oldest first, each with a time, a baseline and how the query ended. |
+| `queries TEAM` | an administrator | Replies `ok N`, and then N lines, oldest first, each with a time, a baseline and how the query ended. They're the team's last 100 answers and its last 100 refusals, so refusals can't push answers out. |
 | `quit` | either | Closes the connection. |
 
 A name is one word of up to 64 bytes with no `=`, and its case matters. A count or a minimum is a whole number up to 10^12. A baseline has up to 1,000 bins, which may come in any order, and the desk holds up to 10,000 baselines.
