@@ -39,7 +39,10 @@ pub fn counts_change_no_outcome(
   spec round_alike = psi.have_same_shares(one.rounded_counts(), other.rounded_counts())
   prove if round_alike and are_both_answered { are_same } by {
     if asked == loaded and one.can_answer(batch) {
+      // The batch has the reference's bins, so the two answers come from `psi.compare`.
       prove one.counts().has_same_bins(batch)
+
+      // That sees a reference only through its shares.
       psi.only_shares_matter(one.rounded_counts(), other.rounded_counts(), batch)
     }
   }
